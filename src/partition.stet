@@ -1,0 +1,62 @@
+// What one file holds: every version of its records that cleanup hasn't removed.
+import json { Json }
+import ./records { Name, Record, Txn }
+
+pub data Version { txn: Txn, is_member: Bool }
+
+// The versions that one transaction has placed in one file. They are committed together, and share
+// one list of siblings, which names every record that the transaction writes, in any file.
+pub data Batch { is_committed: Bool, values: Map<Name, Bool>, siblings: List<Record> }
+
+pub data Partition { batches: Map<Txn, Batch> }
+
+pub Partition is Json { is_saved = true }
+
+pub fn Partition.new() -> Partition { Partition { batches: Map() } }
+
+// Returns what a transaction wrote to a record, whether or not it's committed here.
+pub fn Partition.value_at(self, name: Name, txn: Txn) -> Bool? {
+  batch = try @batches.get(txn)
+  try batch.values.get(name)
+}
+
+pub spec fn Partition.has_committed(self, name: Name, txn: Txn) -> Bool {
+  @batches.get(txn) is some(batch) and batch.is_committed and batch.values.has(name)
+}
+
+// Returns the newest committed version of each record.
+pub fn Partition.latest(self) -> Map<Name, Version> {
+  claim every name, version in result {
+    @has_committed(name, version.txn) and @value_at(name, version.txn) == version.is_member
+  }
+
+  claim every name: Name, txn: Txn {
+    if @has_committed(name, txn) { result.get(name) is some(version) and version.txn >= txn }
+  }
+
+  var latest = Map<Name, Version>()
+  for txn, batch in @batches {
+    invariant every name: Name, done: Txn {
+      if @has_committed(name, done) and not _rest.has(done) {
+        latest.get(name) is some(version) and version.txn >= done
+      }
+    }
+
+    if batch.is_committed { keep_newer(edit latest, txn, batch.values) }
+  }
+
+  latest
+}
+
+fn keep_newer(edit latest: Map<Name, Version>, txn: Txn, values: Map<Name, Bool>) {
+  claim every name, _ in values { latest.get(name) is some(now) and now.txn >= txn }
+  claim every name, was in old latest { latest.get(name) is some(now) and now.txn >= was.txn }
+  claim every name, now in latest {
+    (old latest).get(name) == now or (now.txn == txn and values.get(name) == now.is_member)
+  }
+
+  for name, is_member in values {
+    if latest.get(name) is some(other) and other.txn > txn { continue }
+    latest[name] = Version { txn, is_member }
+  }
+}
