@@ -1,5 +1,22 @@
 // Shorthands that several modules' tests share.
-import ./records { FileId, Record }
+import ./partition { Batch, Partition }
+import ./records { FileId, Record, Txn }
 
 pub fn file_id(text: Str) -> FileId { FileId.parse(text) else panic("not a file's name") }
 pub fn record(text: Str) -> Record { Record.read(text) else panic("not a record's name") }
+
+// A file with versions of one record, each written along with its mirror. The odd-numbered
+// transactions are joins, and the even-numbered ones are leaves.
+pub fn file_with(record_name: Str, committed: [Txn] = [], placed: [Txn] = []) -> Partition {
+  own = record(record_name)
+  var partition = Partition.new()
+  for txn in committed + placed {
+    partition.batches[txn] = Batch {
+      is_committed: committed.has(txn),
+      values: Map.of_pairs([(own.name, txn % 2 == 1)]),
+      siblings: [own, own.mirror()],
+    }
+  }
+
+  partition
+}

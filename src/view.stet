@@ -1,0 +1,85 @@
+// What a read has seen so far, and how the sibling lists show what it's missing.
+import ./partition { Partition, Version }
+import ./records { FileId, Name, Record, Txn }
+
+pub data View { versions: Map<Record, Version> = Map(), siblings: Map<Txn, List<Record>> = Map() }
+
+// The version that has to be fetched, for each record that a view is behind on.
+pub type Gaps = Map<Record, Txn>
+
+// Every version comes with its transaction's list of siblings.
+pub spec fn View.knows_siblings(self) -> Bool {
+  every _, version in @versions { @siblings.has(version.txn) }
+}
+
+// Every requested sibling of a transaction in the view is at that version or a newer one, or will
+// be once `gaps` are filled.
+pub spec fn View.is_whole_but_for(self, gaps: Gaps, requested: Set<FileId>) -> Bool {
+  every txn, siblings in @siblings {
+    every sibling in siblings {
+      not requested.has(sibling.file)
+        or (@versions.get(sibling) is some(version) and version.txn >= txn)
+        or (gaps.get(sibling) is some(wanted) and wanted >= txn)
+    }
+  }
+}
+
+// Each gap asks for a newer version than the view has, by a transaction that it has seen.
+pub spec fn View.needs(self, gaps: Gaps) -> Bool {
+  every record, txn in gaps {
+    @siblings.has(txn) and if @versions.get(record) is some(version) { version.txn < txn }
+  }
+}
+
+// Adds the newest committed version of each record in a file, and returns those versions.
+pub fn View.add_file(edit self, file: FileId, partition: Partition) -> Map<Name, Version> {
+  claim if (old self).knows_siblings() { @knows_siblings() }
+  claim every name, version in result { @versions.get(Record { file, name }) == version }
+  claim every txn, siblings in @siblings {
+    (old @siblings).get(txn) == siblings or partition.batches.get(txn)?.siblings == siblings
+  }
+
+  latest = partition.latest()
+  for name, version in latest {
+    @versions[Record { file, name }] = version
+    if not @siblings.has(version.txn) {
+      @siblings[version.txn] = partition.batches[version.txn].siblings
+    }
+  }
+
+  latest
+}
+
+pub fn View.find_gaps(self, requested: Set<FileId>) -> Gaps {
+  claim @is_whole_but_for(result, requested)
+  claim @needs(result)
+
+  var gaps: Gaps = Map()
+  for txn, siblings in @siblings { @add_gaps(edit gaps, txn, siblings, requested) }
+  gaps
+}
+
+// Adds the pieces of one transaction that are missing, unless a newer version is wanted already.
+fn View.add_gaps(self, edit gaps: Gaps, txn: Txn, siblings: [Record], requested: Set<FileId>) {
+  claim every sibling in siblings {
+    if requested.has(sibling.file) and @is_behind(sibling, txn) {
+      gaps.get(sibling) is some(wanted) and wanted >= txn
+    }
+  }
+
+  claim every record, was in old gaps { gaps.get(record) is some(now) and now >= was }
+  claim every record, now in gaps {
+    (old gaps).get(record) == now or (now == txn and @is_behind(record, txn))
+  }
+
+  for sibling in siblings {
+    if not requested.has(sibling.file) or not @is_behind(sibling, txn) { continue }
+    if gaps.get(sibling) is some(wanted) and wanted > txn { continue }
+    gaps[sibling] = txn
+  }
+}
+
+fn View.is_behind(self, record: Record, txn: Txn) -> Bool {
+  version = @versions.get(record) else return true
+  version.txn < txn
+}
