@@ -24,6 +24,11 @@ pub spec fn Partition.has_committed(self, name: Name, txn: Txn) -> Bool {
   @batches.get(txn) is some(batch) and batch.is_committed and batch.values.has(name)
 }
 
+// Returns true if a committed version of the record has superseded the one that `txn` wrote.
+pub fn Partition.has_newer(self, name: Name, txn: Txn) -> Bool {
+  @batches.any((other, batch) => other > txn and batch.is_committed and batch.values.has(name))
+}
+
 // Returns the newest committed version of each record.
 pub fn Partition.latest(self) -> Map<Name, Version> {
   claim every name, version in result {

@@ -1,0 +1,108 @@
+// One read, taken a file at a time. Round 1 collects the newest committed versions in each
+// requested file. Round 2 fetches, by number, the versions that their sibling lists show to be
+// missing. Those needn't be committed where they are, since they're committed somewhere else.
+//
+// The caller loads each file, so anything can happen to the store between two steps.
+import ./partition { Partition, Version }
+import ./records { FileId, Name, Record, Txn }
+import ./view { Gaps, View }
+
+pub type Reader {
+  pub readonly requested: Set<FileId>,
+  pub readonly repairs: Size = 0,  // Since the last restart.
+  pub readonly restarts: Size = 0,
+  files_seen: Size = 0,
+  view: View = View {},
+  gaps: Gaps = Map(),
+}
+  claim @view.knows_siblings() and @view.needs(@gaps)
+  claim if @files_seen < @requested.size {
+    @gaps.is_empty()
+  } else {
+    @view.is_whole_but_for(@gaps, @requested)
+  }
+
+// A version that round 2 asks for.
+pub data Fetch { record: Record, txn: Txn }
+
+pub type Progress = saw(Map<Name, Version>) | repaired(List<Fetch>) | restarted(Fetch)
+
+// A needed version is gone and nothing newer has replaced it, which cleanup can't have caused.
+// Starting again would only lead back to it.
+pub data LostVersion { record: Record, txn: Txn }
+
+pub LostVersion is Shown {
+  fn text(self) -> Text {
+    "the store is damaged: {@record} has lost its version t{@txn}"
+  }
+}
+
+pub fn Reader.new(files: [FileId]) -> Reader { Reader { requested: Set.of(files) } }
+
+// Returns the file that the next step needs, or none if the read is over.
+pub fn Reader.next_file(self) -> FileId? {
+  if @files_seen < @requested.size { return @requested.key_at(@files_seen) }
+  if @gaps.is_empty() { none } else { @gaps.key_at(0).file }
+}
+
+// This is the only way to get at what the read has found.
+pub fn Reader.answer(self) -> View? {
+  claim (result is none) == (@next_file() is not none)
+
+  // Whoever sees a write sees that version, or a newer one, of each sibling that they requested.
+  claim if result is some(answer) {
+    every _, seen in answer.versions {
+      answer.siblings.get(seen.txn) is some(siblings) and every sibling in siblings {
+        if @requested.has(sibling.file) {
+          answer.versions.get(sibling) is some(version) and version.txn >= seen.txn
+        }
+      }
+    }
+  }
+
+  if @next_file() is none { @view } else { none }
+}
+
+// Takes one step, given the present contents of `next_file()`.
+pub fn Reader.step(edit self, partition: Partition) -> Progress {
+  claim identical(@requested, old @requested)
+
+  // Nothing from before a restart can reach the answer.
+  claim if succeeds and result is :restarted(_) { @files_seen == 0 and @view.versions.is_empty() }
+
+  file = @next_file() else panic("the read is over")
+  if @files_seen < @requested.size { @look(file, partition) } else { @repair(file, partition) }
+}
+
+fn Reader.look(edit self, file: FileId, partition: Partition) -> Progress {
+  require @files_seen < @requested.size
+
+  latest = @view.add_file(file, partition)
+  @files_seen += 1
+  if @files_seen == @requested.size { @gaps = @view.find_gaps(@requested) }
+  :saw(latest)
+}
+
+fn Reader.repair(edit self, file: FileId, partition: Partition) -> Progress {
+  var repaired = List<Fetch>()
+  for record, txn in @gaps.filter((behind, _) => behind.file == file) {
+    is_member = partition.value_at(record.name, txn) else {
+      if not partition.has_newer(record.name, txn) { fail LostVersion { record, txn } }
+      self = Reader { requested: @requested, restarts: @restarts + 1 }
+      return :restarted(Fetch { record, txn })
+    }
+
+    @fill_gap(record, is_member)
+    repaired.push(Fetch { record, txn })
+  }
+
+  :repaired(repaired)
+}
+
+fn Reader.fill_gap(edit self, record: Record, is_member: Bool) {
+  require @gaps.has(record)
+
+  @view.versions[record] = Version { txn: @gaps[record], is_member }
+  @gaps.swap_remove(record)
+  @repairs += 1
+}
