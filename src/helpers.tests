@@ -14,7 +14,7 @@ pub fn file_with(record_name: Str, committed: [Txn] = [], placed: [Txn] = []) ->
     partition.batches[txn] = Batch {
       is_committed: committed.has(txn),
       values: Map.of_pairs([(own.name, txn % 2 == 1)]),
-      siblings: [own, own.mirror()],
+      siblings: if own.file.side == :room { [own, own.mirror()] } else { [own.mirror(), own] },
     }
   }
 

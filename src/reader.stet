@@ -60,6 +60,15 @@ pub fn Reader.answer(self) -> View? {
     }
   }
 
+  // Writers always list a record's mirror, so both sides of a membership come from one transaction.
+  claim if result is some(answer) and answer.lists_mirrors() {
+    every record, seen in answer.versions {
+      if @requested.has(record.file) and @requested.has(record.mirror().file) {
+        answer.versions.get(record.mirror()) is some(other) and other.txn == seen.txn
+      }
+    }
+  }
+
   if @next_file() is none { @view } else { none }
 }
 

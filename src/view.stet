@@ -12,6 +12,13 @@ pub spec fn View.knows_siblings(self) -> Bool {
   every _, version in @versions { @siblings.has(version.txn) }
 }
 
+// Every version's list of siblings names the other side of its membership.
+pub spec fn View.lists_mirrors(self) -> Bool {
+  every record, version in @versions {
+    @siblings.get(version.txn) is some(siblings) and siblings.has(record.mirror())
+  }
+}
+
 // Every requested sibling of a transaction in the view is at that version or a newer one, or will
 // be once `gaps` are filled.
 pub spec fn View.is_whole_but_for(self, gaps: Gaps, requested: Set<FileId>) -> Bool {

@@ -1,0 +1,94 @@
+// One transaction, taken a file at a time. It places its versions in every file that it affects,
+// and only then marks them committed. So a reader that meets one mark can fetch all the rest.
+import ./partition { Batch, Partition }
+import ./records { FileId, Name, Record, Txn }
+
+pub data Change { user: Name, room: Name, is_member: Bool }
+
+fn Change.room_side(self) -> Record {
+  Record { file: FileId { side: :room, name: @room }, name: @user }
+}
+
+pub type Writer {
+  pub readonly txn: Txn,
+  values: Map<Record, Bool>,
+  files: Set<FileId>,
+  files_placed: Size = 0,
+  files_committed: Size = 0,
+}
+  // Neither side of a membership is ever written without the other.
+  claim every record, is_member in @values { @values.get(record.mirror()) == is_member }
+  // Nothing is committed until every affected file has its versions.
+  claim every record, _ in @values { @files.has(record.file) }
+  claim @files_committed == 0 or @files_placed >= @files.size
+
+pub type Progress = placed | committed
+
+// A file had the transaction's versions before they were placed, or lost them afterward.
+pub data Interference { file: FileId, txn: Txn }
+
+pub Interference is Shown {
+  fn text(self) -> Text {
+    "the store is damaged: something else has written t{@txn} in {@file}"
+  }
+}
+
+// If several changes are to the same membership, the last one counts.
+pub fn Writer.new(txn: Txn, changes: [Change]) -> Writer {
+  claim every change in changes { result.values.has(change.room_side()) }
+
+  var values = Map<Record, Bool>()
+  for change in changes {
+    record = change.room_side()
+    values[record] = change.is_member
+    values[record.mirror()] = change.is_member
+  }
+
+  Writer { txn, files: Set.of(values.map((record, _) => record.file)), values }
+}
+
+// Returns the file that the next step changes, or none if the transaction is committed everywhere.
+pub fn Writer.next_file(self) -> FileId? {
+  if @files_placed < @files.size { return @files.key_at(@files_placed) }
+  if @files_committed < @files.size { @files.key_at(@files_committed) } else { none }
+}
+
+// Takes one step on the contents of `next_file()`, which the caller has to save before the next.
+pub fn Writer.step(edit self, edit partition: Partition) -> Progress {
+  // A writer never touches another transaction's versions.
+  claim every other: Txn {
+    other == @txn or identical(partition.batches.get(other), (old partition).batches.get(other))
+  }
+
+  claim if succeeds {
+    partition.batches.get(@txn) is some(batch)
+      and batch.is_committed == (old @files_placed >= @files.size)
+  }
+
+  file = @next_file() else panic("the transaction is over")
+  if @files_placed < @files.size {
+    if partition.batches.has(@txn) { fail Interference { file, txn: @txn } }
+    partition.batches[@txn] = @batch_for(file)
+    @files_placed += 1
+    return :placed
+  }
+
+  edit batch = partition.batches.get(@txn) else fail Interference { file, txn: @txn }
+  batch.is_committed = true
+  @files_committed += 1
+  :committed
+}
+
+fn Writer.batch_for(self, file: FileId) -> Batch {
+  claim every record, is_member in @values {
+    result.siblings.has(record)
+      and if record.file == file { result.values.get(record.name) == is_member }
+  }
+
+  var values = Map<Name, Bool>()
+  for record, is_member in @values {
+    if record.file == file { values[record.name] = is_member }
+  }
+
+  Batch { is_committed: false, values, siblings: @values.keys() }
+}
