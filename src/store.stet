@@ -1,0 +1,106 @@
+// The store's folder: rooms/NAME.json, users/NAME.json, and counter.json to number transactions.
+//
+// A file is only ever replaced whole, by a rename, so loading one needs no lock. Changing the store
+// takes a `LockedStore`, which one process holds at a time.
+import io
+import json { Json }
+import ./partition { Partition }
+import ./records { FileId, Name, Side, Txn }
+
+pub type Store { folder: Path }
+
+pub type StoreError = no_store(folder: Text) | unreadable(path: Text, reason: Text) | no_counter
+
+pub StoreError is Shown {
+  fn text(self) -> Text {
+    match self {
+      :no_store(folder) => "there is no store in {folder}"
+      :unreadable(path, reason) => "the store is damaged: {path}: {reason}"
+      :no_counter => "the store is damaged: it has records but no counter.json"
+    }
+  }
+}
+
+// A mistyped folder mustn't pass for a store in which every room is empty.
+pub fn Store.open(folder: Path) -> Store {
+  if not Side.all.all(side => io.exists("{folder}/{side.folder}")) {
+    fail StoreError.no_store(folder.display())
+  }
+
+  Store { folder }
+}
+
+pub fn Store.open_or_create(folder: Path) -> Store {
+  if not io.exists("{folder}/counter.json") {
+    io.make_folders(folder)
+    for side in Side.all { io.make_folders("{folder}/{side.folder}") }
+  }
+
+  Store.open(folder)
+}
+
+fn Store.path(self, file: FileId) -> Path { "{@folder}/{file.side.folder}/{file.name}.json" }
+fn Store.counter_path(self) -> Path { "{@folder}/counter.json" }
+
+// A room or a user that has never been written has no versions.
+pub fn Store.load(self, file: FileId) -> Partition {
+  load_json<Partition>(@path(file)) else Partition.new()
+}
+
+// Lists the rooms and then the users. Other files, such as a killed save's, are passed over.
+pub fn Store.files(self) -> List<FileId> {
+  var files = List<FileId>()
+  for side in Side.all {
+    for entry in io.list_names("{@folder}/{side.folder}") {
+      stem = entry.strip_suffix(".json") else continue
+      if Name.of(stem) is some(name) { files.push(FileId { side, name }) }
+    }
+  }
+
+  files
+}
+
+fn load_json<T: Json + Owned>(path: Path) -> T? {
+  saved = io.read(path) catch io.Error { reason: :missing, .. } { return none }
+  json.decode_saved<T>(saved) catch e { fail StoreError.unreadable(path.display(), "{e}") }
+}
+
+data Counter { next_txn: Txn }
+
+Counter is Json { is_saved = true }
+
+pub type LockedStore { pub readonly store: Store, counter: Counter, _lock: io.Lock }
+
+// Waits until no other process is changing the store.
+pub fn Store.lock(self) -> LockedStore {
+  lock = io.lock("{@folder}/")
+
+  // The last holder may have been killed between a rename and its sync. Nothing may be built on a
+  // file that a power cut could still take back.
+  for side in Side.all { io.sync("{@folder}/{side.folder}") }
+
+  counter = load_json<Counter>(@counter_path()) else {
+    if not @files().is_empty() { fail StoreError.no_counter }
+    Counter { next_txn: 1 }
+  }
+
+  LockedStore { store: self, counter, _lock: lock }
+}
+
+// Returns a number that is higher than any before it. It's saved first, so it's never reused.
+pub fn LockedStore.begin(edit self) -> Txn {
+  txn = @counter.next_txn
+  @counter.next_txn += 1
+  @save_counter()
+  txn
+}
+
+fn LockedStore.save_counter(self) { io.save(@store.counter_path(), "{json.encode(@counter)}\n") }
+
+// Changes one file. The change is durable when this returns.
+pub fn LockedStore.update<R, E>(self, file: FileId, change: fn(edit Partition) -> R fails E) -> R {
+  var partition = @store.load(file)
+  outcome = change(edit partition)
+  io.save(@store.path(file), "{json.encode(partition)}\n")
+  outcome
+}

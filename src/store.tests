@@ -1,0 +1,42 @@
+import system { FakeDisk }
+import ./helpers { file_id, file_with }
+
+with Fs, Disk, FileInfo, FileControl = FakeDisk.new()
+
+fn store_with_a_room() -> Store {
+  store = Store.open_or_create("chat")
+  var locked = store.lock()
+  txn = locked.begin()
+  locked.update(file_id("room:general"), (edit file) => file = file_with("room:general/ann", [txn]))
+  store
+}
+
+test "a saved file reads back, and one that was never saved is empty" {
+  _ = store_with_a_room()
+  store = Store.open("chat")
+  expect store.load(file_id("room:general")) == file_with("room:general/ann", [1])
+  expect store.load(file_id("user:general")) == Partition.new()
+}
+
+test "numbers carry on from one holder of the lock to the next" {
+  var locked = store_with_a_room().lock()
+  expect locked.begin() == 2 and locked.begin() == 3
+}
+
+test "a listing passes over files that aren't the store's" {
+  store = store_with_a_room()
+  io.save("chat/rooms/notes.txt", "")
+  io.save("chat/users/.ann.json", "")
+  expect store.files() == [file_id("room:general")]
+}
+
+test "a missing store, a damaged file and a lost counter aren't taken for empty ones" {
+  expect Store.open("chat") fails StoreError.no_store(_)
+
+  store = store_with_a_room()
+  io.save("chat/rooms/general.json", each("", "\{}", `{"batches":[[1,`))
+  expect store.load(file_id("room:general")) fails StoreError.unreadable(_, _)
+
+  io.remove("chat/counter.json")
+  expect store.lock() fails StoreError.no_counter
+}
