@@ -1,0 +1,28 @@
+import ./helpers { file_id }
+
+test "a script has a command on each line, apart from blanks and comments" {
+  expect parse("# Ann moves.\r\n\njoin ann general,leave  ann lobby\r\nread user:ann # Check.") == [
+    :run(:write([
+      Change { user: "ann", room: "general", is_member: true },
+      Change { user: "ann", room: "lobby", is_member: false },
+    ])),
+    :run(:read([file_id("user:ann")])),
+  ]
+}
+
+fn problem_in(source: [u8]) -> Problem? {
+  _ = parse(source) catch e { return e.problem }
+  none
+}
+
+test problem_in {
+  ""                           => none
+  "enter ann general"          => :unknown_command
+  "join ann"                   => :bad_change
+  "join ann general,"          => :bad_change
+  "join ann general, read a b" => :bad_change
+  "join ann ../general"        => :bad_name
+  "read"                       => :bad_file
+  "read general"               => :bad_file
+  [0xff]                       => :not_utf8
+}

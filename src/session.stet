@@ -1,0 +1,77 @@
+// Runs a script's commands against a store, and prints each step that they take.
+import io
+import ./reader { Reader }
+import ./report
+import ./script { Command, Job }
+import ./store { LockedStore, Store }
+import ./writer { Writer }
+
+type Actor = writer(Writer) | reader(Reader)
+
+// `locked` is none until the first command that changes the store.
+type Session { store: Store, locked: LockedStore? = none }
+
+pub fn run(store: Store, commands: [Command]) {
+  var session = Session { store }
+  for command in commands { session.perform(command) }
+}
+
+fn Session.perform(edit self, command: Command) {
+  match command {
+    :run(job) => {
+      label = if job is :read(_) { "read" } else { "write" }
+      var actor = @start(job)
+      while not actor.is_done() { @step(label, edit actor) }
+    }
+  }
+}
+
+fn Session.start(edit self, job: Job) -> Actor {
+  match job {
+    :read(files) => :reader(Reader.new(files))
+    :write(changes) => {
+      if @locked is none { @locked = @store.lock() }
+      :writer(Writer.new(@held().begin(), changes))
+    }
+  }
+}
+
+fn Session.held(self) -> edit LockedStore { @locked else panic("the store isn't locked") }
+
+fn Actor.is_done(self) -> Bool {
+  match self {
+    :writer(writer) => writer.next_file() is none
+    :reader(reader) => reader.next_file() is none
+  }
+}
+
+fn Session.step(self, label: Str, edit actor: Actor) {
+  match edit actor {
+    :writer(writer) => step_writer(@held(), label, edit writer)
+    :reader(reader) => step_reader(@store, label, edit reader)
+  }
+}
+
+fn step_writer(locked: LockedStore, label: Str, edit writer: Writer) {
+  file = writer.next_file() else panic("the transaction is over")
+  match locked.update(file, (edit partition) => writer.step(edit partition)) {
+    :placed => Console.print("{label}: places t{writer.txn} in {file}")
+    :committed => Console.print("{label}: commits t{writer.txn} in {file}")
+  }
+
+  if writer.next_file() is none { Console.print("{label}: t{writer.txn} is done") }
+}
+
+fn step_reader(store: Store, label: Str, edit reader: Reader) {
+  // A reader can't wait for a writer, since it takes no lock, never sleeps and changes no file.
+  claim never uses files except [io.read]
+  claim never uses Timer
+
+  file = reader.next_file() else panic("the read is over")
+  progress = reader.step(store.load(file))
+  Console.print("{label}: {report.read_step(file, progress)}")
+
+  answer = reader.answer() else return
+  Console.print("{label}: {report.read_summary(reader)}")
+  for line in report.answer_lines(reader.requested, answer) { Console.print("  {line}") }
+}
