@@ -63,3 +63,69 @@ test "a read gives no answer if one side's file was deleted" with scenarios {
       == "membership: the store is damaged: user:ann/general has lost its version t1\n"
   })
 }
+
+test "a read repairs a transaction that is half committed" with scenarios {
+  source = """
+    start w join ann general
+    step w 2
+    read room:general user:ann
+    step w
+    read room:general user:ann
+    finish w
+    """
+  with_tool(() => {
+    expect play(source) == """
+      w: places t1 in room:general
+      w: places t1 in user:ann
+      read: round 1 reads room:general: nothing committed
+      read: round 1 reads user:ann: nothing committed
+      read: answers in 1 round with 0 repairs
+        room:general = []
+        user:ann = []
+      w: commits t1 in room:general
+      read: round 1 reads room:general: ann@t1
+      read: round 1 reads user:ann: nothing committed
+      read: round 2 repairs user:ann: general@t1
+      read: answers in 2 rounds with 1 repair
+        room:general = [ann]
+        user:ann = [general]
+      w: commits t1 in user:ann
+      w: t1 is done
+      """
+  })
+}
+
+test "a later join to the same room doesn't hide an earlier one from a slow read" with scenarios {
+  source = """
+    start r read user:ann room:general
+    step r
+    join ann general
+    join bob general
+    finish r
+    """
+  with_tool(() => {
+    expect play(source).ends_with("  user:ann = [general]\n  room:general = [ann, bob]")
+  })
+}
+
+test "at the end of a script, reads finish and writers die" with scenarios {
+  source = """
+    start done read user:bob
+    step done 9
+    step done
+    start r read user:ann
+    start w join ann general
+    """
+  with_tool(() => {
+    expect play(source) == """
+      done: round 1 reads user:bob: nothing committed
+      done: answers in 1 round with 0 repairs
+        user:bob = []
+      done: has no steps left
+      r: round 1 reads user:ann: nothing committed
+      r: answers in 1 round with 0 repairs
+        user:ann = []
+      w: is killed
+      """
+  })
+}

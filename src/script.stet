@@ -3,11 +3,25 @@ import ./records { FileId, Name }
 import ./writer { Change }
 
 pub type Job = write(List<Change>) | read(List<FileId>)
-pub type Command = | run(Job)
+
+// A writer or a reader that `start` names takes no step until the script says so.
+pub type Command =
+  | run(Job)
+  | start(actor: Name, Job)
+  | step(actor: Name, count: StepCount)
+  | finish(actor: Name)
+  | kill(actor: Name)
+
+pub type StepCount = Int where it >= 1
 
 pub table Problem | message: Str {
   not_utf8        | "the line isn't UTF-8"
-  unknown_command | "expected join, leave or read"
+  unknown_command | "expected join, leave, read, start, step, finish or kill"
+  bad_control     | "expected start NAME JOB, step NAME [COUNT], finish NAME or kill NAME"
+  bad_job         | "only a join, a leave or a read can be started"
+  bad_count       | "a count of steps is a whole number, 1 or more"
+  already_started | "that name is in use until it's finished or killed"
+  not_started     | "no writer or reader of that name is running"
   bad_name        | "a name has 1 to 200 lower-case letters, digits, hyphens and underscores"
   bad_change      | "expected join USER ROOM or leave USER ROOM"
   bad_file        | "expected files to read, such as room:general user:ann"
@@ -19,28 +33,50 @@ pub ScriptError is Shown {
   fn text(self) -> Text { "line {@line_number}: {@problem.message}" }
 }
 
+// A writer is counted where it starts, and not at its steps.
 pub fn Command.changes_store(self) -> Bool {
   match self {
-    :run(job) => job is :write(_)
+    :run(job) | :start(_, job) => job is :write(_)
+    :step(_, _) | :finish(_) | :kill(_) => false
   }
 }
 
 pub fn parse(source: [u8]) -> List<Command> {
-  var commands = List<Command>(), line_number = 0
+  var commands = List<Command>(), running = Set<Name>(), line_number = 0
   for line in source.split('\n') {
     line_number += 1
     code = line.cut('#').0.trim()
     if code.is_empty() { continue }
     command = parse_command(code) catch problem { fail ScriptError { line_number, problem } }
+    track_names(command, edit running) catch problem { fail ScriptError { line_number, problem } }
     commands.push(command)
   }
 
   commands
 }
 
+fn track_names(command: Command, edit running: Set<Name>) {
+  match command {
+    :start(actor, _) => if not running.add(actor) { fail Problem.already_started }
+    :step(actor, _) => if not running.has(actor) { fail Problem.not_started }
+    :finish(actor) | :kill(actor) => if not running.swap_remove(actor) { fail Problem.not_started }
+    :run(_) => {}
+  }
+}
+
 fn parse_command(line: [u8]) -> Command {
   text = line.utf8() else fail Problem.not_utf8
-  :run(parse_job(text.words().list()))
+  words = text.words().list()
+  match words {
+    ["join" | "leave" | "read", ..] => :run(parse_job(words))
+    ["start", actor, _, ..] => :start(parse_name(actor), parse_job(words[2..]))
+    ["step", actor] => :step(parse_name(actor), 1)
+    ["step", actor, count] => :step(parse_name(actor), parse_count(count))
+    ["finish", actor] => :finish(parse_name(actor))
+    ["kill", actor] => :kill(parse_name(actor))
+    ["start" | "step" | "finish" | "kill", ..] => fail Problem.bad_control
+    else => fail Problem.unknown_command
+  }
 }
 
 fn parse_job(words: [Str]) -> Job {
@@ -48,7 +84,7 @@ fn parse_job(words: [Str]) -> Job {
     ["read"] => fail Problem.bad_file
     ["read", ..] => :read(words[1..].map(word => FileId.parse(word) else fail Problem.bad_file))
     ["join" | "leave", ..] => :write(words.join(" ").split(',').map(part => parse_change(part)))
-    else => fail Problem.unknown_command
+    else => fail Problem.bad_job
   }
 }
 
@@ -60,3 +96,8 @@ fn parse_change(text: Str) -> Change {
 }
 
 fn parse_name(word: Str) -> Name { Name.of(word) else fail Problem.bad_name }
+
+fn parse_count(word: Str) -> StepCount {
+  count = word.to_int() else fail Problem.bad_count
+  StepCount.of(count) else fail Problem.bad_count
+}

@@ -16,13 +16,20 @@ fn problem_in(source: [u8]) -> Problem? {
 }
 
 test problem_in {
-  ""                           => none
-  "enter ann general"          => :unknown_command
-  "join ann"                   => :bad_change
-  "join ann general,"          => :bad_change
-  "join ann general, read a b" => :bad_change
-  "join ann ../general"        => :bad_name
-  "read"                       => :bad_file
-  "read general"               => :bad_file
-  [0xff]                       => :not_utf8
+  ""                                   => none
+  "enter ann general"                  => :unknown_command
+  "join ann"                           => :bad_change
+  "join ann general,"                  => :bad_change
+  "join ann general, read a b"         => :bad_change
+  "join ann ../general"                => :bad_name
+  "read"                               => :bad_file
+  "read general"                       => :bad_file
+  [0xff]                               => :not_utf8
+  "start w"                            => :bad_control
+  "start w kill w"                     => :bad_job
+  "start r read user:a\nstep r 0"      => :bad_count
+  "step r"                             => :not_started
+  "start w join a b\nkill w\nfinish w" => :not_started
+  "start w join a b\nstart w join a c" => :already_started
+  "start w join a b\nkill w\nstart w join a c" => none
 }

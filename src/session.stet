@@ -1,6 +1,7 @@
 // Runs a script's commands against a store, and prints each step that they take.
 import io
 import ./reader { Reader }
+import ./records { Name }
 import ./report
 import ./script { Command, Job }
 import ./store { LockedStore, Store }
@@ -9,21 +10,52 @@ import ./writer { Writer }
 type Actor = writer(Writer) | reader(Reader)
 
 // `locked` is none until the first command that changes the store.
-type Session { store: Store, locked: LockedStore? = none }
+type Session { store: Store, locked: LockedStore? = none, actors: Map<Name, Actor> = Map() }
 
 pub fn run(store: Store, commands: [Command]) {
   var session = Session { store }
   for command in commands { session.perform(command) }
+  session.end()
 }
 
 fn Session.perform(edit self, command: Command) {
   match command {
     :run(job) => {
-      label = if job is :read(_) { "read" } else { "write" }
-      var actor = @start(job)
-      while not actor.is_done() { @step(label, edit actor) }
+      actor = @start(job)
+      @finish(if job is :read(_) { "read" } else { "write" }, actor)
+    }
+    :start(name, job) => @actors[name] = @start(job)
+    :step(name, count) => {
+      var actor = @remove(name)
+      if actor.is_done() { Console.print("{name}: has no steps left") }
+      for _ in 0..count {
+        if actor.is_done() { break }
+        @step(name, edit actor)
+      }
+
+      @actors[name] = actor
+    }
+    :finish(name) => {
+      actor = @remove(name)
+      @finish(name, actor)
+    }
+    :kill(name) => {
+      _ = @remove(name)
+      Console.print("{name}: is killed")
     }
   }
+}
+
+// When the script ends, its unfinished writers die with it, and its reads still get their answers.
+fn Session.end(edit self) {
+  for name in @actors.keys().sorted() {
+    if @actors[name].is_done() { continue }
+    @perform(if @actors[name] is :writer(_) { :kill(name) } else { :finish(name) })
+  }
+}
+
+fn Session.remove(edit self, name: Name) -> Actor {
+  @actors.swap_remove(name) else panic("the parser has checked that the name is running")
 }
 
 fn Session.start(edit self, job: Job) -> Actor {
@@ -43,6 +75,10 @@ fn Actor.is_done(self) -> Bool {
     :writer(writer) => writer.next_file() is none
     :reader(reader) => reader.next_file() is none
   }
+}
+
+fn Session.finish(self, label: Str, take actor: Actor) {
+  while not actor.is_done() { @step(label, edit actor) }
 }
 
 fn Session.step(self, label: Str, edit actor: Actor) {
