@@ -129,3 +129,34 @@ test "at the end of a script, reads finish and writers die" with scenarios {
       """
   })
 }
+
+test "a killed writer is finished if it was placed everywhere, and otherwise undone"
+    with scenarios {
+  (steps, settled, rooms) = each(
+    (1, "undoes t1 in room:general", ""),
+    (2, "finishes t1 in room:general user:ann", "general"),
+    (3, "finishes t1 in user:ann", "general"),
+    (4, "finds nothing to do", "general"),
+  )
+  with_tool(() => {
+    _ = play("start w join ann general\nstep w {steps}\nkill w")
+    expect play("settle\nsettle") == "settle: {settled}\nsettle: finds nothing to do"
+    expect play("read user:ann").ends_with("user:ann = [{rooms}]")
+  })
+}
+
+test "the next run to write settles first, and a run that only reads doesn't" with scenarios {
+  with_tool(() => {
+    _ = play("start w join ann general\nstep w 3")
+    expect play("read room:general user:ann").contains("2 rounds with 1 repair")
+    expect play("join bob lobby").starts_with("settle: finishes t1 in user:ann\nwrite: places t2")
+    expect play("read room:general user:ann").contains("1 round with 0 repairs")
+  })
+}
+
+test "settling leaves a slow writer alone" with scenarios {
+  with_tool(() => {
+    printed = play("start w join ann general\nstep w\nsettle\nfinish w\nread room:general")
+    expect printed.contains("settle: finds nothing to do") and printed.ends_with("= [ann]")
+  })
+}

@@ -11,14 +11,16 @@ pub type Command =
   | step(actor: Name, count: StepCount)
   | finish(actor: Name)
   | kill(actor: Name)
+  | settle
 
 pub type StepCount = Int where it >= 1
 
 pub table Problem | message: Str {
   not_utf8        | "the line isn't UTF-8"
-  unknown_command | "expected join, leave, read, start, step, finish or kill"
+  unknown_command | "expected join, leave, read, start, step, finish, kill or settle"
   bad_control     | "expected start NAME JOB, step NAME [COUNT], finish NAME or kill NAME"
   bad_job         | "only a join, a leave or a read can be started"
+  extra_words     | "that command stands alone on its line"
   bad_count       | "a count of steps is a whole number, 1 or more"
   already_started | "that name is in use until it's finished or killed"
   not_started     | "no writer or reader of that name is running"
@@ -37,6 +39,7 @@ pub ScriptError is Shown {
 pub fn Command.changes_store(self) -> Bool {
   match self {
     :run(job) | :start(_, job) => job is :write(_)
+    :settle => true
     :step(_, _) | :finish(_) | :kill(_) => false
   }
 }
@@ -60,7 +63,7 @@ fn track_names(command: Command, edit running: Set<Name>) {
     :start(actor, _) => if not running.add(actor) { fail Problem.already_started }
     :step(actor, _) => if not running.has(actor) { fail Problem.not_started }
     :finish(actor) | :kill(actor) => if not running.swap_remove(actor) { fail Problem.not_started }
-    :run(_) => {}
+    :run(_) | :settle => {}
   }
 }
 
@@ -74,6 +77,8 @@ fn parse_command(line: [u8]) -> Command {
     ["step", actor, count] => :step(parse_name(actor), parse_count(count))
     ["finish", actor] => :finish(parse_name(actor))
     ["kill", actor] => :kill(parse_name(actor))
+    ["settle"] => :settle
+    ["settle", ..] => fail Problem.extra_words
     ["start" | "step" | "finish" | "kill", ..] => fail Problem.bad_control
     else => fail Problem.unknown_command
   }

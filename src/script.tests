@@ -25,6 +25,7 @@ test problem_in {
   "read"                               => :bad_file
   "read general"                       => :bad_file
   [0xff]                               => :not_utf8
+  "settle w"                           => :extra_words
   "start w"                            => :bad_control
   "start w kill w"                     => :bad_job
   "start r read user:a\nstep r 0"      => :bad_count

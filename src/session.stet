@@ -4,13 +4,18 @@ import ./reader { Reader }
 import ./records { Name }
 import ./report
 import ./script { Command, Job }
+import ./settling
 import ./store { LockedStore, Store }
 import ./writer { Writer }
 
 type Actor = writer(Writer) | reader(Reader)
 
-// `locked` is none until the first command that changes the store.
-type Session { store: Store, locked: LockedStore? = none, actors: Map<Name, Actor> = Map() }
+type Session {
+  store: Store,
+  locked: LockedStore? = none,  // It's none until the first command that changes the store.
+  actors: Map<Name, Actor> = Map(),
+  needs_settling: Bool = false,  // A dead writer may have left versions behind.
+}
 
 pub fn run(store: Store, commands: [Command]) {
   var session = Session { store }
@@ -19,6 +24,13 @@ pub fn run(store: Store, commands: [Command]) {
 }
 
 fn Session.perform(edit self, command: Command) {
+  if command.changes_store() and @locked is none {
+    @locked = @store.lock()
+
+    // Whoever held the lock before is gone, and so are its writers.
+    if not @held().is_settled() and command is not :settle { _ = @settle() }
+  }
+
   match command {
     :run(job) => {
       actor = @start(job)
@@ -40,9 +52,10 @@ fn Session.perform(edit self, command: Command) {
       @finish(name, actor)
     }
     :kill(name) => {
-      _ = @remove(name)
+      if @remove(name) is :writer(_) { @needs_settling = true }
       Console.print("{name}: is killed")
     }
+    :settle => if @settle() == 0 { Console.print("settle: finds nothing to do") }
   }
 }
 
@@ -52,6 +65,25 @@ fn Session.end(edit self) {
     if @actors[name].is_done() { continue }
     @perform(if @actors[name] is :writer(_) { :kill(name) } else { :finish(name) })
   }
+
+  if @locked is not none and not @needs_settling { @held().mark_settled() }
+}
+
+// Settles each unfinished transaction whose writer isn't running, and returns how many there were.
+fn Session.settle(edit self) -> Size {
+  var abandoned = settling.find_unfinished(@store)
+  for _, actor in @actors {
+    if actor is :writer(writer) { abandoned.swap_remove(writer.txn) }
+  }
+
+  for txn in abandoned.keys().sorted() {
+    settlement = settling.settle(@held(), txn, abandoned[txn])
+    verb = if settlement.verdict == :finish { "finishes" } else { "undoes" }
+    Console.print("settle: {verb} t{txn} in {settlement.files.map(file => "{file}").join(" ")}")
+  }
+
+  @needs_settling = false
+  abandoned.size
 }
 
 fn Session.remove(edit self, name: Name) -> Actor {
@@ -61,10 +93,7 @@ fn Session.remove(edit self, name: Name) -> Actor {
 fn Session.start(edit self, job: Job) -> Actor {
   match job {
     :read(files) => :reader(Reader.new(files))
-    :write(changes) => {
-      if @locked is none { @locked = @store.lock() }
-      :writer(Writer.new(@held().begin(), changes))
-    }
+    :write(changes) => :writer(Writer.new(@held().begin(), changes))
   }
 }
 

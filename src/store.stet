@@ -65,7 +65,9 @@ fn load_json<T: Json + Owned>(path: Path) -> T? {
   json.decode_saved<T>(saved) catch e { fail StoreError.unreadable(path.display(), "{e}") }
 }
 
-data Counter { next_txn: Txn }
+// Every transaction below `settled_below` is finished or undone. That spares most runs from
+// searching the whole store for killed writers.
+data Counter { next_txn: Txn, settled_below: Txn = 1 }
 
 Counter is Json { is_saved = true }
 
@@ -93,6 +95,15 @@ pub fn LockedStore.begin(edit self) -> Txn {
   @counter.next_txn += 1
   @save_counter()
   txn
+}
+
+pub fn LockedStore.is_settled(self) -> Bool { @counter.settled_below == @counter.next_txn }
+
+// Records that every transaction so far is finished or undone.
+pub fn LockedStore.mark_settled(edit self) {
+  if @is_settled() { return }
+  @counter.settled_below = @counter.next_txn
+  @save_counter()
 }
 
 fn LockedStore.save_counter(self) { io.save(@store.counter_path(), "{json.encode(@counter)}\n") }
