@@ -160,3 +160,47 @@ test "settling leaves a slow writer alone" with scenarios {
     expect printed.contains("settle: finds nothing to do") and printed.ends_with("= [ann]")
   })
 }
+
+test "a read restarts, with no partial answer, if cleanup removes what it needs" with scenarios {
+  source = """
+    start r read user:ann room:general
+    step r
+    join ann general
+    step r
+    leave ann general, join bob general
+    cleanup
+    cleanup
+    finish r
+    """
+  with_tool(() => {
+    expect play(source).lines().filter(line => not line.starts_with("write:")).join("\n") == """
+      r: round 1 reads user:ann: nothing committed
+      r: round 1 reads room:general: ann@t1
+      cleanup: removes 1 version from room:general
+      cleanup: removes 1 version from user:ann
+      cleanup: finds nothing to do
+      r: round 2 finds general@t1 cleaned out of user:ann, and restarts
+      r: round 1 reads user:ann: general@t2
+      r: round 1 reads room:general: ann@t2 bob@t2
+      r: answers in 1 round with 0 repairs, after 1 restart
+        user:ann = []
+        room:general = [bob]
+      """
+  })
+}
+
+test "cleanup doesn't make a half-committed transaction look half placed" with scenarios {
+  // t1's only mark is in room:general, where t2 then supersedes it.
+  source = """
+    start w join ann general, join ann lobby
+    step w 4
+    kill w
+    leave ann general
+    cleanup
+    settle
+    read room:lobby room:general
+    """
+  with_tool(() => {
+    expect play(source).ends_with("  room:lobby = [ann]\n  room:general = []")
+  })
+}

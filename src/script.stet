@@ -12,12 +12,13 @@ pub type Command =
   | finish(actor: Name)
   | kill(actor: Name)
   | settle
+  | cleanup
 
 pub type StepCount = Int where it >= 1
 
 pub table Problem | message: Str {
   not_utf8        | "the line isn't UTF-8"
-  unknown_command | "expected join, leave, read, start, step, finish, kill or settle"
+  unknown_command | "expected join, leave, read, start, step, finish, kill, settle or cleanup"
   bad_control     | "expected start NAME JOB, step NAME [COUNT], finish NAME or kill NAME"
   bad_job         | "only a join, a leave or a read can be started"
   extra_words     | "that command stands alone on its line"
@@ -39,7 +40,7 @@ pub ScriptError is Shown {
 pub fn Command.changes_store(self) -> Bool {
   match self {
     :run(job) | :start(_, job) => job is :write(_)
-    :settle => true
+    :settle | :cleanup => true
     :step(_, _) | :finish(_) | :kill(_) => false
   }
 }
@@ -63,7 +64,7 @@ fn track_names(command: Command, edit running: Set<Name>) {
     :start(actor, _) => if not running.add(actor) { fail Problem.already_started }
     :step(actor, _) => if not running.has(actor) { fail Problem.not_started }
     :finish(actor) | :kill(actor) => if not running.swap_remove(actor) { fail Problem.not_started }
-    :run(_) | :settle => {}
+    :run(_) | :settle | :cleanup => {}
   }
 }
 
@@ -78,7 +79,8 @@ fn parse_command(line: [u8]) -> Command {
     ["finish", actor] => :finish(parse_name(actor))
     ["kill", actor] => :kill(parse_name(actor))
     ["settle"] => :settle
-    ["settle", ..] => fail Problem.extra_words
+    ["cleanup"] => :cleanup
+    ["settle" | "cleanup", ..] => fail Problem.extra_words
     ["start" | "step" | "finish" | "kill", ..] => fail Problem.bad_control
     else => fail Problem.unknown_command
   }

@@ -1,5 +1,6 @@
 // Runs a script's commands against a store, and prints each step that they take.
 import io
+import ./cleanup
 import ./reader { Reader }
 import ./records { Name }
 import ./report
@@ -56,6 +57,7 @@ fn Session.perform(edit self, command: Command) {
       Console.print("{name}: is killed")
     }
     :settle => if @settle() == 0 { Console.print("settle: finds nothing to do") }
+    :cleanup => clean_up(@held())
   }
 }
 
@@ -114,6 +116,14 @@ fn Session.step(self, label: Str, edit actor: Actor) {
   match edit actor {
     :writer(writer) => step_writer(@held(), label, edit writer)
     :reader(reader) => step_reader(@store, label, edit reader)
+  }
+}
+
+fn clean_up(locked: LockedStore) {
+  removed = cleanup.run(locked)
+  if removed.is_empty() { Console.print("cleanup: finds nothing to do") }
+  for file, count in removed {
+    Console.print("cleanup: removes {count.with_noun("version", "versions")} from {file}")
   }
 }
 

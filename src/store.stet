@@ -108,10 +108,14 @@ pub fn LockedStore.mark_settled(edit self) {
 
 fn LockedStore.save_counter(self) { io.save(@store.counter_path(), "{json.encode(@counter)}\n") }
 
-// Changes one file. The change is durable when this returns.
+// The file is durable when this returns, so files reach the disk in the order that they're saved.
+pub fn LockedStore.save(self, file: FileId, partition: Partition) {
+  io.save(@store.path(file), "{json.encode(partition)}\n")
+}
+
 pub fn LockedStore.update<R, E>(self, file: FileId, change: fn(edit Partition) -> R fails E) -> R {
   var partition = @store.load(file)
   outcome = change(edit partition)
-  io.save(@store.path(file), "{json.encode(partition)}\n")
+  @save(file, partition)
   outcome
 }

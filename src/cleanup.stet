@@ -1,0 +1,57 @@
+// Removes superseded versions. Readers leave no trace in the store, so cleanup can't spare one that
+// a read is about to fetch, and that read restarts.
+import ./partition { Batch, Partition }
+import ./records { FileId, Name, Txn }
+import ./settling
+import ./store { LockedStore }
+
+// Returns how many versions it removed from each file that had any to remove.
+pub fn run(locked: LockedStore) -> Map<FileId, Int> {
+  unfinished = Set.of(settling.find_unfinished(locked.store).keys())
+  var removed = Map<FileId, Int>()
+  for file in locked.store.files() {
+    partition = locked.store.load(file)
+    kept = cleaned(partition, unfinished)
+    count = count_versions(partition) - count_versions(kept)
+    if count == 0 { continue }
+    locked.save(file, kept)
+    removed[file] = count
+  }
+
+  removed
+}
+
+fn count_versions(partition: Partition) -> Int {
+  partition.batches.map((_, batch) => batch.values.size).sum()
+}
+
+// A transaction that's unfinished anywhere keeps all of its versions. If one were gone, settling
+// would conclude that it had never been placed, and undo a write that readers have seen.
+fn cleaned(partition: Partition, unfinished: Set<Txn>) -> Partition {
+  // A version only goes if it's committed, its transaction is finished, and a newer one is
+  // committed.
+  claim every txn, batch in partition.batches {
+    every name, is_member in batch.values {
+      result.value_at(name, txn) == is_member
+        or (batch.is_committed and not unfinished.has(txn) and partition.has_newer(name, txn))
+    }
+  }
+
+  // What stays is as it was.
+  claim every txn, kept in result.batches {
+    partition.batches.get(txn) is some(batch)
+      and kept.is_committed == batch.is_committed
+      and kept.siblings == batch.siblings
+      and every name, is_member in kept.values { batch.values.get(name) == is_member }
+  }
+
+  latest = partition.latest()
+  var kept = Partition.new()
+  for txn, batch in partition.batches {
+    is_finished = batch.is_committed and not unfinished.has(txn)
+    values = batch.values.filter((name, _) => not is_finished or latest[name].txn == txn)
+    if not values.is_empty() { kept.batches[txn] = Batch { ..batch, values } }
+  }
+
+  kept
+}
