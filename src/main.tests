@@ -204,3 +204,14 @@ test "cleanup doesn't make a half-committed transaction look half placed" with s
     expect play(source).ends_with("  room:lobby = [ann]\n  room:general = []")
   })
 }
+
+test "a dump shows every version with its siblings" with scenarios {
+  with_tool(() => {
+    _ = play("join ann den\nstart w leave ann den\nstep w")
+    expect play("dump") == """
+      room:den t1 committed +ann (siblings: room:den/ann user:ann/den)
+      room:den t2 placed -ann (siblings: room:den/ann user:ann/den)
+      user:ann t1 committed +den (siblings: room:den/ann user:ann/den)
+      """
+  })
+}

@@ -1,5 +1,5 @@
-// The words in which a read's rounds, repairs and answer are printed.
-import ./partition { Version }
+// The words in which reads and files are printed.
+import ./partition { Partition, Version }
 import ./reader { Fetch, Progress, Reader }
 import ./records { FileId, Name }
 import ./view { View }
@@ -36,4 +36,15 @@ pub fn answer_lines(requested: Set<FileId>, answer: View) -> List<Text> {
   }
 
   names.map((file, listed) => "{file} = [{listed.sorted().join(", ")}]")
+}
+
+// Returns a line for each transaction that has versions in a file, oldest first.
+pub fn dump_lines(file: FileId, partition: Partition) -> List<Text> {
+  partition.batches.keys().sorted().map(txn => {
+    batch = partition.batches[txn]
+    stage = if batch.is_committed { "committed" } else { "placed" }
+    values = batch.values.map((name, is_member) => if is_member { "+{name}" } else { "-{name}" })
+    siblings = batch.siblings.map(sibling => "{sibling}")
+    "{file} t{txn} {stage} {values.join(" ")} (siblings: {siblings.join(" ")})"
+  })
 }

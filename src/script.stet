@@ -13,12 +13,13 @@ pub type Command =
   | kill(actor: Name)
   | settle
   | cleanup
+  | dump
 
 pub type StepCount = Int where it >= 1
 
 pub table Problem | message: Str {
   not_utf8        | "the line isn't UTF-8"
-  unknown_command | "expected join, leave, read, start, step, finish, kill, settle or cleanup"
+  unknown_command | "expected join, leave, read, start, step, finish, kill, settle, cleanup or dump"
   bad_control     | "expected start NAME JOB, step NAME [COUNT], finish NAME or kill NAME"
   bad_job         | "only a join, a leave or a read can be started"
   extra_words     | "that command stands alone on its line"
@@ -41,7 +42,7 @@ pub fn Command.changes_store(self) -> Bool {
   match self {
     :run(job) | :start(_, job) => job is :write(_)
     :settle | :cleanup => true
-    :step(_, _) | :finish(_) | :kill(_) => false
+    :step(_, _) | :finish(_) | :kill(_) | :dump => false
   }
 }
 
@@ -64,7 +65,7 @@ fn track_names(command: Command, edit running: Set<Name>) {
     :start(actor, _) => if not running.add(actor) { fail Problem.already_started }
     :step(actor, _) => if not running.has(actor) { fail Problem.not_started }
     :finish(actor) | :kill(actor) => if not running.swap_remove(actor) { fail Problem.not_started }
-    :run(_) | :settle | :cleanup => {}
+    :run(_) | :settle | :cleanup | :dump => {}
   }
 }
 
@@ -80,7 +81,8 @@ fn parse_command(line: [u8]) -> Command {
     ["kill", actor] => :kill(parse_name(actor))
     ["settle"] => :settle
     ["cleanup"] => :cleanup
-    ["settle" | "cleanup", ..] => fail Problem.extra_words
+    ["dump"] => :dump
+    ["settle" | "cleanup" | "dump", ..] => fail Problem.extra_words
     ["start" | "step" | "finish" | "kill", ..] => fail Problem.bad_control
     else => fail Problem.unknown_command
   }

@@ -58,6 +58,9 @@ fn Session.perform(edit self, command: Command) {
     }
     :settle => if @settle() == 0 { Console.print("settle: finds nothing to do") }
     :cleanup => clean_up(@held())
+    :dump => for file in @store.files() {
+      for line in report.dump_lines(file, @store.load(file)) { Console.print(line) }
+    }
   }
 }
 
