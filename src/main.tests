@@ -1,5 +1,6 @@
 // These tests run the real main on a simulated machine.
 import server/scenarios { CommandResult, remove_file, run_command, write_file }
+import ./model { Model }
 
 fn with_tool(scene: fn()) { scenarios.run(main, autostart: false, scene) }
 
@@ -213,5 +214,26 @@ test "a dump shows every version with its siblings" with scenarios {
       room:den t2 placed -ann (siblings: room:den/ann user:ann/den)
       user:ann t1 committed +den (siblings: room:den/ann user:ann/den)
       """
+  })
+}
+
+// Plays a model's script, compares every read's summary and answer, and returns all the output.
+fn play_against(model: Model) -> Text {
+  printed = play((["settle"] + model.script).join("\n"))  // The first line creates the store.
+  answers = printed.lines().filter(line => line.contains(" answers ") or line.starts_with("  "))
+  expect answers.join("\n") == model.answers.join("\n")
+  printed
+}
+
+test "random scripts get the model's answers" (seed: u64) with scenarios {
+  with_tool(() => { _ = play_against(Model.new(seed, 150)) })
+}
+
+test "a long script gets the model's answers, and reaches every kind of event" with scenarios {
+  with_tool(() => {
+    printed = play_against(Model.new(1, 1500))
+    for event in ["round 2 repairs", "and restarts", "settle: finishes", "settle: undoes"] {
+      expect printed.contains(event)
+    }
   })
 }
