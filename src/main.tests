@@ -1,5 +1,7 @@
 // These tests run the real main on a simulated machine.
-import server/scenarios { CommandResult, remove_file, run_command, write_file }
+import sim
+import tasks
+import server/scenarios { CommandResult, power_loss, remove_file, run_command, write_file }
 import ./model { Model }
 
 fn with_tool(scene: fn()) { scenarios.run(main, autostart: false, scene) }
@@ -235,5 +237,107 @@ test "a long script gets the model's answers, and reaches every kind of event" w
     for event in ["round 2 repairs", "and restarts", "settle: finishes", "settle: undoes"] {
       expect printed.contains(event)
     }
+  })
+}
+
+// From here on it's whole processes that overlap and die. Ann is always in exactly one room.
+const move_to_hall = "leave ann den, join ann hall"
+const move_to_den = "leave ann hall, join ann den"
+
+fn answer_in(printed: Str) -> Text {
+  printed.lines().filter(line => line.starts_with("  ")).join("").trim()
+}
+
+// Returns Ann's room, and fails the test unless all three files agree on it.
+fn find_ann() -> Text {
+  answer = answer_in(play("read room:hall user:ann room:den"))
+  if answer == "room:hall = []  user:ann = [den]  room:den = [ann]" { return "den" }
+  expect answer == "room:hall = [ann]  user:ann = [hall]  room:den = []"
+  "hall"
+}
+
+test "a read doesn't wait for a process that is stuck at any point" with scenarios {
+  operation = each(1..=200)
+  with_tool(() => {
+    _ = play(move_to_den)
+    (_, waited) = sim.pause_at_file_operation(
+      operation,
+      1h,
+      () => play(move_to_hall),
+      _ => {
+        began = Clock.monotonic()
+        _ = find_ann()
+        Clock.monotonic() - began
+      },
+    )
+
+    if waited is some(time) { expect time < 1s }
+    if operation == 1 { expect waited is not none }
+    if operation == 200 { expect waited is none }  // So no operation was left out.
+  })
+}
+
+test "a read is whole if another process writes and cleans up at any point in it" with scenarios {
+  operation = each(1..=40)
+  with_tool(() => {
+    _ = play("{move_to_den}\nstart w {move_to_hall}\nstep w 4")
+    (_, other) = sim.pause_at_file_operation(
+      operation,
+      1h,
+      () => find_ann(),
+      _ => play("{move_to_den}\ncleanup"),
+    )
+    if operation == 40 { expect other is none }
+  })
+}
+
+test "processes that write at once lose nothing, while others read" with scenarios {
+  scripts: List<Text> = ["join bob yard", "join cy yard\n{move_to_hall}\ncleanup", "join di yard"]
+  with_tool(() => {
+    _ = play(move_to_den)
+    _ = simulate(only: [], () => tasks.map_index(5, i => {
+      if i < scripts.size { play(scripts[i]) } else { find_ann() }
+    }))
+
+    expect answer_in(play("read room:yard")) == "room:yard = [bob, cy, di]"
+    expect find_ann() == "hall"
+  })
+}
+
+test "whatever fails, a write takes effect everywhere or nowhere" with scenarios {
+  with_tool(() => {
+    _ = play(move_to_den)
+    outcome = simulate(() => run_command("chat", input: move_to_hall))
+    seen = find_ann()
+    if outcome.exit_code == 0 or outcome.stdout.contains("is done") { expect seen == "hall" }
+
+    if each(false, true) { power_loss() }
+    _ = play("settle")
+    settled = find_ann()
+    if seen == "hall" { expect settled == "hall" }
+
+    power_loss()
+    expect find_ann() == settled and not play("dump").contains("placed")
+  })
+}
+
+test "whatever fails in settling and cleanup, the next attempt has the same outcome"
+    with scenarios {
+  (steps, room) = each((2, "den"), (3, "hall"), (4, "hall"))
+  with_tool(() => {
+    _ = play("{move_to_den}\nstart w {move_to_hall}\nstep w {steps}")
+    _ = simulate(() => run_command("chat", input: "settle\ncleanup"))
+    _ = find_ann()
+    _ = play("cleanup")
+    expect find_ann() == room and not play("dump").contains("placed")
+  })
+}
+
+test "whatever fails while a store is created, the next run can use it" with scenarios {
+  with_tool(() => {
+    _ = simulate(() => run_command("chat", input: move_to_hall))
+    _ = play(move_to_den)
+    power_loss()
+    expect find_ann() == "den"
   })
 }
