@@ -20,3 +20,25 @@
    or nowhere.
 5. Once my join or leave is done, only a later change to that same membership can take it away.
    Another writer, cleanup, a crash or a power cut can't.
+
+## Other rules
+- A name has 1 to 200 lower-case ASCII letters, digits, hyphens and underscores, since it becomes a
+  file's name.
+- Rooms and users needn't be created, and one that was never written reads as empty. Joining twice,
+  or leaving a room that one isn't in, is an ordinary write.
+- A transaction gets its number when it starts. Of two changes to one membership, the higher number
+  wins, whichever commits first. Within a transaction, the last change wins.
+- A writer visits files in the order that its changes name them, with each room before its user. A
+  read's first round goes in the order requested.
+- A repair is one record fetched in round 2. A read's summary counts the rounds and repairs of the
+  attempt that answered. Restarts have no limit, and each means that a newer write has committed.
+- A script is checked whole before any of it runs. When it ends, its unfinished reads are finished
+  and its unfinished writers are killed.
+- A writer that a script kills stays unsettled until a `settle` line, or the next run that changes
+  the store.
+- A run that fails or dies in the middle of a write may still have that write finished by settling.
+- A script waits for other writing processes at its first write, `settle` or `cleanup`, and keeps
+  them out until it ends. Such a script creates the store if it's missing. Any other script never
+  waits, and fails if there's no store.
+- Cleanup keeps the newest version of each record for good, even a leave, and every version of a
+  transaction that is unfinished in any file.
