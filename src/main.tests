@@ -67,6 +67,20 @@ test "a read gives no answer if one side's file was deleted" with scenarios {
   })
 }
 
+test "settling reports damage, and doesn't undo a committed transaction" with scenarios {
+  with_tool(() => {
+    _ = play("start w join ann den, join bob den\nstep w 4")
+    write_file("chat/users/bob.json", "\{")
+    expect run_command("chat -e settle")
+      == failure(1, "the store is damaged: chat/users/bob.json: must be JSON, but ends too soon")
+
+    remove_file("chat/users/bob.json")
+    expect run_command("chat -e settle")
+      == failure(1, "the store is damaged: t1 is committed in one file and missing from another")
+    expect play("read room:den user:ann").ends_with("user:ann = [den]")
+  })
+}
+
 test "a read repairs a transaction that is half committed" with scenarios {
   source = """
     start w join ann general
