@@ -1,8 +1,10 @@
 // These tests run the real main on a simulated machine.
+import random
 import sim
 import tasks
 import server/scenarios { CommandResult, power_loss, remove_file, run_command, write_file }
-import ./model { Model }
+import ./model { Event, Model }
+import ./random_scripts
 
 fn with_tool(scene: fn()) { scenarios.run(main, autostart: false, scene) }
 
@@ -233,24 +235,29 @@ test "a dump shows every version with its siblings" with scenarios {
   })
 }
 
-// Plays a model's script, compares every read's summary and answer, and returns all the output.
-fn play_against(model: Model) -> Text {
-  printed = play((["settle"] + model.script).join("\n"))  // The first line creates the store.
-  answers = printed.lines().filter(line => line.contains(" answers ") or line.starts_with("  "))
-  expect answers.join("\n") == model.answers.join("\n")
+// Plays a random script, and has the model check every line of its output, which it returns.
+fn play_random(edit model: Model, seed: u64, length: Int) -> Text {
+  var rng = random.new(seed)
+  script = ["settle"] + random_scripts.generate(edit rng, length)  // `settle` creates the store.
+  printed = play(script.join("\n"))
+  model.check_run(script, printed)
   printed
 }
 
 test "random scripts get the model's answers" (seed: u64) with scenarios {
-  with_tool(() => { _ = play_against(Model.new(seed, 150)) })
+  var model = Model.new()
+  with_tool(() => { _ = play_random(edit model, seed, 150) })
 }
 
 test "a long script gets the model's answers, and reaches every kind of event" with scenarios {
+  var model = Model.new()
   with_tool(() => {
-    printed = play_against(Model.new(1, 1500))
+    printed = play_random(edit model, 1, 1500)
     for event in ["round 2 repairs", "and restarts", "settle: finishes", "settle: undoes"] {
       expect printed.contains(event)
     }
+
+    expect Event.all.filter(event => not model.events.has(event)) == []
   })
 }
 

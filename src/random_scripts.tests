@@ -1,0 +1,58 @@
+// Writes random scripts. There are only four memberships, so that most transactions overlap.
+import random
+
+const users: List<Text> = ["ann", "bob"]
+const rooms: List<Text> = ["den", "hall"]
+const files: List<Text> = ["user:ann", "user:bob", "room:den", "room:hall"]
+
+pub fn generate(edit rng: random.Rng, length: Int) -> List<Text> {
+  var running = Set<Text>(), script = List<Text>()
+  for _ in 0..length { script.push(any_line(edit rng, edit running)) }
+  script
+}
+
+fn any_line(edit rng: random.Rng, edit running: Set<Text>) -> Text {
+  match rng.below(40) {
+    0..=3 => any_write(edit rng)
+    4 => any_read(edit rng)
+    5..=6 => "settle"
+    7..=10 => "cleanup"
+    11 => "dump"
+    12..=22 => writer_line(edit rng, edit running)
+    else => reader_line(edit rng, edit running)
+  }
+}
+
+fn writer_line(edit rng: random.Rng, edit running: Set<Text>) -> Text {
+  name = "w{rng.below(3)}"
+  if running.add(name) { return "start {name} {any_write(edit rng)}" }
+  if rng.below(5) < 3 { return "step {name} {1 + rng.below(4)}" }
+  running.swap_remove(name)
+  if rng.below(3) == 0 { "finish {name}" } else { "kill {name}" }
+}
+
+// Readers mostly go one file at a time, in both rounds, so anything can come between two repairs.
+fn reader_line(edit rng: random.Rng, edit running: Set<Text>) -> Text {
+  name = "r{rng.below(3)}"
+  if running.add(name) { return "start {name} {any_read(edit rng)}" }
+  if rng.below(10) > 0 { return "step {name}" }
+  running.swap_remove(name)
+  if rng.below(5) == 0 { "kill {name}" } else { "finish {name}" }
+}
+
+fn any_write(edit rng: random.Rng) -> Text {
+  var changes = List<Text>()
+  for _ in 0..=rng.below(3) {
+    verb = if rng.below(2) == 0 { "join" } else { "leave" }
+    changes.push("{verb} {users[rng.below(2)]} {rooms[rng.below(2)]}")
+  }
+
+  changes.join(", ")
+}
+
+fn any_read(edit rng: random.Rng) -> Text {
+  var requested = copy files
+  rng.shuffle(edit requested)
+  requested.truncate(2 + rng.below(3))
+  "read {requested.join(" ")}"
+}
