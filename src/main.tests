@@ -235,29 +235,41 @@ test "a dump shows every version with its siblings" with scenarios {
   })
 }
 
-// Plays a random script, and has the model check every line of its output, which it returns.
-fn play_random(edit model: Model, seed: u64, length: Int) -> Text {
-  var rng = random.new(seed)
-  script = ["settle"] + random_scripts.generate(edit rng, length)  // `settle` creates the store.
-  printed = play(script.join("\n"))
-  model.check_run(script, printed)
-  printed
+// Plays random scripts on one store, and has the model check every line that they print.
+fn play_random(seed: u64, runs: Int, lines: Int) -> Model {
+  var rng = random.new(seed), model = Model.new()
+  _ = play("settle")  // This creates the store.
+  for _ in 0..runs {
+    script = random_scripts.generate(edit rng, lines)
+    model.check_run(script, play(script.join("\n")))
+    if rng.below(4) == 0 { power_loss() }
+  }
+
+  model
 }
 
 test "random scripts get the model's answers" (seed: u64) with scenarios {
-  var model = Model.new()
-  with_tool(() => { _ = play_random(edit model, seed, 150) })
+  with_tool(() => { _ = play_random(seed, runs: 1, lines: 150) })
 }
 
-test "a long script gets the model's answers, and reaches every kind of event" with scenarios {
-  var model = Model.new()
-  with_tool(() => {
-    printed = play_random(edit model, 1, 1500)
-    for event in ["round 2 repairs", "and restarts", "settle: finishes", "settle: undoes"] {
-      expect printed.contains(event)
-    }
+test "random scripts get the model's answers after earlier runs' killed writers" (seed: u64)
+    with scenarios {
+  with_tool(() => { _ = play_random(seed, runs: 6, lines: 20) })
+}
 
-    expect Event.all.filter(event => not model.events.has(event)) == []
+test "a long script gets the model's answers, through repairs, restarts and settling"
+    with scenarios {
+  with_tool(() => {
+    events = play_random(1, runs: 1, lines: 1500).events
+    expect events.has_all(Set.of([:restart_after_repair, :same_run_finishes, :same_run_undoes]))
+  })
+}
+
+test "a long series of runs gets the model's answers, and reaches every kind of event"
+    with scenarios {
+  with_tool(() => {
+    events = play_random(1, runs: 30, lines: 100).events
+    expect Event.all.filter(event => not events.has(event)) == []
   })
 }
 

@@ -31,30 +31,42 @@ pub type Event =
   | cleanup_between_repairs
   | restart_after_repair
   | second_restart
+  | same_run_finishes
+  | same_run_undoes
+  | later_run_repairs
+  | later_run_finishes
+  | later_run_undoes
 
 pub type Model {
   pub readonly events: Set<Event> = Set(),
   transactions: List<Transaction> = [],
   actors: Map<Text, Actor> = Map(),
+  has_settled: Bool = false,   // In this run.
   unchecked: List<Text> = [],  // The rest of the output, with the next line last.
 }
 
 pub fn Model.new() -> Model { Model {} }
 
+// Follows one run of the program, on the store that earlier runs have left.
 pub fn Model.check_run(edit self, script: [Text], printed: Str) {
   @unchecked = printed.lines().reversed().map(line => "{line}")
+  @has_settled = false
   for line in script { @follow(line.words().list()) }
   for name in @actors.keys().sorted() {
     if @is_done(name) { continue }
     if @actors[name] is :writer(_) { @kill(name) } else { @finish(name) }
   }
 
+  @actors.clear()
   expect @unchecked.is_empty()
 }
 
 fn Model.prints(edit self, line: Str) { expect (@unchecked.pop() else "no more output") == line }
 
 fn Model.follow(edit self, words: [Str]) {
+  // A run settles what earlier ones left behind just before it first changes anything.
+  if not @has_settled and words.any(word => word is "join" | "leave" | "cleanup") { _ = @settle() }
+
   match words {
     ["start", name, ..] => @start(name, words[2..])
     ["step", name] => @step_many(name, 1)
@@ -163,9 +175,18 @@ fn Model.settle(edit self) -> Int {
     @transactions[at].steps = if finishes { 2 * txn.files.size } else { 0 }
     @prints("settle: {verb} t{at + 1} in {placed.join(" ")}")
     count += 1
+    @events.add(settling_event(@has_settled, finishes))
   }
 
+  @has_settled = true
   count
+}
+
+table settling_event(is_same_run: Bool, finishes: Bool) -> Event {
+  true  | true  => :same_run_finishes
+  true  | false => :same_run_undoes
+  false | true  => :later_run_finishes
+  false | false => :later_run_undoes
 }
 
 fn Model.clean_up(edit self) {
@@ -251,6 +272,7 @@ fn Model.repair(edit self, name: Str, take reading: Read) -> Read {
   expect line == "{name}: round 2 repairs {file}: {needed.map(version).sorted().join(" ")}"
   for cell, at in needed { reading.seen[cell] = at }
   reading.repairs += needed.size
+  if not @has_settled { @events.add(:later_run_repairs) }
   reading
 }
 

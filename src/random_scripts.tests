@@ -5,9 +5,20 @@ const users: List<Text> = ["ann", "bob"]
 const rooms: List<Text> = ["den", "hall"]
 const files: List<Text> = ["user:ann", "user:bob", "room:den", "room:hall"]
 
+// These lines restart nearly any read that still has a repair to make.
+const supersede_everything: List<Text> = [
+  "join ann den, leave ann hall, leave bob den, join bob hall",
+  "cleanup",
+]
+
 pub fn generate(edit rng: random.Rng, length: Int) -> List<Text> {
-  var running = Set<Text>(), script = List<Text>()
-  for _ in 0..length { script.push(any_line(edit rng, edit running)) }
+  // The first read meets what earlier runs left behind, before anything has settled it.
+  var running = Set<Text>(), script: List<Text> = [any_read(edit rng)]
+  while script.size < length {
+    if rng.below(10) == 0 { script.extend(supersede_everything) }
+    script.push(any_line(edit rng, edit running))
+  }
+
   script
 }
 
