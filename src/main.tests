@@ -2,7 +2,9 @@
 import random
 import sim
 import tasks
-import server/scenarios { CommandResult, power_loss, remove_file, run_command, write_file }
+import server/scenarios {
+  CommandResult, power_loss, read_file, remove_file, run_command, write_file,
+}
 import ./model { Event, Model }
 import ./random_scripts
 
@@ -66,6 +68,37 @@ test "a read gives no answer if one side's file was deleted" with scenarios {
     expect outcome.exit_code == 1 and not outcome.stdout.contains("=")
     expect outcome.stderr
       == "membership: the store is damaged: user:ann/general has lost its version t1\n"
+  })
+}
+
+fn contents(path: Str) -> Text { read_file(path) else panic("no such file") }
+
+fn tamper(path: Str, from: Str, to: Str) {
+  expect contents(path).contains(from)
+  write_file(path, contents(path).replace(from, to))
+}
+
+test "a read gives no answer if one side's value was changed" with scenarios {
+  steps = each(3, 4)  // The changed value is fetched in round 2, or seen in round 1.
+  with_tool(() => {
+    _ = play("start w join ann den\nstep w {steps}")
+    tamper("chat/users/ann.json", `"den":true`, `"den":false`)
+    outcome = run_command("chat", input: "read room:den user:ann")
+    expect outcome.exit_code == 1 and not outcome.stdout.contains("=")
+    expect outcome.stderr
+      == "membership: the store is damaged: room:den/ann and user:ann/den disagree\n"
+  })
+}
+
+test "a read gives no answer if a list has lost the side that is behind" with scenarios {
+  earlier = each("", "leave ann den")
+  with_tool(() => {
+    _ = play("{earlier}\nstart w join ann den\nstep w 3")
+    tamper("chat/rooms/den.json", `,"user:ann/den"`, "")
+    outcome = run_command("chat", input: "read room:den user:ann")
+    expect outcome.exit_code == 1 and not outcome.stdout.contains("=")
+    expect outcome.stderr
+      == "membership: the store is damaged: room:den/ann and user:ann/den disagree\n"
   })
 }
 

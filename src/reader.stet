@@ -37,6 +37,15 @@ pub LostVersion is Shown {
   }
 }
 
+// The two sides of a membership still differ after round 2, which no writer can have caused.
+pub data Disagreement { record: Record }
+
+pub Disagreement is Shown {
+  fn text(self) -> Text {
+    "the store is damaged: {@record} and {@record.mirror()} disagree"
+  }
+}
+
 pub fn Reader.new(files: [FileId]) -> Reader { Reader { requested: Set.of(files) } }
 
 // Returns the file that the next step needs, or none if the read is over.
@@ -47,10 +56,10 @@ pub fn Reader.next_file(self) -> FileId? {
 
 // This is the only way to get at what the read has found.
 pub fn Reader.answer(self) -> View? {
-  claim (result is none) == (@next_file() is not none)
+  claim (succeeds and result is none) == (@next_file() is not none)
 
   // Whoever sees a write sees that version, or a newer one, of each sibling that they requested.
-  claim if result is some(answer) {
+  claim if succeeds and result is some(answer) {
     every _, seen in answer.versions {
       answer.siblings.get(seen.txn) is some(siblings) and every sibling in siblings {
         if @requested.has(sibling.file) {
@@ -60,16 +69,12 @@ pub fn Reader.answer(self) -> View? {
     }
   }
 
-  // Writers always list a record's mirror, so both sides of a membership come from one transaction.
-  claim if result is some(answer) and answer.lists_mirrors() {
-    every record, seen in answer.versions {
-      if @requested.has(record.file) and @requested.has(record.mirror().file) {
-        answer.versions.get(record.mirror()) is some(other) and other.txn == seen.txn
-      }
-    }
-  }
+  // Whatever the files hold, no answer has a room and a user that disagree.
+  claim if succeeds and result is some(answer) { answer.sides_agree(@requested) }
 
-  if @next_file() is none { @view } else { none }
+  if @next_file() is not none { return none }
+  if @view.find_disagreement(@requested) is some(record) { fail Disagreement { record } }
+  @view
 }
 
 // Takes one step, given the present contents of `next_file()`.

@@ -12,13 +12,6 @@ pub spec fn View.knows_siblings(self) -> Bool {
   every _, version in @versions { @siblings.has(version.txn) }
 }
 
-// Every version's list of siblings names the other side of its membership.
-pub spec fn View.lists_mirrors(self) -> Bool {
-  every record, version in @versions {
-    @siblings.get(version.txn) is some(siblings) and siblings.has(record.mirror())
-  }
-}
-
 // Every requested sibling of a transaction in the view is at that version or a newer one, or will
 // be once `gaps` are filled.
 pub spec fn View.is_whole_but_for(self, gaps: Gaps, requested: Set<FileId>) -> Bool {
@@ -35,6 +28,13 @@ pub spec fn View.is_whole_but_for(self, gaps: Gaps, requested: Set<FileId>) -> B
 pub spec fn View.needs(self, gaps: Gaps) -> Bool {
   every record, txn in gaps {
     @siblings.has(txn) and if @versions.get(record) is some(version) { version.txn < txn }
+  }
+}
+
+// Where both sides of a membership were requested, they have the same version and the same value.
+pub spec fn View.sides_agree(self, requested: Set<FileId>) -> Bool {
+  every record, version in @versions {
+    if requested.has(record.mirror().file) { @versions.get(record.mirror()) == version }
   }
 }
 
@@ -89,4 +89,16 @@ fn View.add_gaps(self, edit gaps: Gaps, txn: Txn, siblings: [Record], requested:
 fn View.is_behind(self, record: Record, txn: Txn) -> Bool {
   version = @versions.get(record) else return true
   version.txn < txn
+}
+
+// Returns a record whose other side was requested, and doesn't say the same.
+pub fn View.find_disagreement(self, requested: Set<FileId>) -> Record? {
+  claim (result is none) == @sides_agree(requested)
+
+  for record, version in @versions {
+    mirror = record.mirror()
+    if requested.has(mirror.file) and @versions.get(mirror) != version { return record }
+  }
+
+  none
 }
