@@ -7,10 +7,10 @@ import ./store { LockedStore }
 
 // Returns how many versions it removed from each file that had any to remove.
 pub fn run(locked: LockedStore) -> Map<FileId, Int> {
-  unfinished = Set.of(settling.find_unfinished(locked.store).keys())
+  unfinished = Set.of(settling.find_unfinished(locked).keys())
   var removed = Map<FileId, Int>()
   for file in locked.store.files() {
-    partition = locked.store.load(file)
+    partition = locked.load(file)
     kept = cleaned(partition, unfinished)
     count = count_versions(partition) - count_versions(kept)
     if count == 0 { continue }

@@ -102,6 +102,30 @@ test "a read gives no answer if a list has lost the side that is behind" with sc
   })
 }
 
+// Leaves counter.json as it was two transactions ago, so that it offers t2 again.
+fn restore_an_old_counter() {
+  _ = play("join ann den")
+  counter = contents("chat/counter.json")
+  _ = play("join bob den\nleave cy hall")
+  write_file("chat/counter.json", counter)
+}
+
+test "a write that an old counter would hide is refused, until the counter is mended"
+    with scenarios {
+  with_tool(() => {
+    restore_an_old_counter()
+    before = play("dump")
+    for _ in 0..3 {
+      expect run_command("chat", input: "join cy hall")
+        == failure(1, "the store is damaged: room:hall has t3, which counter.json hasn't reached")
+    }
+
+    expect play("dump") == before
+    tamper("chat/counter.json", `"next_txn":2`, `"next_txn":4`)
+    expect play("join cy hall\nread room:hall").ends_with("room:hall = [cy]")
+  })
+}
+
 test "settling reports damage, and doesn't undo a committed transaction" with scenarios {
   with_tool(() => {
     _ = play("start w join ann den, join bob den\nstep w 4")

@@ -24,6 +24,10 @@ pub spec fn Partition.has_committed(self, name: Name, txn: Txn) -> Bool {
   @batches.get(txn) is some(batch) and batch.is_committed and batch.values.has(name)
 }
 
+pub spec fn Partition.is_all_before(self, limit: Txn) -> Bool {
+  every txn, _ in @batches { txn < limit }
+}
+
 // Returns true if a committed version of the record has superseded the one that `txn` wrote.
 pub fn Partition.has_newer(self, name: Name, txn: Txn) -> Bool {
   @batches.any((other, batch) => other > txn and batch.is_committed and batch.values.has(name))

@@ -7,7 +7,7 @@ import ./report
 import ./script { Command, Job }
 import ./settling
 import ./store { LockedStore, Store }
-import ./writer { Writer }
+import ./writer { Writer, affected_files }
 
 type Actor = writer(Writer) | reader(Reader)
 
@@ -76,7 +76,7 @@ fn Session.end(edit self) {
 
 // Settles each unfinished transaction whose writer isn't running, and returns how many there were.
 fn Session.settle(edit self) -> Size {
-  var abandoned = settling.find_unfinished(@store)
+  var abandoned = settling.find_unfinished(@held())
   for _, actor in @actors {
     if actor is :writer(writer) { abandoned.swap_remove(writer.txn) }
   }
@@ -98,7 +98,7 @@ fn Session.remove(edit self, name: Name) -> Actor {
 fn Session.start(edit self, job: Job) -> Actor {
   match job {
     :read(files) => :reader(Reader.new(files))
-    :write(changes) => :writer(Writer.new(@held().begin(), changes))
+    :write(changes) => :writer(Writer.new(@held().begin(affected_files(changes)), changes))
   }
 }
 

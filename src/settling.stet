@@ -4,7 +4,7 @@
 // the next attempt reaches the same verdict.
 import ./partition { Partition }
 import ./records { FileId, Txn }
-import ./store { LockedStore, Store }
+import ./store { LockedStore }
 
 // How far a transaction has got in one file.
 type Stage = absent | placed | committed
@@ -23,10 +23,10 @@ pub Unsettleable is Shown {
 }
 
 // Returns each transaction that has an uncommitted version, with all the files that it affects.
-pub fn find_unfinished(store: Store) -> Map<Txn, Set<FileId>> {
+pub fn find_unfinished(locked: LockedStore) -> Map<Txn, Set<FileId>> {
   var unfinished = Map<Txn, Set<FileId>>()
-  for file in store.files() {
-    for txn, batch in store.load(file).batches {
+  for file in locked.store.files() {
+    for txn, batch in locked.load(file).batches {
       if batch.is_committed or unfinished.has(txn) { continue }
       unfinished[txn] = Set.of(batch.siblings.map(sibling => sibling.file))
     }
@@ -37,7 +37,7 @@ pub fn find_unfinished(store: Store) -> Map<Txn, Set<FileId>> {
 
 // The transaction's writer has to be dead.
 pub fn settle(locked: LockedStore, txn: Txn, affected: Set<FileId>) -> Settlement {
-  stages = Map.of(affected.keys(), file => (file, stage_in(locked.store.load(file), txn)))
+  stages = Map.of(affected.keys(), file => (file, stage_in(locked.load(file), txn)))
   verdict = judge(stages.values()) else fail Unsettleable { txn }
   files = stages.filter((_, stage) => stage == :placed).keys()
   for file in files {

@@ -9,7 +9,11 @@ import ./records { FileId, Name, Side, Txn }
 
 pub type Store { folder: Path }
 
-pub type StoreError = no_store(folder: Text) | unreadable(path: Text, reason: Text) | no_counter
+pub type StoreError =
+  | no_store(folder: Text)
+  | unreadable(path: Text, reason: Text)
+  | no_counter
+  | counter_behind(file: FileId, txn: Txn)
 
 pub StoreError is Shown {
   fn text(self) -> Text {
@@ -17,6 +21,8 @@ pub StoreError is Shown {
       :no_store(folder) => "there is no store in {folder}"
       :unreadable(path, reason) => "the store is damaged: {path}: {reason}"
       :no_counter => "the store is damaged: it has records but no counter.json"
+      :counter_behind(file, txn) =>
+        "the store is damaged: {file} has t{txn}, which counter.json hasn't reached"
     }
   }
 }
@@ -71,7 +77,13 @@ data Counter { next_txn: Txn, settled_below: Txn = 1 }
 
 Counter is Json { is_saved = true }
 
-pub type LockedStore { pub readonly store: Store, counter: Counter, _lock: io.Lock }
+pub type LockedStore {
+  pub readonly store: Store,
+  counter: Counter,
+  // These were found to have no number that the counter hadn't reached.
+  checked: Set<FileId> = Set(),
+  _lock: io.Lock,
+}
 
 // Waits until no other process is changing the store.
 pub fn Store.lock(self) -> LockedStore {
@@ -89,8 +101,45 @@ pub fn Store.lock(self) -> LockedStore {
   LockedStore { store: self, counter, _lock: lock }
 }
 
-// Returns a number that is higher than any before it. It's saved first, so it's never reused.
-pub fn LockedStore.begin(edit self) -> Txn {
+// Fails if the counter has gone back, as it does when an old copy of it is restored.
+pub fn LockedStore.load(self, file: FileId) -> Partition {
+  claim if succeeds { result.is_all_before(@counter.next_txn) }
+
+  partition = @store.load(file)
+  for txn, _ in partition.batches {
+    if txn >= @counter.next_txn { fail StoreError.counter_behind(file, txn) }
+  }
+
+  partition
+}
+
+// Returns the number for a transaction that will write `files`. It's saved first, so it's never
+// reused. The files are checked before that, so that retrying can't push a bad counter forward.
+pub fn LockedStore.begin(edit self, files: Set<FileId>) -> Txn {
+  claim if succeeds {
+    result == old @counter.next_txn and @counter.next_txn == result + 1
+  }
+
+  // Nothing that an earlier run left in these files can hide the new versions.
+  claim if succeeds {
+    every file in files {
+      (old @checked).has(file)
+        or any Store.load(_, from) returned partition {
+          from == file and partition.is_all_before(result)
+        }
+    }
+  }
+
+  claim every file in @checked {
+    (old @checked).has(file) or LockedStore.load(_, file) returned _
+  }
+
+  for file in files {
+    if @checked.has(file) { continue }
+    _ = @load(file)
+    @checked.add(file)
+  }
+
   txn = @counter.next_txn
   @counter.next_txn += 1
   @save_counter()
@@ -114,7 +163,7 @@ pub fn LockedStore.save(self, file: FileId, partition: Partition) {
 }
 
 pub fn LockedStore.update<R, E>(self, file: FileId, change: fn(edit Partition) -> R fails E) -> R {
-  var partition = @store.load(file)
+  var partition = @load(file)
   outcome = change(edit partition)
   @save(file, partition)
   outcome

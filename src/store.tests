@@ -6,7 +6,7 @@ with Fs, Disk, FileInfo, FileControl = FakeDisk.new()
 fn store_with_a_room() -> Store {
   store = Store.open_or_create("chat")
   var locked = store.lock()
-  txn = locked.begin()
+  txn = locked.begin(Set())
   locked.update(file_id("room:general"), (edit file) => file = file_with("room:general/ann", [txn]))
   store
 }
@@ -20,7 +20,16 @@ test "a saved file reads back, and one that was never saved is empty" {
 
 test "numbers carry on from one holder of the lock to the next" {
   var locked = store_with_a_room().lock()
-  expect locked.begin() == 2 and locked.begin() == 3
+  expect locked.begin(Set()) == 2 and locked.begin(Set()) == 3
+}
+
+test "no number is given for a file that has it or a higher one, however often it's asked for" {
+  var locked = store_with_a_room().lock()
+  locked.save(file_id("user:ann"), file_with("user:ann/general", placed: [each(2, 3)]))
+  files = Set.of([file_id("room:general"), file_id("user:ann")])
+  for _ in 0..3 {
+    expect locked.begin(files) fails StoreError.counter_behind(_, _)
+  }
 }
 
 test "a listing passes over files that aren't the store's" {

@@ -9,6 +9,21 @@ fn Change.room_side(self) -> Record {
   Record { file: FileId { side: :room, name: @room }, name: @user }
 }
 
+// Returns the files that a transaction writes, in the order that it visits them.
+pub fn affected_files(changes: [Change]) -> Set<FileId> {
+  claim every change in changes {
+    result.has(change.room_side().file) and result.has(change.room_side().mirror().file)
+  }
+
+  var files = Set<FileId>()
+  for change in changes {
+    files.add(change.room_side().file)
+    files.add(change.room_side().mirror().file)
+  }
+
+  files
+}
+
 pub type Writer {
   pub readonly txn: Txn,
   values: Map<Record, Bool>,
@@ -37,14 +52,17 @@ pub Interference is Shown {
 pub fn Writer.new(txn: Txn, changes: [Change]) -> Writer {
   claim every change in changes { result.values.has(change.room_side()) }
 
+  files = affected_files(changes)
   var values = Map<Record, Bool>()
   for change in changes {
+    invariant every written, _ in values { files.has(written.file) }
+
     record = change.room_side()
     values[record] = change.is_member
     values[record.mirror()] = change.is_member
   }
 
-  Writer { txn, files: Set.of(values.map((record, _) => record.file)), values }
+  Writer { txn, files, values }
 }
 
 // Returns the file that the next step changes, or none if the transaction is committed everywhere.
