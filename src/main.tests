@@ -102,27 +102,67 @@ test "a read gives no answer if a list has lost the side that is behind" with sc
   })
 }
 
-// Leaves counter.json as it was two transactions ago, so that it offers t2 again.
-fn restore_an_old_counter() {
-  _ = play("join ann den")
-  counter = contents("chat/counter.json")
-  _ = play("join bob den\nleave cy hall")
-  write_file("chat/counter.json", counter)
-}
-
-test "a write that an old counter would hide is refused, until the counter is mended"
-    with scenarios {
+test "nothing is written with an old counter, until it's mended" with scenarios {
+  // The first would be hidden by t3, and the second would reuse t2 in other files.
+  change = each("join cy hall", "join di yard")
+  later = each("leave cy hall", "start w leave cy hall\nstep w")
   with_tool(() => {
-    restore_an_old_counter()
+    _ = play("join ann den")
+    counter = contents("chat/counter.json")
+    _ = play("join bob attic\n{later}")
+    write_file("chat/counter.json", counter)
+
     before = play("dump")
     for _ in 0..3 {
-      expect run_command("chat", input: "join cy hall")
-        == failure(1, "the store is damaged: room:hall has t3, which counter.json hasn't reached")
+      expect run_command("chat", input: change)
+        == failure(1, "the store is damaged: room:attic has t2, which counter.json hasn't reached")
     }
 
     expect play("dump") == before
-    tamper("chat/counter.json", `"next_txn":2`, `"next_txn":4`)
+    write_file("chat/counter.json", `{"next_txn":4}`)
     expect play("join cy hall\nread room:hall").ends_with("room:hall = [cy]")
+  })
+}
+
+test "a write that an old counter would hide is refused, even if settled_below is as old"
+    with scenarios {
+  with_tool(() => {
+    _ = play("join ann den")
+    (counter, settled_below) = (contents("chat/counter.json"), contents("chat/settled_below"))
+    _ = play("join bob den\nleave cy hall")
+    write_file("chat/counter.json", counter)
+    write_file("chat/settled_below", settled_below)
+
+    before = play("dump")
+    expect run_command("chat", input: "join di yard, join cy hall")
+      == failure(1, "the store is damaged: room:hall has t3, which counter.json hasn't reached")
+    for _ in 0..3 {
+      expect run_command("chat", input: "join cy hall").exit_code == 1
+    }
+
+    expect play("dump") == before
+  })
+}
+
+test "the store is searched unless settled_below matches the counter" with scenarios {
+  text = each("", "1\n", "3\n", "\{")
+  with_tool(() => {
+    _ = play("start w join ann den\nstep w 3")
+    write_file("chat/settled_below", text)
+    expect play("join bob den").starts_with("settle: finishes t1 in user:ann\n")
+
+    // Only a search would come across this file.
+    write_file("chat/users/zed.json", "\{")
+    _ = play("join cy den")
+    _ = play("join di den")
+  })
+}
+
+test "a store from before settled_below had its own file is still settled" with scenarios {
+  with_tool(() => {
+    _ = play("start w join ann den\nstep w 3")
+    write_file("chat/counter.json", `{"next_txn":2,"settled_below":1}`)
+    expect play("join bob den").starts_with("settle: finishes t1 in user:ann\nwrite: places t2")
   })
 }
 

@@ -29,7 +29,7 @@ fn Session.perform(edit self, command: Command) {
     @locked = @store.lock()
 
     // Whoever held the lock before is gone, and so are its writers.
-    if not @held().is_settled() and command is not :settle { _ = @settle() }
+    if not @held().was_settled and command is not :settle { _ = @settle() }
   }
 
   match command {

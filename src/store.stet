@@ -1,4 +1,5 @@
-// The store's folder: rooms/NAME.json, users/NAME.json, and counter.json to number transactions.
+// The store's folder: rooms/NAME.json, users/NAME.json, counter.json to number transactions, and
+// settled_below to say that none of them is unfinished.
 //
 // A file is only ever replaced whole, by a rename, so loading one needs no lock. Changing the store
 // takes a `LockedStore`, which one process holds at a time.
@@ -47,6 +48,7 @@ pub fn Store.open_or_create(folder: Path) -> Store {
 
 fn Store.path(self, file: FileId) -> Path { "{@folder}/{file.side.folder}/{file.name}.json" }
 fn Store.counter_path(self) -> Path { "{@folder}/counter.json" }
+fn Store.settled_path(self) -> Path { "{@folder}/settled_below" }
 
 // A room or a user that has never been written has no versions.
 pub fn Store.load(self, file: FileId) -> Partition {
@@ -71,14 +73,21 @@ fn load_json<T: Json + Owned>(path: Path) -> T? {
   json.decode_saved<T>(saved) catch e { fail StoreError.unreadable(path.display(), "{e}") }
 }
 
-// Every transaction below `settled_below` is finished or undone. That spares most runs from
-// searching the whole store for killed writers.
-data Counter { next_txn: Txn, settled_below: Txn = 1 }
+data Counter { next_txn: Txn }
 
-Counter is Json { is_saved = true }
+Counter is Json {
+  is_saved = true
+  removed = ["settled_below"]
+}
+
+// A run that leaves nothing unfinished writes the counter's number in settled_below, which spares
+// the next run from searching the whole store. It's a file apart so that the two stop matching if
+// the counter goes back, and the search then finds the numbers that would have been reused.
+fn Counter.settled_text(self) -> Text { "{@next_txn}\n" }
 
 pub type LockedStore {
   pub readonly store: Store,
+  pub readonly was_settled: Bool,
   counter: Counter,
   // These were found to have no number that the counter hadn't reached.
   checked: Set<FileId> = Set(),
@@ -98,7 +107,18 @@ pub fn Store.lock(self) -> LockedStore {
     Counter { next_txn: 1 }
   }
 
-  LockedStore { store: self, counter, _lock: lock }
+  settled_below = io.read(@settled_path()) catch io.Error { reason: :missing, .. } { [] }
+
+  // If this run is killed, the file mustn't be left to vouch for an old copy of the counter. Saving
+  // the counter syncs the folder, which makes the removal durable before it matters.
+  io.remove(@settled_path(), durable: false)
+
+  LockedStore {
+    store: self,
+    was_settled: settled_below == counter.settled_text().bytes,
+    counter,
+    _lock: lock,
+  }
 }
 
 // Fails if the counter has gone back, as it does when an old copy of it is restored.
@@ -142,20 +162,14 @@ pub fn LockedStore.begin(edit self, files: Set<FileId>) -> Txn {
 
   txn = @counter.next_txn
   @counter.next_txn += 1
-  @save_counter()
+  io.save(@store.counter_path(), "{json.encode(@counter)}\n")
   txn
 }
 
-pub fn LockedStore.is_settled(self) -> Bool { @counter.settled_below == @counter.next_txn }
-
-// Records that every transaction so far is finished or undone.
-pub fn LockedStore.mark_settled(edit self) {
-  if @is_settled() { return }
-  @counter.settled_below = @counter.next_txn
-  @save_counter()
+// Records that every transaction so far is finished or undone. Losing that only costs a search.
+pub fn LockedStore.mark_settled(self) {
+  io.save(@store.settled_path(), @counter.settled_text(), durable: false)
 }
-
-fn LockedStore.save_counter(self) { io.save(@store.counter_path(), "{json.encode(@counter)}\n") }
 
 // The file is durable when this returns, so files reach the disk in the order that they're saved.
 pub fn LockedStore.save(self, file: FileId, partition: Partition) {
