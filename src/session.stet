@@ -2,7 +2,7 @@
 import io
 import ./cleanup
 import ./reader { Reader }
-import ./records { Name }
+import ./records { Name, Txn }
 import ./report
 import ./script { Command, Job }
 import ./settling
@@ -15,21 +15,29 @@ type Session {
   store: Store,
   locked: LockedStore? = none,  // It's none until the first command that changes the store.
   actors: Map<Name, Actor> = Map(),
-  needs_settling: Bool = false,  // A dead writer may have left versions behind.
 }
 
 pub fn run(store: Store, commands: [Command]) {
+  // Only these may say that a transaction is over, and their claims say when.
+  claim never uses LockedStore.note_finished except [step_writer]
+  claim never uses LockedStore.note_settled except [Session.settle]
+  claim never uses settling.settle except [Session.settle]
+
   var session = Session { store }
   for command in commands { session.perform(command) }
   session.end()
 }
 
 fn Session.perform(edit self, command: Command) {
-  if command.changes_store() and @locked is none {
-    @locked = @store.lock()
+  // What earlier runs left is settled before this one writes or cleans up.
+  claim before LockedStore.begin(locked, _) { not locked.needs_search }
+  claim before cleanup.run(locked) { not locked.needs_search }
+
+  if command.changes_store() {
+    if @locked is none { @locked = @store.lock() }
 
     // Whoever held the lock before is gone, and so are its writers.
-    if not @held().was_settled and command is not :settle { _ = @settle() }
+    if @held().needs_search and command is not :settle { _ = @settle() }
   }
 
   match command {
@@ -53,7 +61,7 @@ fn Session.perform(edit self, command: Command) {
       @finish(name, actor)
     }
     :kill(name) => {
-      if @remove(name) is :writer(_) { @needs_settling = true }
+      _ = @remove(name)
       Console.print("{name}: is killed")
     }
     :settle => if @settle() == 0 { Console.print("settle: finds nothing to do") }
@@ -71,23 +79,58 @@ fn Session.end(edit self) {
     @perform(if @actors[name] is :writer(_) { :kill(name) } else { :finish(name) })
   }
 
-  if @locked is not none and not @needs_settling { @held().mark_settled() }
+  if @locked is some(locked) { locked.mark_if_settled() }
+}
+
+spec fn Session.is_running(self, txn: Txn) -> Bool {
+  any _, actor in @actors {
+    actor is :writer(writer) and writer.txn == txn and writer.next_file() is not none
+  }
+}
+
+fn Session.running(self) -> Set<Txn> {
+  claim every txn: Txn { result.has(txn) == @is_running(txn) }
+
+  var running = Set<Txn>()
+  for _, actor in @actors {
+    if actor is :writer(writer) and not actor.is_done() { running.add(writer.txn) }
+  }
+
+  running
 }
 
 // Settles each unfinished transaction whose writer isn't running, and returns how many there were.
 fn Session.settle(edit self) -> Size {
-  var abandoned = settling.find_unfinished(@held())
-  for _, actor in @actors {
-    if actor is :writer(writer) { abandoned.swap_remove(writer.txn) }
+  // A slow writer is never taken for a dead one, and its transaction still counts as unfinished.
+  claim before settling.settle(_, txn, _) { not (old self).is_running(txn) }
+  claim before LockedStore.note_settled(_, spared) {
+    every txn: Txn { spared.has(txn) == (old self).is_running(txn) }
   }
 
-  for txn in abandoned.keys().sorted() {
+  // All the others that the search found are settled, each in the files that it was found to
+  // affect.
+  claim before settling.settle(_, txn, affected) {
+    last settling.find_unfinished returned found and found.get(txn) == affected
+  }
+
+  claim before LockedStore.note_settled(_, spared) {
+    last settling.find_unfinished returned found
+      and every txn, _ in found { spared.has(txn) or settling.settle(_, txn) returned _ }
+  }
+
+  running = @running()
+  abandoned = settling.find_unfinished(@held()).filter((txn, _) => not running.has(txn))
+  oldest_first = abandoned.keys().sorted()
+  prove every txn, _ in abandoned { oldest_first.has(txn) }
+  for at, txn in oldest_first {
+    invariant every done in oldest_first[..at] { settling.settle(_, done) returned _ }
+
     settlement = settling.settle(@held(), txn, abandoned[txn])
     verb = if settlement.verdict == :finish { "finishes" } else { "undoes" }
     Console.print("settle: {verb} t{txn} in {settlement.files.map(file => "{file}").join(" ")}")
   }
 
-  @needs_settling = false
+  @held().note_settled(running)
   abandoned.size
 }
 
@@ -111,13 +154,13 @@ fn Actor.is_done(self) -> Bool {
   }
 }
 
-fn Session.finish(self, label: Str, take actor: Actor) {
+fn Session.finish(edit self, label: Str, take actor: Actor) {
   while not actor.is_done() { @step(label, edit actor) }
 }
 
-fn Session.step(self, label: Str, edit actor: Actor) {
+fn Session.step(edit self, label: Str, edit actor: Actor) {
   match edit actor {
-    :writer(writer) => step_writer(@held(), label, edit writer)
+    :writer(writer) => step_writer(edit @held(), label, edit writer)
     :reader(reader) => step_reader(@store, label, edit reader)
   }
 }
@@ -130,14 +173,24 @@ fn clean_up(locked: LockedStore) {
   }
 }
 
-fn step_writer(locked: LockedStore, label: Str, edit writer: Writer) {
+fn step_writer(edit locked: LockedStore, label: Str, edit writer: Writer) {
+  // A transaction is only over once its last step has been saved.
+  claim before LockedStore.note_finished(_, txn) {
+    LockedStore.save returned _
+      and any Writer.step(stepped, _) returned _ {
+        stepped.txn == txn and stepped.next_file() is none
+      }
+  }
+
   file = writer.next_file() else panic("the transaction is over")
   match locked.update(file, (edit partition) => writer.step(edit partition)) {
     :placed => Console.print("{label}: places t{writer.txn} in {file}")
     :committed => Console.print("{label}: commits t{writer.txn} in {file}")
   }
 
-  if writer.next_file() is none { Console.print("{label}: t{writer.txn} is done") }
+  if writer.next_file() is not none { return }
+  locked.note_finished(writer.txn)
+  Console.print("{label}: t{writer.txn} is done")
 }
 
 fn step_reader(store: Store, label: Str, edit reader: Reader) {

@@ -87,15 +87,26 @@ fn Counter.settled_text(self) -> Text { "{@next_txn}\n" }
 
 pub type LockedStore {
   pub readonly store: Store,
-  pub readonly was_settled: Bool,
+  pub readonly needs_search: Bool,  // Earlier runs may have left transactions unfinished.
+  // This run's, whether their writers are alive or dead.
+  pub readonly unfinished: Set<Txn> = Set(),
   counter: Counter,
   // These were found to have no number that the counter hadn't reached.
   checked: Set<FileId> = Set(),
   _lock: io.Lock,
 }
+  claim every method except [note_finished, note_settled] {
+    @needs_search == old @needs_search and @unfinished.has_all(old @unfinished)
+  }
 
 // Waits until no other process is changing the store.
 pub fn Store.lock(self) -> LockedStore {
+  claim if succeeds and not result.needs_search {
+    last io.read(path, _) returned saved
+      and path == @settled_path()
+      and saved == result.counter.settled_text().bytes
+  }
+
   lock = io.lock("{@folder}/")
 
   // The last holder may have been killed between a rename and its sync. Nothing may be built on a
@@ -115,7 +126,7 @@ pub fn Store.lock(self) -> LockedStore {
 
   LockedStore {
     store: self,
-    was_settled: settled_below == counter.settled_text().bytes,
+    needs_search: settled_below != counter.settled_text().bytes,
     counter,
     _lock: lock,
   }
@@ -140,6 +151,8 @@ pub fn LockedStore.begin(edit self, files: Set<FileId>) -> Txn {
     result == old @counter.next_txn and @counter.next_txn == result + 1
   }
 
+  claim if succeeds { @unfinished.has(result) }
+
   // Nothing that an earlier run left in these files can hide the new versions.
   claim if succeeds {
     every file in files {
@@ -163,11 +176,31 @@ pub fn LockedStore.begin(edit self, files: Set<FileId>) -> Txn {
   txn = @counter.next_txn
   @counter.next_txn += 1
   io.save(@store.counter_path(), "{json.encode(@counter)}\n")
+  @unfinished.add(txn)
   txn
 }
 
-// Records that every transaction so far is finished or undone. Losing that only costs a search.
-pub fn LockedStore.mark_settled(self) {
+// Notes that a transaction is committed in all of its files.
+pub fn LockedStore.note_finished(edit self, txn: Txn) {
+  claim @needs_search == old @needs_search
+  claim every other in old @unfinished { other == txn or @unfinished.has(other) }
+
+  @unfinished.swap_remove(txn)
+}
+
+// Notes that the whole store has been searched, and all but the `spared` transactions settled.
+pub fn LockedStore.note_settled(edit self, spared: Set<Txn>) {
+  claim not @needs_search and @unfinished == spared
+
+  @needs_search = false
+  @unfinished = spared
+}
+
+// Spares the next run its search, if nothing is left to find. Losing the file only costs a search.
+pub fn LockedStore.mark_if_settled(self) {
+  claim before io.save(_, _, _) { not @needs_search and @unfinished.is_empty() }
+
+  if @needs_search or not @unfinished.is_empty() { return }
   io.save(@store.settled_path(), @counter.settled_text(), durable: false)
 }
 

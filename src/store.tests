@@ -32,6 +32,24 @@ test "no number is given for a file that has it or a higher one, however often i
   }
 }
 
+test "the next holder has to search unless every transaction was finished or settled" {
+  (ending, needs_search) = each(("finish", false), ("settle", false), ("spare", true), ("", true))
+  store = Store.open_or_create("chat")
+  var locked = store.lock()
+  locked.note_settled(Set())
+  txn = locked.begin(Set())
+  match ending {
+    "finish" => locked.note_finished(txn)
+    "settle" => locked.note_settled(Set())
+    "spare" => locked.note_settled(Set.of([txn]))
+    else => {}
+  }
+
+  locked.mark_if_settled()
+  _ = take locked
+  expect store.lock().needs_search == needs_search
+}
+
 test "a listing passes over files that aren't the store's" {
   store = store_with_a_room()
   io.save("chat/rooms/notes.txt", "")
