@@ -7,6 +7,11 @@ import ./store { LockedStore }
 
 // Returns how many versions it removed from each file that had any to remove.
 pub fn run(locked: LockedStore) -> Map<FileId, Int> {
+  // Every transaction that the search found is spared.
+  claim before cleaned(_, spared) {
+    last settling.find_unfinished returned found and every txn, _ in found { spared.has(txn) }
+  }
+
   unfinished = Set.of(settling.find_unfinished(locked).keys())
   var removed = Map<FileId, Int>()
   for file in locked.store.files() {

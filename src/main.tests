@@ -180,6 +180,14 @@ test "settling reports damage, and doesn't undo a committed transaction" with sc
   })
 }
 
+test "a transaction is settled in a file that its own list leaves out" with scenarios {
+  with_tool(() => {
+    _ = play("start w join ann den\nstep w 3")
+    tamper("chat/users/ann.json", `,"user:ann/den"`, "")
+    expect play("settle\nsettle") == "settle: finishes t1 in user:ann\nsettle: finds nothing to do"
+  })
+}
+
 test "a read repairs a transaction that is half committed" with scenarios {
   source = """
     start w join ann general

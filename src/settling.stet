@@ -2,9 +2,9 @@
 //
 // Settling can itself be killed. Finishing only adds marks and undoing only removes versions, so
 // the next attempt reaches the same verdict.
-import ./partition { Partition }
+import ./partition { Batch, Partition }
 import ./records { FileId, Txn }
-import ./store { LockedStore }
+import ./store { LockedStore, Store }
 
 // How far a transaction has got in one file.
 type Stage = absent | placed | committed
@@ -24,15 +24,48 @@ pub Unsettleable is Shown {
 
 // Returns each transaction that has an uncommitted version, with all the files that it affects.
 pub fn find_unfinished(locked: LockedStore) -> Map<Txn, Set<FileId>> {
-  var unfinished = Map<Txn, Set<FileId>>()
-  for file in locked.store.files() {
-    for txn, batch in locked.load(file).batches {
-      if batch.is_committed or unfinished.has(txn) { continue }
-      unfinished[txn] = Set.of(batch.siblings.map(sibling => sibling.file))
-    }
+  claim if succeeds {
+    last Store.files returned files and every file in files { Store.load(_, file) returned _ }
   }
 
+  claim if succeeds {
+    every Store.load(_, file) returned partition { is_noted(file, partition, result) }
+  }
+
+  var unfinished = Map<Txn, Set<FileId>>()
+  for file in locked.store.files() { note_unfinished(edit unfinished, file, locked.load(file)) }
   unfinished
+}
+
+spec fn is_noted(file: FileId, partition: Partition, unfinished: Map<Txn, Set<FileId>>) -> Bool {
+  every txn, batch in partition.batches {
+    batch.is_committed
+      or (unfinished.get(txn) is some(affected)
+        and affected.has(file)
+        and every sibling in batch.siblings { affected.has(sibling.file) })
+  }
+}
+
+fn note_unfinished(edit unfinished: Map<Txn, Set<FileId>>, file: FileId, partition: Partition) {
+  claim is_noted(file, partition, unfinished)
+  claim every txn, was in old unfinished {
+    unfinished.get(txn) is some(now) and every noted in was { now.has(noted) }
+  }
+
+  for txn, batch in partition.batches {
+    if not batch.is_committed {
+      add_affected(edit unfinished.get_or_insert(txn, Set()), file, batch)
+    }
+  }
+}
+
+// The file is added by name too, so that a damaged list can't leave its versions unsettled.
+fn add_affected(edit affected: Set<FileId>, file: FileId, batch: Batch) {
+  claim affected.has(file) and every sibling in batch.siblings { affected.has(sibling.file) }
+  claim every noted in old affected { affected.has(noted) }
+
+  for sibling in batch.siblings { affected.add(sibling.file) }
+  affected.add(file)
 }
 
 // The transaction's writer has to be dead.

@@ -46,6 +46,7 @@ pub fn Store.open_or_create(folder: Path) -> Store {
   Store.open(folder)
 }
 
+fn Store.side_path(self, side: Side) -> Path { "{@folder}/{side.folder}" }
 fn Store.path(self, file: FileId) -> Path { "{@folder}/{file.side.folder}/{file.name}.json" }
 fn Store.counter_path(self) -> Path { "{@folder}/counter.json" }
 fn Store.settled_path(self) -> Path { "{@folder}/settled_below" }
@@ -57,15 +58,31 @@ pub fn Store.load(self, file: FileId) -> Partition {
 
 // Lists the rooms and then the users. Other files, such as a killed save's, are passed over.
 pub fn Store.files(self) -> List<FileId> {
-  var files = List<FileId>()
-  for side in Side.all {
-    for entry in io.list_names("{@folder}/{side.folder}") {
-      stem = entry.strip_suffix(".json") else continue
-      if Name.of(stem) is some(name) { files.push(FileId { side, name }) }
+  claim if succeeds {
+    every side: Side {
+      any io.list_names(folder) returned entries {
+        folder == @side_path(side) and every name: Name {
+          if entries.has("{name}.json") { result.has(FileId { side, name }) }
+        }
+      }
     }
   }
 
-  files
+  @files_on(:room) + @files_on(:user)
+}
+
+fn Store.files_on(self, side: Side) -> List<FileId> {
+  claim if succeeds {
+    last io.list_names(folder) returned entries
+      and folder == @side_path(side)
+      and every name: Name {
+        if entries.has("{name}.json") { result.has(FileId { side, name }) }
+      }
+  }
+
+  io.list_names(@side_path(side)).filter_map(entry => {
+    FileId { side, name: try Name.of(try entry.strip_suffix(".json")) }
+  })
 }
 
 fn load_json<T: Json + Owned>(path: Path) -> T? {
@@ -111,7 +128,7 @@ pub fn Store.lock(self) -> LockedStore {
 
   // The last holder may have been killed between a rename and its sync. Nothing may be built on a
   // file that a power cut could still take back.
-  for side in Side.all { io.sync("{@folder}/{side.folder}") }
+  for side in Side.all { io.sync(@side_path(side)) }
 
   counter = load_json<Counter>(@counter_path()) else {
     if not @files().is_empty() { fail StoreError.no_counter }
