@@ -42,6 +42,8 @@ fn cleaned(partition: Partition, unfinished: Set<Txn>) -> Partition {
     }
   }
 
+  claim result.keeps_committed(partition)
+
   // What stays is as it was.
   claim every txn, kept in result.batches {
     partition.batches.get(txn) is some(batch)
@@ -53,9 +55,31 @@ fn cleaned(partition: Partition, unfinished: Set<Txn>) -> Partition {
   latest = partition.latest()
   var kept = Partition.new()
   for txn, batch in partition.batches {
+    invariant every done, was in partition.batches {
+      _rest.has(done) or every name, is_member in was.values {
+        (was.is_committed
+            and not unfinished.has(done)
+            and latest.get(name) is some(newest)
+            and newest.txn > done)
+          or (kept.batches.get(done) is some(now)
+            and now.is_committed == was.is_committed
+            and now.values.get(name) == is_member)
+      }
+    }
+
     is_finished = batch.is_committed and not unfinished.has(txn)
     values = batch.values.filter((name, _) => not is_finished or latest[name].txn == txn)
     if not values.is_empty() { kept.batches[txn] = Batch { ..batch, values } }
+  }
+
+  prove every name, newest in latest { kept.has_committed(name, newest.txn) }
+  prove every txn, batch in partition.batches {
+    not batch.is_committed or every name, is_member in batch.values {
+      latest.get(name) is some(newest)
+        and kept.has_committed(name, newest.txn)
+        and (newest.txn > txn
+          or (kept.has_committed(name, txn) and kept.value_at(name, txn) == is_member))
+    }
   }
 
   kept

@@ -6,7 +6,22 @@ import io
 import system
 import ./script { Command }
 import ./session
-import ./store { Store }
+import ./store { LockedStore, Store }
+
+// No command takes away a committed version, unless a newer one of that record is committed.
+claim before LockedStore.save(_, file, now) {
+  last Store.load(_, from) returned was and from == file and now.keeps_committed(was)
+}
+
+// `LockedStore.save` is the only one of these that writes a room's file or a user's.
+claim never uses files except [
+  files.read,
+  Store.open_or_create,
+  Store.lock,
+  LockedStore.begin,
+  LockedStore.mark_if_settled,
+  LockedStore.save,
+]
 
 // Runs a script of writers and readers against the chat memberships in the folder STORE.
 data Options {

@@ -24,6 +24,16 @@ pub spec fn Partition.has_committed(self, name: Name, txn: Txn) -> Bool {
   @batches.get(txn) is some(batch) and batch.is_committed and batch.values.has(name)
 }
 
+// Each version that was committed still is, with the same value, unless a newer one is.
+pub spec fn Partition.keeps_committed(self, was: Partition) -> Bool {
+  every txn, batch in was.batches {
+    not batch.is_committed or every name, is_member in batch.values {
+      (@has_committed(name, txn) and @value_at(name, txn) == is_member)
+        or any newer, _ in @batches { newer > txn and @has_committed(name, newer) }
+    }
+  }
+}
+
 pub spec fn Partition.is_all_before(self, limit: Txn) -> Bool {
   every txn, _ in @batches { txn < limit }
 }

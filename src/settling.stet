@@ -7,9 +7,12 @@ import ./records { FileId, Txn }
 import ./store { LockedStore, Store }
 
 // How far a transaction has got in one file.
-type Stage = absent | placed | committed
+pub type Stage = absent | placed | committed
 
-pub type Verdict = finish | undo
+pub table Verdict | outcome: Stage {
+  finish          | :committed
+  undo            | :absent
+}
 
 // `files` are the ones that had to be changed.
 pub data Settlement { verdict: Verdict, files: List<FileId> }
@@ -70,14 +73,63 @@ fn add_affected(edit affected: Set<FileId>, file: FileId, batch: Batch) {
 
 // The transaction's writer has to be dead.
 pub fn settle(locked: LockedStore, txn: Txn, affected: Set<FileId>) -> Settlement {
-  stages = Map.of(affected.keys(), file => (file, stage_in(locked.load(file), txn)))
+  // It's finished only if every file has its versions, and undone only if none has committed them.
+  claim before apply(verdict, applied, _) {
+    applied == txn and every file in affected {
+      if verdict == :finish {
+        was_found(file, txn, :placed) or was_found(file, txn, :committed)
+      } else {
+        was_found(file, txn, :placed) or was_found(file, txn, :absent)
+      }
+    }
+  }
+
+  // Every file ends up with the transaction committed, or every file ends up without it.
+  claim if succeeds {
+    every file in affected {
+      was_found(file, txn, result.verdict.outcome) or was_saved(file, txn, result.verdict.outcome)
+    }
+  }
+
+  stages = survey(locked, txn, affected)
   verdict = judge(stages.values()) else fail Unsettleable { txn }
   files = stages.filter((_, stage) => stage == :placed).keys()
-  for file in files {
-    locked.update(file, (edit partition) => apply(verdict, txn, edit partition))
+  prove every file in affected { files.has(file) or was_found(file, txn, verdict.outcome) }
+  for at, file in files {
+    invariant every done in files[..at] { was_saved(done, txn, verdict.outcome) }
+
+    settle_file(locked, file, txn, verdict)
   }
 
   Settlement { verdict, files }
+}
+
+fn settle_file(locked: LockedStore, file: FileId, txn: Txn, verdict: Verdict) {
+  claim if succeeds { was_saved(file, txn, verdict.outcome) }
+
+  locked.update(file, (edit partition) => apply(verdict, txn, edit partition))
+}
+
+spec fn was_found(file: FileId, txn: Txn, stage: Stage) -> Bool {
+  any Store.load(_, from) returned partition { from == file and stage_in(partition, txn) == stage }
+}
+
+spec fn was_saved(file: FileId, txn: Txn, stage: Stage) -> Bool {
+  any LockedStore.save(_, to, partition) returned _ {
+    to == file and stage_in(partition, txn) == stage
+  }
+}
+
+fn survey(locked: LockedStore, txn: Txn, affected: Set<FileId>) -> Map<FileId, Stage> {
+  claim if succeeds {
+    every file in affected {
+      result.get(file) is some(stage) and was_found(file, txn, stage)
+    }
+  }
+
+  var stages = Map<FileId, Stage>()
+  for file in affected { stages[file] = stage_in(locked.load(file), txn) }
+  stages
 }
 
 fn stage_in(partition: Partition, txn: Txn) -> Stage {
@@ -104,6 +156,8 @@ fn apply(verdict: Verdict, txn: Txn, edit partition: Partition) {
   claim every other: Txn {
     other == txn or identical(partition.batches.get(other), (old partition).batches.get(other))
   }
+
+  claim partition.keeps_committed(old partition)
 
   match verdict {
     :finish => partition.batches[txn].is_committed = true

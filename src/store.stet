@@ -97,6 +97,8 @@ Counter is Json {
   removed = ["settled_below"]
 }
 
+fn Counter.saved_text(self) -> Text { "{json.encode(self)}\n" }
+
 // A run that leaves nothing unfinished writes the counter's number in settled_below, which spares
 // the next run from searching the whole store. It's a file apart so that the two stop matching if
 // the counter goes back, and the search then finds the numbers that would have been reused.
@@ -169,6 +171,11 @@ pub fn LockedStore.begin(edit self, files: Set<FileId>) -> Txn {
   }
 
   claim if succeeds { @unfinished.has(result) }
+  claim if succeeds {
+    any io.save(path, saved, is_durable) returned _ {
+      path == @store.counter_path() and saved == @counter.saved_text().bytes and is_durable
+    }
+  }
 
   // Nothing that an earlier run left in these files can hide the new versions.
   claim if succeeds {
@@ -192,7 +199,7 @@ pub fn LockedStore.begin(edit self, files: Set<FileId>) -> Txn {
 
   txn = @counter.next_txn
   @counter.next_txn += 1
-  io.save(@store.counter_path(), "{json.encode(@counter)}\n")
+  io.save(@store.counter_path(), @counter.saved_text())
   @unfinished.add(txn)
   txn
 }
@@ -223,6 +230,10 @@ pub fn LockedStore.mark_if_settled(self) {
 
 // The file is durable when this returns, so files reach the disk in the order that they're saved.
 pub fn LockedStore.save(self, file: FileId, partition: Partition) {
+  claim if succeeds {
+    any io.save(path, _, is_durable) returned _ { path == @store.path(file) and is_durable }
+  }
+
   io.save(@store.path(file), "{json.encode(partition)}\n")
 }
 

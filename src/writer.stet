@@ -83,6 +83,8 @@ pub fn Writer.step(edit self, edit partition: Partition) -> Progress {
       and batch.is_committed == (old @files_placed >= @files.size)
   }
 
+  claim partition.keeps_committed(old partition)
+
   file = @next_file() else panic("the transaction is over")
   if @files_placed < @files.size {
     if partition.batches.has(@txn) { fail Interference { file, txn: @txn } }
