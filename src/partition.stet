@@ -40,6 +40,8 @@ pub spec fn Partition.is_all_before(self, limit: Txn) -> Bool {
 
 // Returns true if a committed version of the record has superseded the one that `txn` wrote.
 pub fn Partition.has_newer(self, name: Name, txn: Txn) -> Bool {
+  claim result == any newer, _ in @batches { newer > txn and @has_committed(name, newer) }
+
   @batches.any((other, batch) => other > txn and batch.is_committed and batch.values.has(name))
 }
 

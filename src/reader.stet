@@ -15,7 +15,10 @@ pub type Reader {
   view: View = View {},
   gaps: Gaps = Map(),
 }
-  claim @view.knows_siblings() and @view.needs(@gaps)
+  claim @view.knows_siblings() and @view.needs(@gaps, @requested)
+  claim every record, _ in @view.versions {
+    @requested.position(record.file) is some(at) and at < @files_seen
+  }
   claim if @files_seen < @requested.size {
     @gaps.is_empty()
   } else {
@@ -79,7 +82,49 @@ pub fn Reader.answer(self) -> View? {
 
 // Takes one step, given the present contents of `next_file()`.
 pub fn Reader.step(edit self, partition: Partition) -> Progress {
+  spec loaded = (old self).next_file()
   claim identical(@requested, old @requested)
+
+  // Each version that it gains is the file's own, and is committed there or was asked for by
+  // number.
+  claim every record, version in @view.versions {
+    (old @view.versions).get(record) == version
+      or (record.file == loaded
+        and partition.value_at(record.name, version.txn) == version.is_member
+        and (partition.has_committed(record.name, version.txn)
+          or (old @gaps).get(record) == version.txn))
+  }
+
+  // Round 1 misses nothing that's committed, and only a restart takes a version away.
+  claim if old @files_seen < @requested.size and loaded is some(file) {
+    succeeds and @files_seen == old @files_seen + 1 and every name: Name, txn: Txn {
+      if partition.has_committed(name, txn) {
+        @view.versions.get(Record { file, name }) is some(version) and version.txn >= txn
+      }
+    }
+  }
+
+  claim if succeeds and result is not :restarted(_) {
+    every record, was in old @view.versions {
+      @view.versions.get(record) is some(now) and now.txn >= was.txn
+    }
+  }
+
+  // It restarts only for a needed version that has given way to a newer one, and fails only for one
+  // that's gone with no successor. Otherwise it repairs all that it needs from this file.
+  claim if succeeds and result is :restarted(fetch) {
+    (old self).misses(fetch.record, fetch.txn, partition)
+      and partition.has_newer(fetch.record.name, fetch.txn)
+  }
+
+  claim if fails LostVersion(lost) {
+    (old self).misses(lost.record, lost.txn, partition)
+      and not partition.has_newer(lost.record.name, lost.txn)
+  }
+
+  claim if succeeds and result is :repaired(_) {
+    every record, _ in @gaps { record.file != loaded and (old @gaps).has(record) }
+  }
 
   // Nothing from before a restart can reach the answer.
   claim if succeeds and result is :restarted(_) { @files_seen == 0 and @view.versions.is_empty() }
@@ -88,8 +133,16 @@ pub fn Reader.step(edit self, partition: Partition) -> Progress {
   if @files_seen < @requested.size { @look(file, partition) } else { @repair(file, partition) }
 }
 
+// The read needs this version from `next_file()`, whose contents don't have it.
+spec fn Reader.misses(self, record: Record, txn: Txn, partition: Partition) -> Bool {
+  @gaps.get(record) == txn
+    and record.file == @next_file()
+    and partition.value_at(record.name, txn) is none
+}
+
 fn Reader.look(edit self, file: FileId, partition: Partition) -> Progress {
   require @files_seen < @requested.size
+  proved require file == @next_file()
 
   latest = @view.add_file(file, partition)
   @files_seen += 1
@@ -99,7 +152,20 @@ fn Reader.look(edit self, file: FileId, partition: Partition) -> Progress {
 
 fn Reader.repair(edit self, file: FileId, partition: Partition) -> Progress {
   var repaired = List<Fetch>()
-  for record, txn in @gaps.filter((behind, _) => behind.file == file) {
+  fetches = @gaps.filter((behind, _) => behind.file == file)
+  for record, txn in fetches {
+    invariant every other: Record {
+      if fetches.get(other) is some(wanted) and not _rest.has(other) {
+        not @gaps.has(other)
+          and @view.versions.get(other) is some(version)
+          and version.txn == wanted
+          and partition.value_at(other.name, wanted) == version.is_member
+      } else {
+        @gaps.get(other) == (old @gaps).get(other)
+          and @view.versions.get(other) == (old @view.versions).get(other)
+      }
+    }
+
     is_member = partition.value_at(record.name, txn) else {
       if not partition.has_newer(record.name, txn) { fail LostVersion { record, txn } }
       self = Reader { requested: @requested, restarts: @restarts + 1 }

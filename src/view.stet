@@ -24,10 +24,14 @@ pub spec fn View.is_whole_but_for(self, gaps: Gaps, requested: Set<FileId>) -> B
   }
 }
 
-// Each gap asks for a newer version than the view has, by a transaction that it has seen.
-pub spec fn View.needs(self, gaps: Gaps) -> Bool {
+// Each gap is a requested sibling of a transaction that the view has seen, and is newer than what
+// the view has.
+pub spec fn View.needs(self, gaps: Gaps, requested: Set<FileId>) -> Bool {
   every record, txn in gaps {
-    @siblings.has(txn) and if @versions.get(record) is some(version) { version.txn < txn }
+    requested.has(record.file)
+      and @siblings.get(txn) is some(siblings)
+      and siblings.has(record)
+      and if @versions.get(record) is some(version) { version.txn < txn }
   }
 }
 
@@ -42,8 +46,20 @@ pub spec fn View.sides_agree(self, requested: Set<FileId>) -> Bool {
 pub fn View.add_file(edit self, file: FileId, partition: Partition) -> Map<Name, Version> {
   claim if (old self).knows_siblings() { @knows_siblings() }
   claim every name, version in result { @versions.get(Record { file, name }) == version }
+  claim every record, version in @versions {
+    (old @versions).get(record) == version
+      or (record.file == file and result.get(record.name) == version)
+  }
+
+  claim every record, was in old @versions { record.file == file or @versions.get(record) == was }
+  claim identical(result, partition.latest())
+
+  // A list only comes from a transaction that's committed, so round 2 never asks for any other.
   claim every txn, siblings in @siblings {
-    (old @siblings).get(txn) == siblings or partition.batches.get(txn)?.siblings == siblings
+    (old @siblings).get(txn) == siblings
+      or (partition.batches.get(txn) is some(batch)
+        and batch.is_committed
+        and batch.siblings == siblings)
   }
 
   latest = partition.latest()
@@ -59,7 +75,7 @@ pub fn View.add_file(edit self, file: FileId, partition: Partition) -> Map<Name,
 
 pub fn View.find_gaps(self, requested: Set<FileId>) -> Gaps {
   claim @is_whole_but_for(result, requested)
-  claim @needs(result)
+  claim @needs(result, requested)
 
   var gaps: Gaps = Map()
   for txn, siblings in @siblings { @add_gaps(edit gaps, txn, siblings, requested) }
@@ -76,7 +92,11 @@ fn View.add_gaps(self, edit gaps: Gaps, txn: Txn, siblings: [Record], requested:
 
   claim every record, was in old gaps { gaps.get(record) is some(now) and now >= was }
   claim every record, now in gaps {
-    (old gaps).get(record) == now or (now == txn and @is_behind(record, txn))
+    (old gaps).get(record) == now
+      or (now == txn
+        and siblings.has(record)
+        and requested.has(record.file)
+        and @is_behind(record, txn))
   }
 
   for sibling in siblings {
