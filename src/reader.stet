@@ -49,7 +49,11 @@ pub Disagreement is Shown {
   }
 }
 
-pub fn Reader.new(files: [FileId]) -> Reader { Reader { requested: Set.of(files) } }
+pub fn Reader.new(files: [FileId]) -> Reader {
+  claim every file: FileId { result.requested.has(file) == files.has(file) }
+
+  Reader { requested: Set.of(files) }
+}
 
 // Returns the file that the next step needs, or none if the read is over.
 pub fn Reader.next_file(self) -> FileId? {
@@ -94,6 +98,9 @@ pub fn Reader.step(edit self, partition: Partition) -> Progress {
         and (partition.has_committed(record.name, version.txn)
           or (old @gaps).get(record) == version.txn))
   }
+
+  // Round 1 takes each requested file in turn.
+  claim if old @files_seen < @requested.size { loaded == @requested.key_at(old @files_seen) }
 
   // Round 1 misses nothing that's committed, and only a restart takes a version away.
   claim if old @files_seen < @requested.size and loaded is some(file) {

@@ -1,7 +1,7 @@
 // The words in which reads and files are printed.
 import ./partition { Partition, Version }
 import ./reader { Fetch, Progress, Reader }
-import ./records { FileId, Name }
+import ./records { FileId, Name, Record }
 import ./view { View }
 
 // A step shows version numbers but no values, so that it can't be mistaken for part of an answer.
@@ -28,15 +28,62 @@ pub fn read_summary(reader: Reader) -> Text {
   "{summary}, after {reader.restarts.with_noun("restart", "restarts")}"
 }
 
-// Returns a line for each requested file, with a room's members or a user's rooms.
-pub fn answer_lines(requested: Set<FileId>, answer: View) -> List<Text> {
-  var names = Map.of(requested.keys(), file => (file, List<Text>()))
-  for record, version in answer.versions {
-    if version.is_member { names[record.file].push(record.name) }
+// A room lists a user exactly when that user lists the room.
+pub spec fn lists_agree(lists: Map<FileId, List<Name>>) -> Bool {
+  every room, users in lists {
+    every user, rooms in lists {
+      if room.side == :room and user.side == :user { users.has(user.name) == rooms.has(room.name) }
+    }
+  }
+}
+
+// Returns each requested room's members and each requested user's rooms.
+pub fn members(requested: Set<FileId>, answer: View) -> Map<FileId, List<Name>> {
+  claim result.keys() == requested.keys()
+  claim if answer.sides_agree(requested) { lists_agree(result) }
+  claim every file, names in result {
+    names.is_sorted() and every name: Name {
+      names.count_of(name) == if answer.lists(file, name) { 1 } else { 0 }
+    }
   }
 
-  names.map((file, listed) => "{file} = [{listed.sorted().join(", ")}]")
+  var found = Map.of(requested.keys(), file => (file, List<Name>()))
+  for record, version in answer.versions {
+    invariant every file, names in found {
+      every name: Name {
+        names.count_of(name)
+          == if answer.lists(file, name) and not _rest.has(Record { file, name }) { 1 } else { 0 }
+      }
+    }
+
+    if version.is_member { found[record.file].push(record.name) }
+  }
+
+  lists = Map.of(requested.keys(), file => (file, found[file].sorted()))
+  prove every file, names in lists {
+    every name: Name {
+      names.count_of(name) == if answer.lists(file, name) { 1 } else { 0 }
+    }
+  }
+
+  prove every file, names in lists {
+    every name: Name { names.has(name) == answer.lists(file, name) }
+  }
+
+  prove if answer.sides_agree(requested) {
+    every room in requested {
+      every user in requested {
+        if room.side == :room and user.side == :user {
+          answer.lists(room, user.name) == answer.lists(user, room.name)
+        }
+      }
+    }
+  }
+
+  lists
 }
+
+pub fn answer_line(file: FileId, names: [Name]) -> Text { "  {file} = [{names.join(", ")}]" }
 
 // Returns a line for each transaction that has versions in a file, oldest first.
 pub fn dump_lines(file: FileId, partition: Partition) -> List<Text> {

@@ -2,7 +2,7 @@
 import io
 import ./cleanup
 import ./reader { Reader }
-import ./records { Name, Txn }
+import ./records { FileId, Name, Txn }
 import ./report
 import ./script { Command, Job }
 import ./settling
@@ -29,6 +29,13 @@ pub fn run(store: Store, commands: [Command]) {
 }
 
 fn Session.perform(edit self, command: Command) {
+  // A read never takes the lock, which is the only thing that anyone waits for.
+  claim if command is :run(:read(_)) | :start(_, :read(_)) | :step(_, _) | :finish(_) {
+    Store.lock never called
+  }
+
+  claim never uses Timer except [Store.lock]
+
   // What earlier runs left is settled before this one writes or cleans up.
   claim before LockedStore.begin(locked, _) { not locked.needs_search }
   claim before cleanup.run(locked) { not locked.needs_search }
@@ -198,11 +205,37 @@ fn step_reader(store: Store, label: Str, edit reader: Reader) {
   claim never uses files except [io.read]
   claim never uses Timer
 
+  // The step is given the file that it asked for, as it is now.
+  claim before Reader.step(stepped, given) {
+    last Store.load(_, file) returned loaded
+      and file == stepped.next_file()
+      and identical(given, loaded)
+  }
+
+  // The lists are printed when the read is over, and are those of its answer.
+  claim if succeeds { (print_lists called) == (reader.next_file() is none) }
+  claim before print_lists(lists) {
+    last Reader.answer(asked) returned some(answer)
+      and identical(lists, report.members(asked.requested, answer))
+  }
+
+  claim before print_lists(lists) { report.lists_agree(lists) }
+
   file = reader.next_file() else panic("the read is over")
   progress = reader.step(store.load(file))
   Console.print("{label}: {report.read_step(file, progress)}")
 
   answer = reader.answer() else return
   Console.print("{label}: {report.read_summary(reader)}")
-  for line in report.answer_lines(reader.requested, answer) { Console.print("  {line}") }
+  print_lists(report.members(reader.requested, answer))
+}
+
+fn print_lists(lists: Map<FileId, List<Name>>) {
+  claim Console.print.calls.size == lists.size
+  claim before Console.print(line) {
+    at = Console.print.calls.size
+    at < lists.size and line == report.answer_line(lists.key_at(at), lists.value_at(at))
+  }
+
+  for file, names in lists { Console.print(report.answer_line(file, names)) }
 }

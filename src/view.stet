@@ -35,6 +35,10 @@ pub spec fn View.needs(self, gaps: Gaps, requested: Set<FileId>) -> Bool {
   }
 }
 
+pub spec fn View.lists(self, file: FileId, name: Name) -> Bool {
+  @versions.get(Record { file, name }) is some(version) and version.is_member
+}
+
 // Where both sides of a membership were requested, they have the same version and the same value.
 pub spec fn View.sides_agree(self, requested: Set<FileId>) -> Bool {
   every record, version in @versions {
