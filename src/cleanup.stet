@@ -1,5 +1,6 @@
 // Removes superseded versions. Readers leave no trace in the store, so cleanup can't spare one that
 // a read is about to fetch, and that read restarts.
+import ./history { History, file_follows }
 import ./partition { Batch, Partition }
 import ./records { FileId, Name, Txn }
 import ./settling
@@ -43,6 +44,9 @@ fn cleaned(partition: Partition, unfinished: Set<Txn>) -> Partition {
   }
 
   claim result.keeps_committed(partition)
+  claim every file: FileId, history: History {
+    if file_follows(file, partition, history) { file_follows(file, result, history) }
+  }
 
   // What stays is as it was.
   claim every txn, kept in result.batches {

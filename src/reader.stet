@@ -3,6 +3,7 @@
 // missing. Those needn't be committed where they are, since they're committed somewhere else.
 //
 // The caller loads each file, so anything can happen to the store between two steps.
+import ./history { History, file_follows, is_two_sided, view_follows }
 import ./partition { Partition, Version }
 import ./records { FileId, Name, Record, Txn }
 import ./view { Gaps, View }
@@ -51,6 +52,7 @@ pub Disagreement is Shown {
 
 pub fn Reader.new(files: [FileId]) -> Reader {
   claim every file: FileId { result.requested.has(file) == files.has(file) }
+  claim every history: History { view_follows(result.view, history) }
 
   Reader { requested: Set.of(files) }
 }
@@ -78,6 +80,28 @@ pub fn Reader.answer(self) -> View? {
 
   // Whatever the files hold, no answer has a room and a user that disagree.
   claim if succeeds and result is some(answer) { answer.sides_agree(@requested) }
+
+  // That is only checked, but the check never fails on what writers wrote.
+  claim every history: History {
+    if view_follows(@view, history) and every _, writes in history { is_two_sided(writes) } {
+      succeeds
+    }
+  }
+
+  // There, the lists leave out nothing that a transaction wrote.
+  claim every history: History {
+    if succeeds and result is some(answer) and view_follows(@view, history) {
+      every _, seen in answer.versions {
+        history.get(seen.txn) is some(writes) and every record, is_member in writes {
+          if @requested.has(record.file) {
+            answer.versions.get(record) is some(version)
+              and (version.txn > seen.txn
+                or (version.txn == seen.txn and version.is_member == is_member))
+          }
+        }
+      }
+    }
+  }
 
   if @next_file() is not none { return none }
   if @view.find_disagreement(@requested) is some(record) { fail Disagreement { record } }
@@ -131,6 +155,14 @@ pub fn Reader.step(edit self, partition: Partition) -> Progress {
 
   claim if succeeds and result is :repaired(_) {
     every record, _ in @gaps { record.file != loaded and (old @gaps).has(record) }
+  }
+
+  claim every history: History {
+    if loaded is some(file)
+        and file_follows(file, partition, history)
+        and view_follows(old @view, history) {
+      view_follows(@view, history)
+    }
   }
 
   // Nothing from before a restart can reach the answer.

@@ -2,6 +2,7 @@
 //
 // Settling can itself be killed. Finishing only adds marks and undoing only removes versions, so
 // the next attempt reaches the same verdict.
+import ./history { History, file_follows }
 import ./partition { Batch, Partition }
 import ./records { FileId, Txn }
 import ./store { LockedStore, Store }
@@ -158,6 +159,9 @@ fn apply(verdict: Verdict, txn: Txn, edit partition: Partition) {
   }
 
   claim partition.keeps_committed(old partition)
+  claim every file: FileId, history: History {
+    if file_follows(file, old partition, history) { file_follows(file, partition, history) }
+  }
 
   match verdict {
     :finish => partition.batches[txn].is_committed = true

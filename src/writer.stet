@@ -1,5 +1,6 @@
 // One transaction, taken a file at a time. It places its versions in every file that it affects,
 // and only then marks them committed. So a reader that meets one mark can fetch all the rest.
+import ./history { History, Writes, file_follows, is_two_sided }
 import ./partition { Batch, Partition }
 import ./records { FileId, Name, Record, Txn }
 
@@ -26,13 +27,12 @@ pub fn affected_files(changes: [Change]) -> Set<FileId> {
 
 pub type Writer {
   pub readonly txn: Txn,
-  values: Map<Record, Bool>,
+  values: Writes,
   files: Set<FileId>,
   files_placed: Size = 0,
   files_committed: Size = 0,
 }
-  // Neither side of a membership is ever written without the other.
-  claim every record, is_member in @values { @values.get(record.mirror()) == is_member }
+  claim is_two_sided(@values)
   // Nothing is committed until every affected file has its versions.
   claim every record, _ in @values { @files.has(record.file) }
   claim @files_committed == 0 or @files_placed >= @files.size
@@ -50,7 +50,19 @@ pub Interference is Shown {
 
 // If several changes are to the same membership, the last one counts.
 pub fn Writer.new(txn: Txn, changes: [Change]) -> Writer {
+  claim result.txn == txn and identical(result.files, affected_files(changes))
   claim every change in changes { result.values.has(change.room_side()) }
+  claim every at, change in changes {
+    result.values.get(change.room_side()) == change.is_member or any later in at + 1..changes.size {
+      changes[later].user == change.user and changes[later].room == change.room
+    }
+  }
+
+  claim every record, _ in result.values {
+    any change in changes {
+      record == change.room_side() or record == change.room_side().mirror()
+    }
+  }
 
   files = affected_files(changes)
   var values = Map<Record, Bool>()
@@ -84,6 +96,20 @@ pub fn Writer.step(edit self, edit partition: Partition) -> Progress {
   }
 
   claim partition.keeps_committed(old partition)
+  claim every history: History {
+    if (old self).next_file() is some(file)
+        and history.get(@txn) == @values
+        and file_follows(file, old partition, history) {
+      file_follows(file, partition, history)
+    }
+  }
+
+  // It places every one of this file's versions.
+  claim if succeeds and result == :placed {
+    every record, is_member in @values {
+      record.file != (old self).next_file() or partition.value_at(record.name, @txn) == is_member
+    }
+  }
 
   file = @next_file() else panic("the transaction is over")
   if @files_placed < @files.size {
@@ -104,6 +130,8 @@ fn Writer.batch_for(self, file: FileId) -> Batch {
     result.siblings.has(record)
       and if record.file == file { result.values.get(record.name) == is_member }
   }
+
+  claim every name, is_member in result.values { @values.get(Record { file, name }) == is_member }
 
   var values = Map<Name, Bool>()
   for record, is_member in @values {

@@ -1,0 +1,38 @@
+// Terms for claims that tie what is read to what was written. Writing, settling and cleanup each
+// keep a file true to the history, and a read of such files is true to it too.
+import ./partition { Partition }
+import ./records { FileId, Record, Txn }
+import ./view { View }
+
+// Everything that each transaction set out to write. The program never holds one.
+pub type History = Map<Txn, Writes>
+
+pub type Writes = Map<Record, Bool>
+
+// Neither side of a membership is written without the other, or with a different value.
+pub spec fn is_two_sided(writes: Writes) -> Bool {
+  every record, is_member in writes { writes.get(record.mirror()) == is_member }
+}
+
+spec fn lists_all(siblings: [Record], writes: Writes) -> Bool {
+  every record, _ in writes { siblings.has(record) }
+}
+
+// Each version is what its transaction wrote, and lists all else that the transaction wrote.
+pub spec fn file_follows(file: FileId, partition: Partition, history: History) -> Bool {
+  every txn, batch in partition.batches {
+    history.get(txn) is some(writes)
+      and lists_all(batch.siblings, writes)
+      and every name, is_member in batch.values { writes.get(Record { file, name }) == is_member }
+  }
+}
+
+// The same, of what a read has gathered.
+pub spec fn view_follows(view: View, history: History) -> Bool {
+  (every txn, siblings in view.siblings {
+    history.get(txn) is some(writes) and lists_all(siblings, writes)
+  })
+    and every record, version in view.versions {
+      history.get(version.txn) is some(writes) and writes.get(record) == version.is_member
+    }
+}
