@@ -459,6 +459,20 @@ test "whatever fails, a write takes effect everywhere or nowhere" with scenarios
   })
 }
 
+test "whatever fails, the next write finds what was left unfinished" with scenarios {
+  script = each(move_to_hall, "start w {move_to_hall}\nstep w\nsettle\njoin cy yard")
+  with_tool(() => {
+    _ = play(move_to_den)
+    _ = simulate(() => run_command("chat", input: script))
+    if each(false, true) { power_loss() }
+
+    // There's no `settle` line, so this only searches if settled_below doesn't say otherwise.
+    _ = play("join bob yard")
+    _ = find_ann()
+    expect not play("dump").contains("placed")
+  })
+}
+
 test "whatever fails in settling and cleanup, the next attempt has the same outcome"
     with scenarios {
   (steps, room) = each((2, "den"), (3, "hall"), (4, "hall"))

@@ -146,6 +146,13 @@ fn Session.remove(edit self, name: Name) -> Actor {
 }
 
 fn Session.start(edit self, job: Job) -> Actor {
+  // A writer has a new number, for which all of its files were checked.
+  claim before Writer.new(txn, changes) {
+    last LockedStore.begin(_, files) returned number
+      and number == txn
+      and files == affected_files(changes)
+  }
+
   match job {
     :read(files) => :reader(Reader.new(files))
     :write(changes) => :writer(Writer.new(@held().begin(affected_files(changes)), changes))
@@ -181,6 +188,14 @@ fn clean_up(locked: LockedStore) {
 }
 
 fn step_writer(edit locked: LockedStore, label: Str, edit writer: Writer) {
+  // The step is taken on the file that it's meant for, and saved there before anything is printed.
+  claim before LockedStore.save(_, to, saved) {
+    to == (old writer).next_file()
+      and any Writer.step(_, changed) returned _ { identical(changed, saved) }
+  }
+
+  claim before Console.print(_) { LockedStore.save returned _ }
+
   // A transaction is only over once its last step has been saved.
   claim before LockedStore.note_finished(_, txn) {
     LockedStore.save returned _

@@ -18,6 +18,12 @@ test "a saved file reads back, and one that was never saved is empty" {
   expect store.load(file_id("user:general")) == Partition.new()
 }
 
+test "any contents read back from any file" (file: FileId, partition: Partition) {
+  store = Store.open_or_create("chat")
+  store.lock().save(file, partition)
+  expect store.load(file) == partition and store.files() == [file]
+}
+
 test "numbers carry on from one holder of the lock to the next" {
   var locked = store_with_a_room().lock()
   expect locked.begin(Set()) == 2 and locked.begin(Set()) == 3
