@@ -52,7 +52,9 @@ pub fn View.add_file(edit self, file: FileId, partition: Partition) -> Map<Name,
   claim every name, version in result { @versions.get(Record { file, name }) == version }
   claim every record, version in @versions {
     (old @versions).get(record) == version
-      or (record.file == file and result.get(record.name) == version)
+      or (record.file == file
+        and partition.has_committed(record.name, version.txn)
+        and partition.value_at(record.name, version.txn) == version.is_member)
   }
 
   claim every record, was in old @versions { record.file == file or @versions.get(record) == was }

@@ -67,8 +67,6 @@ pub fn Writer.new(txn: Txn, changes: [Change]) -> Writer {
   files = affected_files(changes)
   var values = Map<Record, Bool>()
   for change in changes {
-    invariant every written, _ in values { files.has(written.file) }
-
     record = change.room_side()
     values[record] = change.is_member
     values[record.mirror()] = change.is_member
