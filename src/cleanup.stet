@@ -8,9 +8,16 @@ import ./store { LockedStore }
 
 // Returns how many versions it removed from each file that had any to remove.
 pub fn run(locked: LockedStore) -> Map<FileId, Int> {
-  // Every transaction that the search found is spared.
+  // Every transaction that the search found is spared, in all that's saved.
   claim before cleaned(_, spared) {
     last settling.find_unfinished returned found and every txn, _ in found { spared.has(txn) }
+  }
+
+  claim before LockedStore.save(_, _, saved) {
+    last LockedStore.load returned loaded
+      and last cleaned(given, _) returned kept
+      and identical(given, loaded)
+      and identical(kept, saved)
   }
 
   unfinished = Set.of(settling.find_unfinished(locked).keys())

@@ -125,6 +125,8 @@ fn Session.settle(edit self) -> Size {
       and every txn, _ in found { spared.has(txn) or settling.settle(_, txn) returned _ }
   }
 
+  claim if succeeds { LockedStore.note_settled called }
+
   running = @running()
   abandoned = settling.find_unfinished(@held()).filter((txn, _) => not running.has(txn))
   oldest_first = abandoned.keys().sorted()

@@ -117,9 +117,11 @@ pub type LockedStore {
   claim every method except [note_finished, note_settled] {
     @needs_search == old @needs_search and @unfinished.has_all(old @unfinished)
   }
+  claim every method except [begin] { @checked == old @checked }
 
 // Waits until no other process is changing the store.
 pub fn Store.lock(self) -> LockedStore {
+  claim if succeeds { result.checked.is_empty() }
   claim if succeeds and not result.needs_search {
     last io.read(path, _) returned saved
       and path == @settled_path()
@@ -206,7 +208,7 @@ pub fn LockedStore.begin(edit self, files: Set<FileId>) -> Txn {
 
 // Notes that a transaction is committed in all of its files.
 pub fn LockedStore.note_finished(edit self, txn: Txn) {
-  claim @needs_search == old @needs_search
+  claim @needs_search == old @needs_search and not @unfinished.has(txn)
   claim every other in old @unfinished { other == txn or @unfinished.has(other) }
 
   @unfinished.swap_remove(txn)
