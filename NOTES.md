@@ -7,8 +7,11 @@
 - **What becomes of a writer that is killed with every version placed and none committed?** Its
   transaction is finished. It is undone only if some file never got its versions.
 - **Must two separate reads agree?** The spec promises agreement within one read, and no more is
-  given. While a transaction is half committed, a read of the room alone can show a join that a later
-  read of the user alone doesn't show yet.
+  given. While a transaction is half committed, a read of the room alone can show a join that a
+  later read of the user alone doesn't show yet.
+- **What should happen to a store that was changed by hand?** The spec doesn't say. A read whose
+  sides disagree, and a write whose counter has gone back, both fail as damage. Neither is mended
+  automatically, since the program can't tell which side is right, or what else was restored.
 
 ## Rules that must always hold
 1. If my read shows one of a transaction's writes, it shows that version or a newer one of every
@@ -37,6 +40,8 @@
 - A writer that a script kills stays unsettled until a `settle` line, or the next run that changes
   the store.
 - A run that fails or dies in the middle of a write may still have that write finished by settling.
+- `settle` and `cleanup` search the whole store, and so does a run's first write unless
+  settled_below spares it. A damaged file anywhere then stops the run.
 - A script waits for other writing processes at its first write, `settle` or `cleanup`, and keeps
   them out until it ends. Such a script creates the store if it's missing. Any other script never
   waits, and fails if there's no store.

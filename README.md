@@ -50,35 +50,82 @@ missing, damaged or can't be written.
 Any number of processes can read a store at once. Those that change it take turns, and each first
 settles what earlier ones left unfinished.
 
-The store is rooms/NAME.json, users/NAME.json and counter.json. Each step rewrites and syncs a whole
-file, so a join costs more in a larger room: 5,000 joins took 9 s over 97 rooms, and 21 s into one.
-A transaction's sibling list goes in each of its files, so one of 1,000 joins takes about 30 MB.
+The store is rooms/NAME.json, users/NAME.json, counter.json and settled_below. The last is left by a
+run that ends with nothing unfinished, and spares the next from searching every file. It's safe to
+delete. If writes are refused because counter.json has gone back, set its `next_txn` above every
+number that `dump` shows.
+
+Each step rewrites and syncs a whole file, so a join costs more in a larger room: 5,000 joins took
+9 s over 97 rooms, and 21 s into one. A transaction's sibling list goes in each of its files, so
+one of 1,000 joins takes about 30 MB.
 
 ## What's proved
 
-These are about the steps in memory. Which file is loaded and saved around each step is only tested.
+Each proof is about one step or command, given what was loaded for it. That a saved file loads again
+as it was, and what many steps add up to across crashes and processes, are only tested.
 
+**Reading**
 - If an answer has one of a transaction's writes, it has that version or a newer one of every
-  requested sibling on the transaction's list. Where the lists name both sides of a membership, and
-  both were requested, the two come from the same transaction.
-- A read gives no answer while it has a step left, and a restart drops every version that it had.
-- A transaction holds the same value for both sides of a membership, and its writer commits nothing
-  until it has taken a placing step for every affected file.
-- Cleanup removes a version only if a newer one is committed in the same file, and spares the
-  transactions that were found to be unfinished. Finding them is only tested.
-- Settling's verdict is to finish exactly when every file was found to have its versions, and is
-  never to undo if one was found committed. Neither a writer's step nor a settling step changes
-  another transaction's versions.
+  requested sibling on the transaction's list.
+- Writing, settling and cleanup keep each file true to what its transactions wrote, with complete
+  lists. A read of such files has that guarantee for all that a transaction wrote, and its rooms and
+  users agree. This supposes that no two transactions share a number.
+- Round 1 takes every requested file, and misses nothing that's committed there. A repaired value is
+  the one that the file holds under the needed number.
+- A read restarts only if a version that it needs is gone and a newer one is committed. It gives no
+  answer while it has a step left, and a restart drops every version that it had.
+- The lists are printed when the read is over, one for each requested file, with exactly the
+  answer's members, sorted and once each. The wording of the lines is only tested.
+- Starting, stepping or finishing a read never takes the lock. Its step only reads files, and never
+  sleeps.
 
-The compiler also checks that a read's step only reads files: it takes no lock and never sleeps.
+**Writing**
+- A transaction writes the last change to each membership that it names, on both sides, and nothing
+  else. It commits nothing until it has taken a placing step for every affected file.
+- Each step is saved durably, to the file that it's meant for, before it's printed.
+- No command saves a file without a version that was committed when it loaded that file, unless a
+  newer one of that record is committed there. Neither a writer's step nor a settling step changes
+  another transaction's versions.
+- A writer gets the counter's next number, and only once the raised counter is saved durably.
+
+**Settling and cleanup**
+- The search loads every room's and user's file in the folder's listing, and finds each transaction
+  that has an uncommitted version in one, with every file that its lists name.
+- Settling passes over each writer that the script has started and that has steps left, and settles
+  all the others that were found. That a started writer is remembered until it ends is only tested.
+- It finishes a transaction only if every file has its versions, and undoes it only if none has
+  committed them. When it succeeds, the transaction is committed in all of its files or in none.
+- A run settles before it writes or cleans up, unless settled_below matches the counter. It writes
+  settled_below only if it found that match or has settled, and each transaction that it began has
+  had its last step saved, or was no longer running when it settled.
+- Cleanup removes a version only if a newer one is committed in the same file, and spares every
+  transaction that the search found.
+
+## What's checked at run time
+
+Each of these is reported as damage, with exit code 1.
+
+- An answer in which a requested room and a requested user disagree. It's proved that every answer
+  is checked, so none that disagrees is printed, whatever the files hold.
+- A file with a number that the counter hasn't reached. It's proved that a transaction's files are
+  checked before it gets its number. A search checks all the others too.
+- A file that doesn't parse, a needed version that is gone with no successor, or a transaction that
+  settling finds committed in one file and missing from another.
+
+There are no checksums, so other changes that still parse can go unnoticed: a changed value in a
+read of only one side, or an old copy of a room's or a user's file. If counter.json and
+settled_below are both put back from the same moment, a write that would be hidden is still refused,
+but a number can be reused in other files.
 
 ## What's only tested
 
-- The printed answers, rounds, repairs and restarts match a slow model's on random scripts.
+- Every line that random scripts print matches a slow model's. They run one after another on a
+  store, inherit killed writers, write and clean up between two repairs, and restart reads
+  repeatedly.
+- Any contents read back from a file as they were saved.
 - On a simulated machine, a kill, a power cut or a failing disk at any point of a write, of settling
   or of cleanup leaves a transaction everywhere or nowhere, and keeps one that was done or seen.
+  The next write finds whatever was left unfinished.
+- If counter.json alone goes back past a number in the store, every write is refused.
 - Reads agree and don't wait while other processes write, hang or die, both simulated and real.
   Processes that write at once lose nothing.
-
-At run time, a file that doesn't parse, or a needed version that is gone with no successor, is
-reported as damage. There are no checksums, so a changed file that still parses can go unnoticed.
