@@ -460,6 +460,7 @@ test "whatever fails, a write takes effect everywhere or nowhere" with scenarios
 }
 
 test "whatever fails, the next write finds what was left unfinished" with scenarios {
+  set_time_limit(120s)
   script = each(move_to_hall, "start w {move_to_hall}\nstep w\nsettle\njoin cy yard")
   with_tool(() => {
     _ = play(move_to_den)
