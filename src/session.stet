@@ -1,4 +1,5 @@
 // Runs a script's commands against a store, and prints each step that they take.
+import file_details
 import io
 import ./cleanup
 import ./reader { Reader }
@@ -219,7 +220,8 @@ fn step_writer(edit locked: LockedStore, label: Str, edit writer: Writer) {
 
 fn step_reader(store: Store, label: Str, edit reader: Reader) {
   // A reader can't wait for a writer, since it takes no lock, never sleeps and changes no file.
-  claim never uses files except [io.read]
+  // Nor does it use a call such as `io.read`, which tries again while the file keeps changing.
+  claim never uses files except [file_details.open_regular_file, io.File.read_with]
   claim never uses Timer
 
   // The step is given the file that it asked for, as it is now.
