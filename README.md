@@ -77,7 +77,7 @@ as it was, and what many steps add up to across crashes and processes, are only 
 - The lists are printed when the read is over, one for each requested file, with exactly the
   answer's members, sorted and once each. The wording of the lines is only tested.
 - Starting, stepping or finishing a read never takes the lock. Its step only reads files, and never
-  sleeps.
+  sleeps. That it answers however often a writer replaces them is only tested.
 
 **Writing**
 - A transaction writes the last change to each membership that it names, on both sides, and nothing

@@ -3,6 +3,7 @@
 //
 // A file is only ever replaced whole, by a rename, so loading one needs no lock. Changing the store
 // takes a `LockedStore`, which one process holds at a time.
+import file_details
 import io
 import json { Json }
 import ./partition { Partition }
@@ -85,8 +86,14 @@ fn Store.files_on(self, side: Side) -> List<FileId> {
   })
 }
 
+// The file that was opened stays whole, even if a writer puts another in its place meanwhile.
 fn load_json<T: Json + Owned>(path: Path) -> T? {
-  saved = io.read(path) catch io.Error { reason: :missing, .. } { return none }
+  file = file_details.open_regular_file(path) catch io.Error { reason: :missing, .. } {
+    return none
+  }
+
+  var saved = List<u8>()
+  file.read_with(chunk => saved.extend(chunk))
   json.decode_saved<T>(saved) catch e { fail StoreError.unreadable(path.display(), "{e}") }
 }
 

@@ -2,7 +2,7 @@
 # A read on a slow disk answers, although a busy writer replaces its files while it loads them.
 set -eu
 
-slowly() { strace -o /dev/null -e inject=read,pread64:delay_exit=100ms "$@"; }
+slowly() { strace -o /dev/null -e inject=%file,%desc:delay_exit=30ms "$@"; }
 slowly true || { echo "skipped: this needs strace, to slow the disk down"; exit 0; }
 
 "$PROGRAM" chat -e 'join ann den' > /dev/null
