@@ -73,3 +73,16 @@ test "a missing store, a damaged file and a lost counter aren't taken for empty 
   io.remove("chat/counter.json")
   expect store.lock() fails StoreError.no_counter
 }
+
+test "a store that is moved after it was opened isn't taken for an empty one" {
+  store = store_with_a_room()
+  io.rename("chat", "elsewhere")
+  expect store.load(file_id("room:general")) fails StoreError.no_store(_)
+}
+
+test "a link that leads nowhere isn't taken for a folder with no rooms" {
+  _ = store_with_a_room()
+  io.rename("chat/rooms", "chat/moved")
+  file_details.make_symlink("gone", "chat/rooms")
+  expect Store.open("chat").load(file_id("room:general")) fails StoreError.no_store(_)
+}
