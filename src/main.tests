@@ -429,6 +429,37 @@ test "a read is whole if another process writes and cleans up at any point in it
   })
 }
 
+test "a read is right or gives no answer, if a folder is taken away at any point" with scenarios {
+  folder = each("chat", "chat/rooms", "chat/users")
+  (files, answer) = each(
+    ("room:hall room:den", "room:hall = []  room:den = [ann]"),
+    ("user:ann room:den", "user:ann = [den]  room:den = [ann]"),
+    ("user:ann", "user:ann = [den]"),
+  )
+  operation = each(1..=20)
+  with_tool(() => {
+    _ = play(move_to_den)
+    (outcome, removal) = sim.pause_at_file_operation(
+      operation,
+      1h,
+      () => run_command("chat", input: "read {files}"),
+      _ => scenarios.main_host().edit_disk(disk => {
+        disk.files.retain((path, _) => not path.starts_with(folder))
+        disk.folders.retain((path, _) => not path.starts_with(folder))
+      }),
+    )
+
+    if outcome.exit_code == 0 {
+      expect answer_in(outcome.stdout) == answer
+    } else {
+      expect removal is not none and outcome.exit_code == 1 and answer_in(outcome.stdout) == ""
+      expect outcome.stderr == "membership: there is no store in chat\n"
+    }
+
+    if operation == 20 { expect removal is none }
+  })
+}
+
 test "processes that write at once lose nothing, while others read" with scenarios {
   scripts: List<Text> = ["join bob yard", "join cy yard\n{move_to_hall}\ncleanup", "join di yard"]
   with_tool(() => {
