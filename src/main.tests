@@ -430,7 +430,7 @@ test "a read is whole if another process writes and cleans up at any point in it
 }
 
 test "a read is right or gives no answer, if a folder is taken away at any point" with scenarios {
-  folder = each("chat", "chat/rooms", "chat/users")
+  folder: Path = each("chat", "chat/rooms", "chat/users")
   (files, answer) = each(
     ("room:hall room:den", "room:hall = []  room:den = [ann]"),
     ("user:ann room:den", "user:ann = [den]  room:den = [ann]"),
@@ -444,8 +444,7 @@ test "a read is right or gives no answer, if a folder is taken away at any point
       1h,
       () => run_command("chat", input: "read {files}"),
       _ => scenarios.main_host().edit_disk(disk => {
-        disk.files.retain((path, _) => not path.starts_with(folder))
-        disk.folders.retain((path, _) => not path.starts_with(folder))
+        with Fs = edit disk { expect Fs.rename(:path(folder), :path("elsewhere")) == :done }
       }),
     )
 

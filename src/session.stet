@@ -221,7 +221,7 @@ fn step_writer(edit locked: LockedStore, label: Str, edit writer: Writer) {
 fn step_reader(store: Store, label: Str, edit reader: Reader) {
   // A reader can't wait for a writer, since it takes no lock, never sleeps and changes no file.
   // Nor does it use a call such as `io.read`, which tries again while the file keeps changing.
-  claim never uses files except [file_details.open_regular_file, io.File.read_with]
+  claim never uses files except [file_details.open_regular_file, io.File.read_with, io.stat]
   claim never uses Timer
 
   // The step is given the file that it asked for, as it is now.

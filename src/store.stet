@@ -31,11 +31,13 @@ pub StoreError is Shown {
 
 // A mistyped folder mustn't pass for a store in which every room is empty.
 pub fn Store.open(folder: Path) -> Store {
-  if not Side.all.all(side => io.exists("{folder}/{side.folder}")) {
-    fail StoreError.no_store(folder.display())
-  }
+  store = Store { folder }
+  for side in Side.all { store.check_folder(side) }
+  store
+}
 
-  Store { folder }
+fn Store.check_folder(self, side: Side) {
+  if io.stat(@side_path(side))?.kind != :folder { fail StoreError.no_store(@folder.display()) }
 }
 
 pub fn Store.open_or_create(folder: Path) -> Store {
@@ -52,9 +54,13 @@ fn Store.path(self, file: FileId) -> Path { "{@folder}/{file.side.folder}/{file.
 fn Store.counter_path(self) -> Path { "{@folder}/counter.json" }
 fn Store.settled_path(self) -> Path { "{@folder}/settled_below" }
 
-// A room or a user that has never been written has no versions.
+// A room or a user that has never been written has no versions. A file is also missing if its whole
+// folder has gone, and that mustn't pass for an empty one.
 pub fn Store.load(self, file: FileId) -> Partition {
-  load_json<Partition>(@path(file)) else Partition.new()
+  load_json<Partition>(@path(file)) else {
+    @check_folder(file.side)
+    Partition.new()
+  }
 }
 
 // Lists the rooms and then the users. Other files, such as a killed save's, are passed over.

@@ -81,8 +81,9 @@ test "a store that is moved after it was opened isn't taken for an empty one" {
 }
 
 test "a link that leads nowhere isn't taken for a folder with no rooms" {
-  _ = store_with_a_room()
+  store = store_with_a_room()
   io.rename("chat/rooms", "chat/moved")
   file_details.make_symlink("gone", "chat/rooms")
-  expect Store.open("chat").load(file_id("room:general")) fails StoreError.no_store(_)
+  expect Store.open("chat") fails StoreError.no_store(_)
+  expect store.load(file_id("room:general")) fails StoreError.no_store(_)
 }
