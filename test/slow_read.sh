@@ -2,8 +2,14 @@
 # A read on a slow disk answers, although a busy writer replaces its files while it loads them.
 set -eu
 
-slowly() { strace -o /dev/null -e inject=%file,%desc:delay_exit=30ms "$@"; }
-slowly true || { echo "skipped: this needs strace, to slow the disk down"; exit 0; }
+# Runs a command, with a delay after each of the system calls that are named first.
+slowly() {
+  calls=$1
+  shift
+  strace -o /dev/null -e "inject=$calls:delay_exit=100ms" "$@"
+}
+
+slowly read true || { echo "skipped: this needs strace, to slow the disk down"; exit 0; }
 
 "$PROGRAM" chat -e 'join ann den' > /dev/null
 seq 20000 | sed 's/.*/join ann den/' > joins
@@ -11,6 +17,9 @@ seq 20000 | sed 's/.*/join ann den/' > joins
 writer=$!
 trap 'kill -KILL "$writer"' EXIT
 
-slowly "$PROGRAM" chat -e 'read room:den user:ann' > out
-grep -qxF '  room:den = [ann]' out
-grep -qxF '  user:ann = [den]' out
+# A file is replaced while it's read, or as soon as it has been looked up or opened.
+for delayed in read,pread64 %file; do
+  slowly "$delayed" "$PROGRAM" chat -e 'read room:den user:ann' > out
+  grep -qxF '  room:den = [ann]' out
+  grep -qxF '  user:ann = [den]' out
+done
