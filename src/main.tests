@@ -144,6 +144,21 @@ test "a write that an old counter would hide is refused, even if settled_below i
   })
 }
 
+test "no number is reused if the counter and settled_below are both put back" with scenarios {
+  with_tool(() => {
+    _ = play("join ann den")
+    (counter, settled_below) = (contents("chat/counter.json"), contents("chat/settled_below"))
+    _ = play("join bob attic")
+    write_file("chat/counter.json", counter)
+    write_file("chat/settled_below", settled_below)
+
+    // As a second t2, this would get the first one's siblings, and Ann would be in neither room.
+    source = "start w {move_to_hall}\nstep w 4\nread room:attic room:den room:hall"
+    expect run_command("chat", input: source)
+      == failure(1, "the store is damaged: room:attic has t2, which counter.json hasn't reached")
+  })
+}
+
 test "the store is searched unless settled_below matches the counter" with scenarios {
   text = each("", "1\n", "3\n", "\{")
   with_tool(() => {
