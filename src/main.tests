@@ -159,6 +159,34 @@ test "no number is reused if the counter and settled_below are both put back" wi
   })
 }
 
+test "after a restore, a write has a number above all the store's, or is refused" (seed: u64)
+    with scenarios {
+  with_tool(() => {
+    var rng = random.new(seed)
+    _ = play("join ann den")
+    backup = ["chat/counter.json", "chat/settled_below"].map(path => ("{path}", contents(path)))
+    _ = play(random_scripts.generate(edit rng, 10).join("\n"))
+    for (path, saved) in backup {
+      if rng.below(4) > 0 { write_file(path, saved) }
+    }
+
+    numbers = play("dump").lines().map(line => number_between(line, " t", " "))
+    next = number_between(contents("chat/counter.json"), ":", "}")
+    outcome = run_command("chat", input: "join di yard")
+    if numbers.all(number => number < next) {
+      expect outcome.exit_code == 0 and outcome.stdout.ends_with("write: t{next} is done\n")
+    } else {
+      expect outcome.exit_code == 1 and outcome.stdout == ""
+      expect outcome.stderr.ends_with("which counter.json hasn't reached\n")
+    }
+  })
+}
+
+fn number_between(text: Str, start: Str, end: Str) -> Int {
+  rest = text.cut_text(start).1 else panic("no such text")
+  rest.cut_text(end).0.to_int() else panic("not a number")
+}
+
 test "the store is searched unless settled_below matches the counter" with scenarios {
   text = each("", "1\n", "3\n", "\{")
   with_tool(() => {
