@@ -52,8 +52,8 @@ settles what earlier ones left unfinished.
 
 The store is rooms/NAME.json, users/NAME.json, counter.json and settled_below. The last is left by a
 run that ends with nothing unfinished, and spares the next from searching every file. It's safe to
-delete. If writes are refused because counter.json has gone back, set its `next_txn` above every
-number that `dump` shows.
+delete, and stops matching the counter once that is copied or restored. If writes are refused because
+counter.json has gone back, set its `next_txn` above every number that `dump` shows.
 
 Each step rewrites and syncs a whole file, so a join costs more in a larger room: 5,000 joins took
 9 s over 97 rooms, and 21 s into one. A transaction's sibling list goes in each of its files, so
@@ -113,9 +113,7 @@ Each of these is reported as damage, with exit code 1.
   settling finds committed in one file and missing from another.
 
 There are no checksums, so other changes that still parse can go unnoticed: a changed value in a
-read of only one side, or an old copy of a room's or a user's file. If counter.json and
-settled_below are both put back from the same moment, a write that would be hidden is still refused,
-but a number can be reused in other files.
+read of only one side, or an old copy of a room's or a user's file.
 
 ## What's only tested
 
@@ -126,6 +124,7 @@ but a number can be reused in other files.
 - On a simulated machine, a kill, a power cut or a failing disk at any point of a write, of settling
   or of cleanup leaves a transaction everywhere or nowhere, and keeps one that was done or seen.
   The next write finds whatever was left unfinished.
-- If counter.json alone goes back past a number in the store, every write is refused.
+- If counter.json goes back past a number in the store between two runs, every write is refused,
+  even if settled_below goes back with it.
 - Reads agree and don't wait while other processes write, hang or die, both simulated and real.
   Processes that write at once lose nothing.

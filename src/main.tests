@@ -135,7 +135,7 @@ test "a write that an old counter would hide is refused, even if settled_below i
 
     before = play("dump")
     expect run_command("chat", input: "join di yard, join cy hall")
-      == failure(1, "the store is damaged: room:hall has t3, which counter.json hasn't reached")
+      == failure(1, "the store is damaged: room:den has t2, which counter.json hasn't reached")
     for _ in 0..3 {
       expect run_command("chat", input: "join cy hall").exit_code == 1
     }

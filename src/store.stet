@@ -6,6 +6,7 @@
 import file_details
 import io
 import json { Json }
+import system { FileTime }
 import ./partition { Partition }
 import ./records { FileId, Name, Side, Txn }
 
@@ -113,9 +114,17 @@ Counter is Json {
 fn Counter.saved_text(self) -> Text { "{json.encode(self)}\n" }
 
 // A run that leaves nothing unfinished writes the counter's number in settled_below, which spares
-// the next run from searching the whole store. It's a file apart so that the two stop matching if
-// the counter goes back, and the search then finds the numbers that would have been reused.
-fn Counter.settled_text(self) -> Text { "{@next_txn}\n" }
+// the next run from searching the whole store. It adds when counter.json last changed, which no
+// copy keeps. So the two stop matching if either or both are restored, and the search then finds
+// the numbers that would have been reused.
+fn Counter.settled_text(self, changed: FileTime?) -> Text {
+  if changed is some(time) { "{@next_txn} {time}\n" } else { "{@next_txn}\n" }
+}
+
+// This is the file's ctime. It's none until the store's first transaction.
+fn Store.counter_changed(self) -> FileTime? {
+  file_details.metadata(@counter_path(), follow: true)?.changed
+}
 
 pub type LockedStore {
   pub readonly store: Store,
@@ -138,7 +147,8 @@ pub fn Store.lock(self) -> LockedStore {
   claim if succeeds and not result.needs_search {
     last io.read(path, _) returned saved
       and path == @settled_path()
-      and saved == result.counter.settled_text().bytes
+      and last Store.counter_changed returned changed
+      and saved == result.counter.settled_text(changed).bytes
   }
 
   lock = io.lock("{@folder}/")
@@ -160,7 +170,7 @@ pub fn Store.lock(self) -> LockedStore {
 
   LockedStore {
     store: self,
-    needs_search: settled_below != counter.settled_text().bytes,
+    needs_search: settled_below != counter.settled_text(@counter_changed()).bytes,
     counter,
     _lock: lock,
   }
@@ -240,7 +250,7 @@ pub fn LockedStore.mark_if_settled(self) {
   claim before io.save(_, _, _) { not @needs_search and @unfinished.is_empty() }
 
   if @needs_search or not @unfinished.is_empty() { return }
-  io.save(@store.settled_path(), @counter.settled_text(), durable: false)
+  io.save(@store.settled_path(), @counter.settled_text(@store.counter_changed()), durable: false)
 }
 
 // The file is durable when this returns, so files reach the disk in the order that they're saved.
