@@ -22,6 +22,8 @@ test problem_in {
   "join ann general,"                  => :bad_change
   "join ann general, read a b"         => :bad_change
   "join ann ../general"                => :bad_name
+  "leave ann c#, join ann f#"          => :bad_name
+  "read user:ann#12 room:den"          => :bad_file
   "read"                               => :bad_file
   "read general"                       => :bad_file
   [0xff]                               => :not_utf8
