@@ -36,3 +36,18 @@ test problem_in {
   "start w join a b\nstart w join a c" => :already_started
   "start w join a b\nkill w\nstart w join a c" => none
 }
+
+test "a name is taken whole or refused, whatever byte is in it" {
+  byte = u8(each(0..256))
+  name = concat(["c", [byte], "x"])
+  source = concat([each("leave ann ", "read user:"), name, each("", " # Why.", "\t#")])
+  if "abcdefghijklmnopqrstuvwxyz0123456789-_".bytes.has(byte) {
+    expect match parse(source) {
+      [:run(:write([change]))] => change.room.bytes == name
+      [:run(:read([file]))] => file.name.bytes == name
+      else => false
+    }
+  } else {
+    expect problem_in(source) is not none
+  }
+}
