@@ -44,8 +44,8 @@ from `-e` options or from standard input.
 | `cleanup` | Removes superseded versions |
 | `dump` | Prints every version and its siblings, file by file. `+` is a join and `-` a leave |
 
-`#` begins a comment. The exit code is 2 for a bad script or command line, and 1 for a store that is
-missing, damaged or can't be written.
+A `#` at the start of a word begins a comment. The exit code is 2 for a bad script or command line,
+and 1 for a store that is missing, damaged or can't be written.
 
 Any number of processes can read a store at once. Those that change it take turns, and each first
 settles what earlier ones left unfinished.

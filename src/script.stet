@@ -50,7 +50,7 @@ pub fn parse(source: [u8]) -> List<Command> {
   var commands = List<Command>(), running = Set<Name>(), line_number = 0
   for line in source.split('\n') {
     line_number += 1
-    code = line.cut('#').0.trim()
+    code = without_comment(line).trim()
     if code.is_empty() { continue }
     command = parse_command(code) catch problem { fail ScriptError { line_number, problem } }
     track_names(command, edit running) catch problem { fail ScriptError { line_number, problem } }
@@ -58,6 +58,15 @@ pub fn parse(source: [u8]) -> List<Command> {
   }
 
   commands
+}
+
+// A # within a word isn't a comment, or the room c# would be taken for the room c.
+fn without_comment(line: [u8]) -> [u8] {
+  for at, byte in line {
+    if byte == '#' and (at == 0 or line[at - 1].is_space()) { return line[..at] }
+  }
+
+  line
 }
 
 fn track_names(command: Command, edit running: Set<Name>) {
