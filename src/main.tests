@@ -187,6 +187,17 @@ fn number_between(text: Str, start: Str, end: Str) -> Int {
   rest.cut_text(end).0.to_int() else panic("not a number")
 }
 
+test "a write is refused once the counter has no number left" with scenarios {
+  with_tool(() => {
+    _ = play("join ann den")
+    write_file("chat/counter.json", `{"next_txn":9223372036854775806}`)
+    _ = play("join bob den")
+    expect run_command("chat", input: "join cy den")
+      == failure(1, "the store is damaged: counter.json has no number left")
+    expect play("cleanup\nread room:den").ends_with("room:den = [ann, bob]")
+  })
+}
+
 test "the store is searched unless settled_below matches the counter" with scenarios {
   text = each("", "1\n", "3\n", "\{")
   with_tool(() => {
