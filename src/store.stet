@@ -16,6 +16,7 @@ pub type StoreError =
   | no_store(folder: Text)
   | unreadable(path: Text, reason: Text)
   | no_counter
+  | no_number_left
   | counter_behind(file: FileId, txn: Txn)
 
 pub StoreError is Shown {
@@ -24,6 +25,7 @@ pub StoreError is Shown {
       :no_store(folder) => "there is no store in {folder}"
       :unreadable(path, reason) => "the store is damaged: {path}: {reason}"
       :no_counter => "the store is damaged: it has records but no counter.json"
+      :no_number_left => "the store is damaged: counter.json has no number left"
       :counter_behind(file, txn) =>
         "the store is damaged: {file} has t{txn}, which counter.json hasn't reached"
     }
@@ -223,7 +225,7 @@ pub fn LockedStore.begin(edit self, files: Set<FileId>) -> Txn {
   }
 
   txn = @counter.next_txn
-  @counter.next_txn += 1
+  @counter.next_txn = txn.checked_add(1) else fail StoreError.no_number_left
   io.save(@store.counter_path(), @counter.saved_text())
   @unfinished.add(txn)
   txn
