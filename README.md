@@ -62,7 +62,8 @@ one of 1,000 joins takes about 30 MB.
 ## What's proved
 
 Each proof is about one step or command, given what was loaded for it. That a saved file loads again
-as it was, and what many steps add up to across crashes and processes, are only tested.
+as it was, that a script is parsed rightly, that the lock keeps writing processes apart, and what
+many steps add up to across crashes and processes, are only tested.
 
 **Reading**
 - If an answer has one of a transaction's writes, it has that version or a newer one of every
@@ -71,7 +72,7 @@ as it was, and what many steps add up to across crashes and processes, are only 
   lists. A read of such files has that guarantee for all that a transaction wrote, and its rooms and
   users agree. This supposes that no two transactions share a number.
 - Round 1 takes every requested file, and misses nothing that's committed there. A repaired value is
-  the one that the file holds under the needed number.
+  the one that the file holds under the needed number. The answer is all that the rounds gathered.
 - A read restarts only if a version that it needs is gone and a newer one is committed. It gives no
   answer while it has a step left, and a restart drops every version that it had.
 - The lists are printed when the read is over, one for each requested file, with exactly the
@@ -81,8 +82,9 @@ as it was, and what many steps add up to across crashes and processes, are only 
 
 **Writing**
 - A transaction writes the last change to each membership that it names, on both sides, and nothing
-  else. It commits nothing until it has taken a placing step for every affected file.
-- Each step is saved durably, to the file that it's meant for, before it's printed.
+  else. It commits nothing until it has taken a placing step for every affected file, and then
+  commits each of them, with the values that are there.
+- Each step's result is saved durably, to the file that it's meant for, before it's printed.
 - No command saves a file without a version that was committed when it loaded that file, unless a
   newer one of that record is committed there. Neither a writer's step nor a settling step changes
   another transaction's versions.

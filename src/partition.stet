@@ -34,6 +34,10 @@ pub spec fn Partition.keeps_committed(self, was: Partition) -> Bool {
   }
 }
 
+pub spec fn Partition.has_same_values(self, was: Partition, txn: Txn) -> Bool {
+  every name: Name { @value_at(name, txn) == was.value_at(name, txn) }
+}
+
 pub spec fn Partition.is_all_before(self, limit: Txn) -> Bool {
   every txn, _ in @batches { txn < limit }
 }

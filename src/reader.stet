@@ -52,6 +52,7 @@ pub Disagreement is Shown {
 
 pub fn Reader.new(files: [FileId]) -> Reader {
   claim every file: FileId { result.requested.has(file) == files.has(file) }
+  claim result.files_seen == 0
   claim every history: History { view_follows(result.view, history) }
 
   Reader { requested: Set.of(files) }
@@ -66,6 +67,7 @@ pub fn Reader.next_file(self) -> FileId? {
 // This is the only way to get at what the read has found.
 pub fn Reader.answer(self) -> View? {
   claim (succeeds and result is none) == (@next_file() is not none)
+  claim if succeeds and result is some(answer) { identical(answer, @view) }
 
   // Whoever sees a write sees that version, or a newer one, of each sibling that they requested.
   claim if succeeds and result is some(answer) {

@@ -258,7 +258,9 @@ pub fn LockedStore.mark_if_settled(self) {
 // The file is durable when this returns, so files reach the disk in the order that they're saved.
 pub fn LockedStore.save(self, file: FileId, partition: Partition) {
   claim if succeeds {
-    any io.save(path, _, is_durable) returned _ { path == @store.path(file) and is_durable }
+    any io.save(path, saved, is_durable) returned _ {
+      path == @store.path(file) and saved == "{json.encode(partition)}\n".bytes and is_durable
+    }
   }
 
   io.save(@store.path(file), "{json.encode(partition)}\n")

@@ -51,6 +51,7 @@ pub Interference is Shown {
 // If several changes are to the same membership, the last one counts.
 pub fn Writer.new(txn: Txn, changes: [Change]) -> Writer {
   claim result.txn == txn and identical(result.files, affected_files(changes))
+  claim result.files_placed == 0 and result.files_committed == 0
   claim every change in changes { result.values.has(change.room_side()) }
   claim every at, change in changes {
     result.values.get(change.room_side()) == change.is_member or any later in at + 1..changes.size {
@@ -77,6 +78,8 @@ pub fn Writer.new(txn: Txn, changes: [Change]) -> Writer {
 
 // Returns the file that the next step changes, or none if the transaction is committed everywhere.
 pub fn Writer.next_file(self) -> FileId? {
+  claim (result is none) == (@files_committed >= @files.size)
+
   if @files_placed < @files.size { return @files.key_at(@files_placed) }
   if @files_committed < @files.size { @files.key_at(@files_committed) } else { none }
 }
@@ -106,6 +109,26 @@ pub fn Writer.step(edit self, edit partition: Partition) -> Progress {
   claim if succeeds and result == :placed {
     every record, is_member in @values {
       record.file != (old self).next_file() or partition.value_at(record.name, @txn) == is_member
+    }
+  }
+
+  // What it commits is what it placed.
+  claim if succeeds and old @files_placed >= @files.size {
+    partition.has_same_values(old partition, @txn)
+  }
+
+  // It takes each file in turn, first to place and then to commit, and skips none.
+  claim if succeeds {
+    if old @files_placed < @files.size {
+      result == :placed
+        and (old self).next_file() == @files.key_at(old @files_placed)
+        and @files_placed == old @files_placed + 1
+        and @files_committed == 0
+    } else {
+      result == :committed
+        and old @files_committed < @files.size
+        and (old self).next_file() == @files.key_at(old @files_committed)
+        and @files_committed == old @files_committed + 1
     }
   }
 
