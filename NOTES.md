@@ -43,7 +43,8 @@
 - `settle` and `cleanup` search the whole store, and so does a run's first write unless
   settled_below spares it. A damaged file anywhere then stops the run.
 - A script waits for other writing processes at its first write, `settle` or `cleanup`, and keeps
-  them out until it ends. Such a script creates the store if it's missing. Any other script never
-  waits, and fails if there's no store. Either kind fails if it loads a file whose folder has gone.
+  them out until it ends. After 10 s of waiting it says so on standard error. Such a script creates
+  the store if it's missing. Any other script never waits, and fails if there's no store.
+- A run fails if it loads a file whose folder has gone.
 - Cleanup keeps the newest version of each record for good, even a leave, and every version of a
   transaction that is unfinished in any file.

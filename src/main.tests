@@ -513,12 +513,25 @@ test "a read is right or gives no answer, if a folder is taken away at any point
   })
 }
 
+// As `play`, for a run that may wait for others. `io.lock` says so once it has waited for 10 s.
+fn play_in_turn(source: Str) -> Text {
+  began = Clock.monotonic()
+  outcome = run_command("chat", input: source)
+  expect outcome.exit_code == 0
+  if outcome.stderr != "" {
+    expect Clock.monotonic() - began >= 10s and outcome.stderr.count("\n") == 1
+    expect outcome.stderr.starts_with("waiting for the lock on chat/")
+  }
+
+  outcome.stdout.trim_end()
+}
+
 test "processes that write at once lose nothing, while others read" with scenarios {
   scripts: List<Text> = ["join bob yard", "join cy yard\n{move_to_hall}\ncleanup", "join di yard"]
   with_tool(() => {
     _ = play(move_to_den)
     _ = simulate(only: [], () => tasks.map_index(5, i => {
-      if i < scripts.size { play(scripts[i]) } else { find_ann() }
+      if i < scripts.size { play_in_turn(scripts[i]) } else { find_ann() }
     }))
 
     expect answer_in(play("read room:yard")) == "room:yard = [bob, cy, di]"
