@@ -12,6 +12,17 @@
 - **What should happen to a store that was changed by hand?** The spec doesn't say. A read whose
   sides disagree, and a write whose counter has gone back, both fail as damage. Neither is mended
   automatically, since the program can't tell which side is right, or what else was restored.
+- **Should a deleted, edited or restored file always be noticed?** Today a read of that side alone
+  takes it at its word, and a deleted one reads as empty. Checksums would catch an edit. The others
+  would take an index of all files, which every write would have to update.
+- **May a store be swapped for a copy while it's in use?** It's supposed not. The lock stays with the
+  old folder, so a running writer and a new one can then reuse numbers. The alternative is to do
+  everything through one open folder, which would refuse links inside the store.
+- **Should a script's reads go ahead while its writes wait?** Lines run in order, so a read that
+  ends after a script's first write waits with it for other writing processes. A read that mustn't
+  wait needs a script that only reads.
+- **Should a transaction's size be limited?** It isn't, and the space that it takes grows with the
+  square of its size. Cleanup keeps the sibling lists, since a slow read may still need them.
 
 ## Rules that must always hold
 1. If my read shows one of a transaction's writes, it shows that version or a newer one of every

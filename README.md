@@ -45,19 +45,21 @@ from `-e` options or from standard input.
 | `dump` | Prints every version and its siblings, file by file. `+` is a join and `-` a leave |
 
 A `#` at the start of a word begins a comment. The exit code is 2 for a bad script or command line,
-and 1 for a store that is missing, damaged or can't be written.
+and 1 for a store that is missing, damaged or can't be written. It's 101 if the output can't be
+written, and the script's writes may still have been done.
 
 Any number of processes can read a store at once. Those that change it take turns, and each first
-settles what earlier ones left unfinished.
+settles what earlier ones left unfinished. Stop them all before you move or restore the store.
 
 The store is rooms/NAME.json, users/NAME.json, counter.json and settled_below. The last is left by a
 run that ends with nothing unfinished, and spares the next from searching every file. It's safe to
-delete, and stops matching the counter once that is copied or restored. If writes are refused because
-counter.json has gone back, set its `next_txn` above every number that `dump` shows.
+delete, and stops matching the counter once that is copied or restored. If writes are refused
+because counter.json has gone back, set its `next_txn` above every number that `dump` shows.
 
 Each step rewrites and syncs a whole file, so a join costs more in a larger room: 5,000 joins took
 9 s over 97 rooms, and 21 s into one. A transaction's sibling list goes in each of its files, so
-one of 1,000 joins takes about 30 MB.
+one of 1,000 joins takes about 30 MB, and one of 3,000 about 300 MB. Round 2 slows with the square of
+the files that it repairs: 10,000 took 0.2 s, and 40,000 took 2.5 s.
 
 ## What's proved
 
@@ -115,7 +117,7 @@ Each of these is reported as damage, with exit code 1.
   settling finds committed in one file and missing from another.
 
 There are no checksums, so other changes that still parse can go unnoticed: a changed value in a
-read of only one side, or an old copy of a room's or a user's file.
+read of only one side, or a room's or a user's file that was deleted or put back from an old copy.
 
 ## What's only tested
 
