@@ -1,28 +1,10 @@
 # Notes
 
 ## Open questions
-- **What is a record?** The spec speaks of files and of records. Here a record is one side of one
-  membership, so a room's file has a record for each user. If it were a room's whole list, two users
-  who joined at once would overwrite each other in the room, and the two sides would disagree.
-- **What becomes of a writer that is killed with every version placed and none committed?** Its
-  transaction is finished. It is undone only if some file never got its versions.
-- **Must two separate reads agree?** The spec promises agreement within one read, and no more is
-  given. While a transaction is half committed, a read of the room alone can show a join that a
-  later read of the user alone doesn't show yet.
-- **What should happen to a store that was changed by hand?** The spec doesn't say. A read whose
-  sides disagree, and a write whose counter has gone back, both fail as damage. Neither is mended
-  automatically, since the program can't tell which side is right, or what else was restored.
-- **Should a deleted, edited or restored file always be noticed?** Today a read of that side alone
-  takes it at its word, and a deleted one reads as empty. Checksums would catch an edit. The others
-  would take an index of all files, which every write would have to update.
-- **May a store be swapped for a copy while it's in use?** It's supposed not. The lock stays with the
-  old folder, so a running writer and a new one can then reuse numbers. The alternative is to do
-  everything through one open folder, which would refuse links inside the store.
-- **Should a script's reads go ahead while its writes wait?** Lines run in order, so a read that
-  ends after a script's first write waits with it for other writing processes. A read that mustn't
-  wait needs a script that only reads.
-- **Should a transaction's size be limited?** It isn't, and the space that it takes grows with the
-  square of its size. Cleanup keeps the sibling lists, since a slow read may still need them.
+- **When can an unfinished transaction "still change" a membership?** Here, until it has committed
+  that membership on both sides. So a close covers a slow leave of someone who isn't a member, and a
+  slow join that a higher number has already beaten. Neither shows in a read's lists, only in the
+  files that the close visits.
 
 ## Rules that must always hold
 1. If my read shows one of a transaction's writes, it shows that version or a newer one of every
@@ -33,21 +15,32 @@
 4. I never see a write that is later undone: a killed writer's transaction takes effect everywhere
    or nowhere.
 5. Once my join or leave is done, only a later change to that same membership can take it away.
-   Another writer, cleanup, a crash or a power cut can't.
+   Another writer, cleanup, a crash or a power cut can't. A close's leaves are such changes.
+6. Once my close is done, and until a reopen, no read that begins later shows a membership of that
+   room or user, from either side. Slow writers, settling, cleanup and crashes can't bring one back.
+7. No read shows a closed room or user that lists anyone.
+8. A close takes effect everywhere or nowhere, and reads never wait for it.
 
 ## Other rules
+- A record is one side of one membership, or a file's mark, `*`, which says whether it's closed and
+  has no other side. Rounds, repairs, cleanup and `dump` treat the mark as any record, but it's
+  never listed as a member, and `*` is no name.
 - A name has 1 to 200 lower-case ASCII letters, digits, hyphens and underscores, since it becomes a
   file's name.
 - Rooms and users needn't be created, and one that was never written reads as empty. Joining twice,
   or leaving a room that one isn't in, is an ordinary write.
 - A transaction gets its number when it starts. Of two changes to one membership, the higher number
   wins, whichever commits first. Within a transaction, the last change wins.
+- A transaction's size isn't limited. Cleanup keeps the sibling lists, which a slow read may need.
 - A writer visits files in the order that its changes name them, with each room before its user. A
   read's first round goes in the order requested.
+- Only one read's answer has to agree with itself. While a transaction is half committed, a read of
+  the room alone can show a join that a later read of the user alone doesn't show yet.
 - A repair is one record fetched in round 2. A read's summary counts the rounds and repairs of the
   attempt that answered. Restarts have no limit, and each means that a newer write has committed.
 - A script is checked whole before any of it runs. When it ends, its unfinished reads are finished
   and its unfinished writers are killed.
+- A killed writer that has placed every version is finished, even if it has committed none.
 - A writer that a script kills stays unsettled until a `settle` line, or the next run that changes
   the store.
 - A run that fails or dies in the middle of a write may still have that write finished by settling.
@@ -56,6 +49,31 @@
 - A script waits for other writing processes at its first write, `settle` or `cleanup`, and keeps
   them out until it ends. After 10 s of waiting it says so on standard error. Such a script creates
   the store if it's missing. Any other script never waits, and fails if there's no store.
+- Lines run in order, so a read that ends after a script's first write waits with that write. A read
+  that mustn't wait needs a script that only reads.
+- Damage is reported and never mended. A read of one side takes its file at its word, even if it was
+  edited or restored, and a deleted one reads as empty.
+- A store mustn't be swapped for a copy while it's in use, or numbers can be reused.
 - A run fails if it loads a file whose folder has gone.
 - Cleanup keeps the newest version of each record for good, even a leave, and every version of a
   transaction that is unfinished in any file.
+
+### Closing and reopening
+- A close and a reopen are transactions like any other, and of two marks the higher number wins.
+  Closing twice, closing what was never written and reopening what's open are ordinary writes.
+- A close writes a leave for each membership that its file lists when it starts, and for each that
+  an unfinished transaction could still change on either side, even one that has placed nothing. It
+  leaves out those of a killed writer that's bound to be undone. It neither waits for earlier
+  writers nor stops them.
+- A close visits its own file, and then the rest in byte order of their names. Its mark comes first
+  among its values and siblings, and the rest follow as if written by hand in name order.
+- A reopen visits only its own file, and brings no membership back.
+- Joins are refused from the start of a close, until a later reopen is committed or that close is
+  undone. A close that's killed before it places anything counts as undone.
+- A transaction that would join a closed file is refused whole when it starts. It takes no number,
+  writes nothing and has no steps. The script goes on, and exits with 3 in place of 0.
+- Leaves are always allowed, and so is a join that a later leave in its transaction cancels. A
+  refusal names the first closed file in the order of the joins that stand, room before user.
+- If round 2 would leave a file closed but listing someone, the read restarts in that step, and
+  names the first such file requested. If nothing newer is committed in that file, starting again
+  would only lead back to it, so it's reported as damage.
