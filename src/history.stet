@@ -11,7 +11,9 @@ pub type Writes = Map<Record, Bool>
 
 // Neither side of a membership is written without the other, or with a different value.
 pub spec fn is_two_sided(writes: Writes) -> Bool {
-  every record, is_member in writes { writes.get(record.mirror()) == is_member }
+  every record, is_member in writes {
+    if record.mirror() is some(mirror) { writes.get(mirror) == is_member }
+  }
 }
 
 spec fn lists_all(siblings: [Record], writes: Writes) -> Bool {

@@ -90,6 +90,21 @@ test "a read gives no answer if one side's value was changed" with scenarios {
   })
 }
 
+test "a file's mark is read as a record, and is never listed as a member" with scenarios {
+  (value, ending) = each(("true", " (closed)"), ("false", ""))
+  with_tool(() => {
+    _ = play("leave ann den")
+    tamper("chat/rooms/den.json", `"ann":false`, "\"*\":{value},\"ann\":false")
+    expect play("read room:den user:ann") == """
+      read: round 1 reads room:den: *@t1 ann@t1
+      read: round 1 reads user:ann: den@t1
+      read: answers in 1 round with 0 repairs
+        room:den = []{ending}
+        user:ann = []
+      """
+  })
+}
+
 test "a read gives no answer if a list has lost the side that is behind" with scenarios {
   earlier = each("", "leave ann den")
   with_tool(() => {

@@ -1,12 +1,13 @@
 // What one file holds: every version of its records that cleanup hasn't removed.
 import json { Json }
-import ./records { Name, Record, Txn }
+import ./records { Record, RecordName, Txn }
 
+// In a version of a mark, `is_member` is true for a close and false for a reopen.
 pub data Version { txn: Txn, is_member: Bool }
 
 // The versions that one transaction has placed in one file. They are committed together, and share
 // one list of siblings, which names every record that the transaction writes, in any file.
-pub data Batch { is_committed: Bool, values: Map<Name, Bool>, siblings: List<Record> }
+pub data Batch { is_committed: Bool, values: Map<RecordName, Bool>, siblings: List<Record> }
 
 pub data Partition { batches: Map<Txn, Batch> }
 
@@ -15,12 +16,12 @@ pub Partition is Json { is_saved = true }
 pub fn Partition.new() -> Partition { Partition { batches: Map() } }
 
 // Returns what a transaction wrote to a record, whether or not it's committed here.
-pub fn Partition.value_at(self, name: Name, txn: Txn) -> Bool? {
+pub fn Partition.value_at(self, name: RecordName, txn: Txn) -> Bool? {
   batch = try @batches.get(txn)
   try batch.values.get(name)
 }
 
-pub spec fn Partition.has_committed(self, name: Name, txn: Txn) -> Bool {
+pub spec fn Partition.has_committed(self, name: RecordName, txn: Txn) -> Bool {
   @batches.get(txn) is some(batch) and batch.is_committed and batch.values.has(name)
 }
 
@@ -35,7 +36,7 @@ pub spec fn Partition.keeps_committed(self, was: Partition) -> Bool {
 }
 
 pub spec fn Partition.has_same_values(self, was: Partition, txn: Txn) -> Bool {
-  every name: Name { @value_at(name, txn) == was.value_at(name, txn) }
+  every name: RecordName { @value_at(name, txn) == was.value_at(name, txn) }
 }
 
 pub spec fn Partition.is_all_before(self, limit: Txn) -> Bool {
@@ -43,25 +44,25 @@ pub spec fn Partition.is_all_before(self, limit: Txn) -> Bool {
 }
 
 // Returns true if a committed version of the record has superseded the one that `txn` wrote.
-pub fn Partition.has_newer(self, name: Name, txn: Txn) -> Bool {
+pub fn Partition.has_newer(self, name: RecordName, txn: Txn) -> Bool {
   claim result == any newer, _ in @batches { newer > txn and @has_committed(name, newer) }
 
   @batches.any((other, batch) => other > txn and batch.is_committed and batch.values.has(name))
 }
 
 // Returns the newest committed version of each record.
-pub fn Partition.latest(self) -> Map<Name, Version> {
+pub fn Partition.latest(self) -> Map<RecordName, Version> {
   claim every name, version in result {
     @has_committed(name, version.txn) and @value_at(name, version.txn) == version.is_member
   }
 
-  claim every name: Name, txn: Txn {
+  claim every name: RecordName, txn: Txn {
     if @has_committed(name, txn) { result.get(name) is some(version) and version.txn >= txn }
   }
 
-  var latest = Map<Name, Version>()
+  var latest = Map<RecordName, Version>()
   for txn, batch in @batches {
-    invariant every name: Name, done: Txn {
+    invariant every name: RecordName, done: Txn {
       if @has_committed(name, done) and not _rest.has(done) {
         latest.get(name) is some(version) and version.txn >= done
       }
@@ -73,7 +74,7 @@ pub fn Partition.latest(self) -> Map<Name, Version> {
   latest
 }
 
-fn keep_newer(edit latest: Map<Name, Version>, txn: Txn, values: Map<Name, Bool>) {
+fn keep_newer(edit latest: Map<RecordName, Version>, txn: Txn, values: Map<RecordName, Bool>) {
   claim every name, _ in values { latest.get(name) is some(now) and now.txn >= txn }
   claim every name, was in old latest { latest.get(name) is some(now) and now.txn >= was.txn }
   claim every name, now in latest {

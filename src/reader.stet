@@ -5,7 +5,7 @@
 // The caller loads each file, so anything can happen to the store between two steps.
 import ./history { History, file_follows, is_two_sided, view_follows }
 import ./partition { Partition, Version }
-import ./records { FileId, Name, Record, Txn }
+import ./records { FileId, Record, RecordName, Txn }
 import ./view { Gaps, View }
 
 pub type Reader {
@@ -29,7 +29,7 @@ pub type Reader {
 // A version that round 2 asks for.
 pub data Fetch { record: Record, txn: Txn }
 
-pub type Progress = saw(Map<Name, Version>) | repaired(List<Fetch>) | restarted(Fetch)
+pub type Progress = saw(Map<RecordName, Version>) | repaired(List<Fetch>) | restarted(Fetch)
 
 // A needed version is gone and nothing newer has replaced it, which cleanup can't have caused.
 // Starting again would only lead back to it.
@@ -42,12 +42,10 @@ pub LostVersion is Shown {
 }
 
 // The two sides of a membership still differ after round 2, which no writer can have caused.
-pub data Disagreement { record: Record }
+pub data Disagreement { record: Record, mirror: Record }
 
 pub Disagreement is Shown {
-  fn text(self) -> Text {
-    "the store is damaged: {@record} and {@record.mirror()} disagree"
-  }
+  fn text(self) -> Text { "the store is damaged: {@record} and {@mirror} disagree" }
 }
 
 pub fn Reader.new(files: [FileId]) -> Reader {
@@ -106,7 +104,10 @@ pub fn Reader.answer(self) -> View? {
   }
 
   if @next_file() is not none { return none }
-  if @view.find_disagreement(@requested) is some(record) { fail Disagreement { record } }
+  if @view.find_disagreement(@requested) is some((record, mirror)) {
+    fail Disagreement { record, mirror }
+  }
+
   @view
 }
 
@@ -130,7 +131,7 @@ pub fn Reader.step(edit self, partition: Partition) -> Progress {
 
   // Round 1 misses nothing that's committed, and only a restart takes a version away.
   claim if old @files_seen < @requested.size and loaded is some(file) {
-    succeeds and @files_seen == old @files_seen + 1 and every name: Name, txn: Txn {
+    succeeds and @files_seen == old @files_seen + 1 and every name: RecordName, txn: Txn {
       if partition.has_committed(name, txn) {
         @view.versions.get(Record { file, name }) is some(version) and version.txn >= txn
       }

@@ -10,6 +10,11 @@ fn is_name(text: Str) -> Bool {
     and text.bytes.all(byte => byte is 'a'..='z' | '0'..='9' | '-' | '_')
 }
 
+// A file has a record for each name on the other side, and a mark, which is true if it's closed.
+pub type RecordName = Text where is_name(it) or it == mark_name
+
+pub const mark_name = "*"
+
 // A transaction's number, which is also the number of each version that it writes. A higher number
 // is newer.
 pub type Txn = Int where it >= 1
@@ -23,8 +28,10 @@ pub table Side | folder: Str {
 pub data FileId { side: Side, name: Name }
 
 // One side of one membership. `room:general/ann` is what general's file says about ann, and
-// `user:ann/general` is what ann's file says about general.
-pub data Record { file: FileId, name: Name }
+// `user:ann/general` is what ann's file says about general. `room:general/*` is general's mark.
+pub data Record { file: FileId, name: RecordName }
+
+pub fn FileId.mark(self) -> Record { Record { file: self, name: mark_name } }
 
 pub FileId is Shown {
   fn text(self) -> Text { "{@side.name}:{@name}" }
@@ -42,12 +49,13 @@ pub Record is Shown {
 pub Record is FromText {
   fn read(text: Str) -> Record? {
     (file, name) = text.cut('/')
-    Record { file: try FileId.parse(file), name: try Name.of(try name) }
+    Record { file: try FileId.parse(file), name: try RecordName.of(try name) }
   }
 }
 
-// Returns the other side of the same membership.
-pub fn Record.mirror(self) -> Record {
+// Returns the other side of the same membership. A mark has none.
+pub fn Record.mirror(self) -> Record? {
+  if @name == mark_name { return none }
   side: Side = if @file.side == :room { :user } else { :room }
   Record { file: FileId { side, name: @name }, name: @file.name }
 }

@@ -1,13 +1,19 @@
 import ./helpers { record }
 
 test "a record reads back from its text" {
-  text = each("room:general/ann", "user:ann_2/the-lobby")
+  text = each("room:general/ann", "user:ann_2/the-lobby", "room:general/*")
   expect "{record(text)}" == text
 }
 
 test "the two sides of a membership mirror each other" {
   expect record("room:general/ann").mirror() == record("user:ann/general")
   expect record("user:ann/general").mirror() == record("room:general/ann")
+}
+
+test "a mark has no other side, and is no name" {
+  expect record("room:general/*").mirror() is none
+  expect Name.of("*") is none and FileId.parse("room:*") is none
+  expect Record.read("room:general/**") is none
 }
 
 test "a name that wouldn't be safe as a file's is refused" {

@@ -1,7 +1,7 @@
 // The words in which reads and files are printed.
 import ./partition { Partition, Version }
 import ./reader { Fetch, Progress, Reader }
-import ./records { FileId, Name, Record }
+import ./records { FileId, Name, Record, RecordName, mark_name }
 import ./view { View }
 
 // A step shows version numbers but no values, so that it can't be mistaken for part of an answer.
@@ -13,7 +13,7 @@ pub fn read_step(file: FileId, progress: Progress) -> Text {
   }
 }
 
-fn numbers(latest: Map<Name, Version>) -> Text {
+fn numbers(latest: Map<RecordName, Version>) -> Text {
   if latest.is_empty() { return "nothing committed" }
   latest.map((name, version) => "{name}@t{version.txn}").sorted().join(" ")
 }
@@ -56,7 +56,7 @@ pub fn members(requested: Set<FileId>, answer: View) -> Map<FileId, List<Name>> 
       }
     }
 
-    if version.is_member { found[record.file].push(record.name) }
+    if version.is_member and record.name != mark_name { found[record.file].push(record.name) }
   }
 
   lists = Map.of(requested.keys(), file => (file, found[file].sorted()))
@@ -83,7 +83,9 @@ pub fn members(requested: Set<FileId>, answer: View) -> Map<FileId, List<Name>> 
   lists
 }
 
-pub fn answer_line(file: FileId, names: [Name]) -> Text { "  {file} = [{names.join(", ")}]" }
+pub fn answer_line(file: FileId, names: [Name], is_closed: Bool) -> Text {
+  "  {file} = [{names.join(", ")}]{if is_closed { " (closed)" } else { "" }}"
+}
 
 // Returns a line for each transaction that has versions in a file, oldest first.
 pub fn dump_lines(file: FileId, partition: Partition) -> List<Text> {

@@ -8,6 +8,7 @@ import ./report
 import ./script { Command, Job }
 import ./settling
 import ./store { LockedStore, Store }
+import ./view { View }
 import ./writer { Writer, affected_files }
 
 type Actor = writer(Writer) | reader(Reader)
@@ -233,12 +234,13 @@ fn step_reader(store: Store, label: Str, edit reader: Reader) {
 
   // The lists are printed when the read is over, and are those of its answer.
   claim if succeeds { (print_lists called) == (reader.next_file() is none) }
-  claim before print_lists(lists) {
+  claim before print_lists(lists, shown) {
     last Reader.answer(asked) returned some(answer)
+      and identical(shown, answer)
       and identical(lists, report.members(asked.requested, answer))
   }
 
-  claim before print_lists(lists) { report.lists_agree(lists) }
+  claim before print_lists(lists, _) { report.lists_agree(lists) }
 
   file = reader.next_file() else panic("the read is over")
   progress = reader.step(store.load(file))
@@ -246,15 +248,22 @@ fn step_reader(store: Store, label: Str, edit reader: Reader) {
 
   answer = reader.answer() else return
   Console.print("{label}: {report.read_summary(reader)}")
-  print_lists(report.members(reader.requested, answer))
+  print_lists(report.members(reader.requested, answer), answer)
 }
 
-fn print_lists(lists: Map<FileId, List<Name>>) {
+fn print_lists(lists: Map<FileId, List<Name>>, answer: View) {
   claim Console.print.calls.size == lists.size
   claim before Console.print(line) {
     at = Console.print.calls.size
-    at < lists.size and line == report.answer_line(lists.key_at(at), lists.value_at(at))
+    at < lists.size
+      and line == report.answer_line(
+        lists.key_at(at),
+        lists.value_at(at),
+        answer.is_closed(lists.key_at(at)),
+      )
   }
 
-  for file, names in lists { Console.print(report.answer_line(file, names)) }
+  for file, names in lists {
+    Console.print(report.answer_line(file, names, answer.is_closed(file)))
+  }
 }

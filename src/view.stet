@@ -1,6 +1,6 @@
 // What a read has seen so far, and how the sibling lists show what it's missing.
 import ./partition { Partition, Version }
-import ./records { FileId, Name, Record, Txn }
+import ./records { FileId, Name, Record, RecordName, Txn }
 
 pub data View { versions: Map<Record, Version> = Map(), siblings: Map<Txn, List<Record>> = Map() }
 
@@ -39,15 +39,21 @@ pub spec fn View.lists(self, file: FileId, name: Name) -> Bool {
   @versions.get(Record { file, name }) is some(version) and version.is_member
 }
 
+pub fn View.is_closed(self, file: FileId) -> Bool {
+  @versions.get(file.mark()) is some(version) and version.is_member
+}
+
 // Where both sides of a membership were requested, they have the same version and the same value.
 pub spec fn View.sides_agree(self, requested: Set<FileId>) -> Bool {
   every record, version in @versions {
-    if requested.has(record.mirror().file) { @versions.get(record.mirror()) == version }
+    if record.mirror() is some(mirror) and requested.has(mirror.file) {
+      @versions.get(mirror) == version
+    }
   }
 }
 
 // Adds the newest committed version of each record in a file, and returns those versions.
-pub fn View.add_file(edit self, file: FileId, partition: Partition) -> Map<Name, Version> {
+pub fn View.add_file(edit self, file: FileId, partition: Partition) -> Map<RecordName, Version> {
   claim if (old self).knows_siblings() { @knows_siblings() }
   claim every name, version in result { @versions.get(Record { file, name }) == version }
   claim every record, version in @versions {
@@ -117,13 +123,13 @@ fn View.is_behind(self, record: Record, txn: Txn) -> Bool {
   version.txn < txn
 }
 
-// Returns a record whose other side was requested, and doesn't say the same.
-pub fn View.find_disagreement(self, requested: Set<FileId>) -> Record? {
+// Returns a record and its other side, if that was requested and doesn't say the same.
+pub fn View.find_disagreement(self, requested: Set<FileId>) -> (Record, Record)? {
   claim (result is none) == @sides_agree(requested)
 
   for record, version in @versions {
-    mirror = record.mirror()
-    if requested.has(mirror.file) and @versions.get(mirror) != version { return record }
+    mirror = record.mirror() else continue
+    if requested.has(mirror.file) and @versions.get(mirror) != version { return (record, mirror) }
   }
 
   none

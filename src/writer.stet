@@ -2,7 +2,7 @@
 // and only then marks them committed. So a reader that meets one mark can fetch all the rest.
 import ./history { History, Writes, file_follows, is_two_sided }
 import ./partition { Batch, Partition }
-import ./records { FileId, Name, Record, Txn }
+import ./records { FileId, Name, Record, RecordName, Txn }
 
 pub data Change { user: Name, room: Name, is_member: Bool }
 
@@ -10,16 +10,20 @@ fn Change.room_side(self) -> Record {
   Record { file: FileId { side: :room, name: @room }, name: @user }
 }
 
+fn Change.user_side(self) -> Record {
+  Record { file: FileId { side: :user, name: @user }, name: @room }
+}
+
 // Returns the files that a transaction writes, in the order that it visits them.
 pub fn affected_files(changes: [Change]) -> Set<FileId> {
   claim every change in changes {
-    result.has(change.room_side().file) and result.has(change.room_side().mirror().file)
+    result.has(change.room_side().file) and result.has(change.user_side().file)
   }
 
   var files = Set<FileId>()
   for change in changes {
     files.add(change.room_side().file)
-    files.add(change.room_side().mirror().file)
+    files.add(change.user_side().file)
   }
 
   files
@@ -60,17 +64,14 @@ pub fn Writer.new(txn: Txn, changes: [Change]) -> Writer {
   }
 
   claim every record, _ in result.values {
-    any change in changes {
-      record == change.room_side() or record == change.room_side().mirror()
-    }
+    any change in changes { record == change.room_side() or record == change.user_side() }
   }
 
   files = affected_files(changes)
   var values = Map<Record, Bool>()
   for change in changes {
-    record = change.room_side()
-    values[record] = change.is_member
-    values[record.mirror()] = change.is_member
+    values[change.room_side()] = change.is_member
+    values[change.user_side()] = change.is_member
   }
 
   Writer { txn, files, values }
@@ -154,7 +155,7 @@ fn Writer.batch_for(self, file: FileId) -> Batch {
 
   claim every name, is_member in result.values { @values.get(Record { file, name }) == is_member }
 
-  var values = Map<Name, Bool>()
+  var values = Map<RecordName, Bool>()
   for record, is_member in @values {
     if record.file == file { values[record.name] = is_member }
   }
