@@ -105,6 +105,17 @@ test "a file's mark is read as a record, and is never listed as a member" with s
   })
 }
 
+test "a read gives no answer if a file was changed to be closed with a member" with scenarios {
+  with_tool(() => {
+    _ = play("join ann den")
+    tamper("chat/rooms/den.json", `"ann":true`, `"*":true,"ann":true`)
+    expect run_command("chat", input: "read room:den") == CommandResult {
+      ..failure(1, "the store is damaged: room:den is closed, but its list isn't empty"),
+      stdout: "read: round 1 reads room:den: *@t1 ann@t1\n",
+    }
+  })
+}
+
 test "a read gives no answer if a list has lost the side that is behind" with scenarios {
   earlier = each("", "leave ann den")
   with_tool(() => {

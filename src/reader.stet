@@ -15,6 +15,8 @@ pub type Reader {
   files_seen: Size = 0,
   view: View = View {},
   gaps: Gaps = Map(),
+  // The closed files in which round 2 came across newer versions than the view has.
+  out_of_date: Set<FileId> = Set(),
 }
   claim @view.knows_siblings() and @view.needs(@gaps, @requested)
   claim every record, _ in @view.versions {
@@ -46,6 +48,16 @@ pub data Disagreement { record: Record, mirror: Record }
 
 pub Disagreement is Shown {
   fn text(self) -> Text { "the store is damaged: {@record} and {@mirror} disagree" }
+}
+
+// A closed file lists someone, and not because it changed during the read. Starting again would
+// only lead back to it.
+pub data ClosedWithMembers { file: FileId }
+
+pub ClosedWithMembers is Shown {
+  fn text(self) -> Text {
+    "the store is damaged: {@file} is closed, but its list isn't empty"
+  }
 }
 
 pub fn Reader.new(files: [FileId]) -> Reader {
@@ -84,9 +96,16 @@ pub fn Reader.answer(self) -> View? {
   // That is only checked, but the check never fails on what writers wrote.
   claim every history: History {
     if view_follows(@view, history) and every _, writes in history { is_two_sided(writes) } {
-      succeeds
+      never fails Disagreement(_)
     }
   }
+
+  // Nor does any answer have a closed file that lists someone.
+  claim if succeeds and result is some(answer) {
+    every file in @requested { not answer.is_closed_with_members(file) }
+  }
+
+  claim if fails ClosedWithMembers(damage) { @view.is_closed_with_members(damage.file) }
 
   // There, the lists leave out nothing that a transaction wrote.
   claim every history: History {
@@ -108,7 +127,44 @@ pub fn Reader.answer(self) -> View? {
     fail Disagreement { record, mirror }
   }
 
+  if @view.find_closed_with_members(@requested) is some(file) { fail ClosedWithMembers { file } }
   @view
+}
+
+// Starts again if the rounds have ended with a closed file that lists someone, and returns that
+// file. This comes between the last step and `answer`.
+pub fn Reader.restart_if_out_of_date(edit self) -> FileId? {
+  claim identical(@requested, old @requested)
+  claim if result is some(file) {
+    (old self).next_file() is none
+      and (old @view).find_closed_with_members(@requested) == file
+      and (old @out_of_date).has(file)
+      and @restarts == old @restarts + 1
+      and @files_seen == 0
+      and @view.versions.is_empty()
+  } else {
+    identical(self, old self)
+  }
+
+  claim if (old self).next_file() is none
+      and (old @view).find_closed_with_members(@requested) is some(file)
+      and (old @out_of_date).has(file) {
+    result == file
+  }
+
+  claim every history: History {
+    if view_follows(old @view, history) { view_follows(@view, history) }
+  }
+
+  if @next_file() is not none { return none }
+  file = try @view.find_closed_with_members(@requested)
+  if not @out_of_date.has(file) { return none }
+  @restart()
+  file
+}
+
+fn Reader.restart(edit self) {
+  self = Reader { requested: @requested, restarts: @restarts + 1 }
 }
 
 // Takes one step, given the present contents of `next_file()`.
@@ -168,6 +224,11 @@ pub fn Reader.step(edit self, partition: Partition) -> Progress {
     }
   }
 
+  // A file only counts as out of date if it has committed something newer than the read has.
+  claim every file in @out_of_date {
+    (old @out_of_date).has(file) or (file == loaded and @view.is_behind_file(file, partition))
+  }
+
   // Nothing from before a restart can reach the answer.
   claim if succeeds and result is :restarted(_) { @files_seen == 0 and @view.versions.is_empty() }
 
@@ -210,7 +271,7 @@ fn Reader.repair(edit self, file: FileId, partition: Partition) -> Progress {
 
     is_member = partition.value_at(record.name, txn) else {
       if not partition.has_newer(record.name, txn) { fail LostVersion { record, txn } }
-      self = Reader { requested: @requested, restarts: @restarts + 1 }
+      @restart()
       return :restarted(Fetch { record, txn })
     }
 
@@ -218,6 +279,7 @@ fn Reader.repair(edit self, file: FileId, partition: Partition) -> Progress {
     repaired.push(Fetch { record, txn })
   }
 
+  if @view.is_closed(file) and @view.is_behind_file(file, partition) { @out_of_date.add(file) }
   :repaired(repaired)
 }
 

@@ -45,3 +45,40 @@ test "a version that is gone with no committed successor is damage, and isn't re
   file = each(Partition.new(), file_with(in_user, placed: [2]))
   expect reader.step(file) fails LostVersion { txn: 1, .. }
 }
+
+const room_mark = "room:general/*"
+
+// Returns the room's file, with versions of Ann's membership and of the mark.
+fn room_with(ann: [Txn], marks: [Txn]) -> Partition {
+  var room = file_with(in_room, committed: ann)
+  for txn, batch in file_with(room_mark, committed: marks).batches { room.batches[txn] = batch }
+  room
+}
+
+// A reader that saw the room closed by t1 and then Ann's join, t3, and has repaired it from `room`.
+fn reader_that_repaired(room: Partition) -> Reader {
+  var reader = Reader.new([file_id("room:general"), file_id("user:ann")])
+  _ = reader.step(room_with(ann: [], marks: [1]))
+  _ = reader.step(file_with(in_user, committed: [3]))
+  expect reader.restart_if_out_of_date() is none
+  expect reader.step(room) is :repaired(_)
+  reader
+}
+
+test "a read starts again if it has a join, but not the reopen before it" {
+  room = room_with(ann: [3], marks: [1, 2])
+  var reader = reader_that_repaired(room)
+  expect reader.restart_if_out_of_date() == file_id("room:general")
+  expect reader.answer() is none and reader.restarts == 1 and reader.repairs == 0
+
+  _ = reader.step(room)
+  _ = reader.step(file_with(in_user, committed: [3]))
+  expect reader.restart_if_out_of_date() is none
+  expect reader.answer() is some(answer) and not answer.is_closed(file_id("room:general"))
+}
+
+test "a join with no reopen before it is damage, and isn't retried" {
+  var reader = reader_that_repaired(room_with(ann: [3], marks: [1]))
+  expect reader.restart_if_out_of_date() is none
+  expect reader.answer() fails ClosedWithMembers { .. }
+}

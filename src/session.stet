@@ -241,10 +241,18 @@ fn step_reader(store: Store, label: Str, edit reader: Reader) {
   }
 
   claim before print_lists(lists, _) { report.lists_agree(lists) }
+  claim before print_lists(lists, shown) {
+    every file, names in lists {
+      if shown.is_closed(file) { names.is_empty() }
+    }
+  }
 
   file = reader.next_file() else panic("the read is over")
   progress = reader.step(store.load(file))
   Console.print("{label}: {report.read_step(file, progress)}")
+  if reader.restart_if_out_of_date() is some(stale) {
+    Console.print("{label}: finds {stale} out of date, and restarts")
+  }
 
   answer = reader.answer() else return
   Console.print("{label}: {report.read_summary(reader)}")

@@ -1,6 +1,6 @@
 // What a read has seen so far, and how the sibling lists show what it's missing.
 import ./partition { Partition, Version }
-import ./records { FileId, Name, Record, RecordName, Txn }
+import ./records { FileId, Name, Record, RecordName, Txn, mark_name }
 
 pub data View { versions: Map<Record, Version> = Map(), siblings: Map<Txn, List<Record>> = Map() }
 
@@ -41,6 +41,14 @@ pub spec fn View.lists(self, file: FileId, name: Name) -> Bool {
 
 pub fn View.is_closed(self, file: FileId) -> Bool {
   @versions.get(file.mark()) is some(version) and version.is_member
+}
+
+// No file is ever like this. But round 2 can bring a mark without the leaves that came before it,
+// or a join without the reopen that came before it.
+pub spec fn View.is_closed_with_members(self, file: FileId) -> Bool {
+  @is_closed(file) and any record, version in @versions {
+    record.file == file and record.name != mark_name and version.is_member
+  }
 }
 
 // Where both sides of a membership were requested, they have the same version and the same value.
@@ -121,6 +129,39 @@ fn View.add_gaps(self, edit gaps: Gaps, txn: Txn, siblings: [Record], requested:
 fn View.is_behind(self, record: Record, txn: Txn) -> Bool {
   version = @versions.get(record) else return true
   version.txn < txn
+}
+
+// Returns true if a file has committed a version that's newer than the view's.
+pub fn View.is_behind_file(self, file: FileId, partition: Partition) -> Bool {
+  claim result == any name: RecordName, txn: Txn {
+    partition.has_committed(name, txn) and @is_behind(Record { file, name }, txn)
+  }
+
+  partition.latest().any((name, version) => @is_behind(Record { file, name }, version.txn))
+}
+
+// Returns the first requested file that's closed and lists someone.
+pub fn View.find_closed_with_members(self, requested: Set<FileId>) -> FileId? {
+  claim (result is none) == every file in requested { not @is_closed_with_members(file) }
+  claim if result is some(first) {
+    @is_closed_with_members(first)
+      and requested.position(first) is some(at)
+      and every earlier in 0..at { not @is_closed_with_members(requested.key_at(earlier)) }
+  }
+
+  if not requested.any(file => @is_closed(file)) { return none }
+
+  var with_members = Set<FileId>()
+  for record, version in @versions {
+    if record.name != mark_name and version.is_member { with_members.add(record.file) }
+  }
+
+  for at in 0..requested.size {
+    file = requested.key_at(at)
+    if with_members.has(file) and @is_closed(file) { return file }
+  }
+
+  none
 }
 
 // Returns a record and its other side, if that was requested and doesn't say the same.
