@@ -1,8 +1,8 @@
 // The script language. A script is parsed whole before it runs, so a typo can't cut one short.
 import ./records { FileId, Name }
-import ./writer { Change }
+import ./writer { Change, Mark }
 
-pub type Job = write(List<Change>) | read(List<FileId>)
+pub type Job = write(List<Change>) | mark(Mark) | read(List<FileId>)
 
 // A writer or a reader that `start` names takes no step until the script says so.
 pub type Command =
@@ -17,11 +17,14 @@ pub type Command =
 
 pub type StepCount = Int where it >= 1
 
+const expected_command =
+  "expected join, leave, close, reopen, read, start, step, finish, kill, settle, cleanup or dump"
+
 pub table Problem | message: Str {
   not_utf8        | "the line isn't UTF-8"
-  unknown_command | "expected join, leave, read, start, step, finish, kill, settle, cleanup or dump"
+  unknown_command | expected_command
   bad_control     | "expected start NAME JOB, step NAME [COUNT], finish NAME or kill NAME"
-  bad_job         | "only a join, a leave or a read can be started"
+  bad_job         | "only a join, a leave, a close, a reopen or a read can be started"
   extra_words     | "that command stands alone on its line"
   bad_count       | "a count of steps is a whole number, 1 or more"
   already_started | "that name is in use until it's finished or killed"
@@ -29,6 +32,7 @@ pub table Problem | message: Str {
   bad_name        | "a name has 1 to 200 lower-case letters, digits, hyphens and underscores"
   bad_change      | "expected join USER ROOM or leave USER ROOM"
   bad_file        | "expected files to read, such as room:general user:ann"
+  bad_mark        | "expected one file to close or reopen, such as room:general"
 }
 
 pub data ScriptError { line_number: Int, problem: Problem }
@@ -40,7 +44,7 @@ pub ScriptError is Shown {
 // A writer is counted where it starts, and not at its steps.
 pub fn Command.changes_store(self) -> Bool {
   match self {
-    :run(job) | :start(_, job) => job is :write(_)
+    :run(job) | :start(_, job) => job is :write(_) | :mark(_)
     :settle | :cleanup => true
     :step(_, _) | :finish(_) | :kill(_) | :dump => false
   }
@@ -82,7 +86,7 @@ fn parse_command(line: [u8]) -> Command {
   text = line.utf8() else fail Problem.not_utf8
   words = text.words().list()
   match words {
-    ["join" | "leave" | "read", ..] => :run(parse_job(words))
+    ["join" | "leave" | "close" | "reopen" | "read", ..] => :run(parse_job(words))
     ["start", actor, _, ..] => :start(parse_name(actor), parse_job(words[2..]))
     ["step", actor] => :step(parse_name(actor), 1)
     ["step", actor, count] => :step(parse_name(actor), parse_count(count))
@@ -102,8 +106,15 @@ fn parse_job(words: [Str]) -> Job {
     ["read"] => fail Problem.bad_file
     ["read", ..] => :read(words[1..].map(word => FileId.parse(word) else fail Problem.bad_file))
     ["join" | "leave", ..] => :write(words.join(" ").split(',').map(part => parse_change(part)))
+    ["close" | "reopen", ..] => :mark(parse_mark(words))
     else => fail Problem.bad_job
   }
+}
+
+fn parse_mark(words: [Str]) -> Mark {
+  [verb, word] = words else fail Problem.bad_mark
+  file = FileId.parse(word) else fail Problem.bad_mark
+  Mark { file, is_closed: verb == "close" }
 }
 
 fn parse_change(text: Str) -> Change {

@@ -24,6 +24,15 @@ test problem_in {
   "join ann ../general"                => :bad_name
   "leave ann c#, join ann f#"          => :bad_name
   "read user:ann#12 room:den"          => :bad_file
+  "close"                              => :bad_mark
+  "close den"                          => :bad_mark
+  "close room:den,"                    => :bad_mark
+  "close room:den user:ann"            => :bad_mark
+  "reopen room:den, join ann den"      => :bad_mark
+  "join ann den, close room:den"       => :bad_change
+  "close room:*"                       => :bad_mark
+  "join * den"                         => :bad_name
+  "start c reopen user:ann"            => none
   "read"                               => :bad_file
   "read general"                       => :bad_file
   [0xff]                               => :not_utf8

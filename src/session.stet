@@ -2,14 +2,15 @@
 import file_details
 import io
 import ./cleanup
+import ./closing
 import ./reader { Reader }
-import ./records { FileId, Name, Txn }
+import ./records { FileId, Name, Record, Txn }
 import ./report
 import ./script { Command, Job }
 import ./settling
 import ./store { LockedStore, Store }
 import ./view { View }
-import ./writer { Writer, affected_files }
+import ./writer { Change, Mark, Writer, affected_files }
 
 type Actor = writer(Writer) | reader(Reader)
 
@@ -17,6 +18,7 @@ type Session {
   store: Store,
   locked: LockedStore? = none,  // It's none until the first command that changes the store.
   actors: Map<Name, Actor> = Map(),
+  killed: List<Writer> = [],  // The killed writers that settling has yet to finish.
 }
 
 pub fn run(store: Store, commands: [Command]) {
@@ -70,7 +72,7 @@ fn Session.perform(edit self, command: Command) {
       @finish(name, actor)
     }
     :kill(name) => {
-      _ = @remove(name)
+      if @remove(name) is :writer(writer) and writer.is_placed() { @killed.push(writer) }
       Console.print("{name}: is killed")
     }
     :settle => if @settle() == 0 { Console.print("settle: finds nothing to do") }
@@ -142,6 +144,7 @@ fn Session.settle(edit self) -> Size {
   }
 
   @held().note_settled(running)
+  @killed.clear()
   abandoned.size
 }
 
@@ -150,17 +153,46 @@ fn Session.remove(edit self, name: Name) -> Actor {
 }
 
 fn Session.start(edit self, job: Job) -> Actor {
-  // A writer has a new number, for which all of its files were checked.
-  claim before Writer.new(txn, changes) {
-    last LockedStore.begin(_, files) returned number
-      and number == txn
-      and files == affected_files(changes)
-  }
-
   match job {
     :read(files) => :reader(Reader.new(files))
-    :write(changes) => :writer(Writer.new(@held().begin(affected_files(changes)), changes))
+    :write(changes) => :writer(@begin(changes, none))
+    :mark(mark) => :writer(if mark.is_closed { @close(mark.file) } else { @begin([], mark) })
   }
+}
+
+fn Session.close(edit self, file: FileId) -> Writer {
+  leaves = closing.leaves(file, @held().load(file), @pending(file))
+  @begin(leaves, Mark { file, is_closed: true })
+}
+
+// Returns the names of a file's memberships that unfinished transactions could still change. Those
+// are all this run's, since it has settled what earlier ones left.
+fn Session.pending(self, file: FileId) -> Set<Name> {
+  claim every name: Name { result.has(name) == @could_change(Record { file, name }) }
+
+  var names = Set<Name>()
+  for writer in @killed { writer.add_pending(file, edit names) }
+  for _, actor in @actors {
+    if actor is :writer(writer) { writer.add_pending(file, edit names) }
+  }
+
+  names
+}
+
+spec fn Session.could_change(self, record: Record) -> Bool {
+  (any writer in @killed { writer.could_change(record) })
+    or any _, actor in @actors { actor is :writer(writer) and writer.could_change(record) }
+}
+
+fn Session.begin(edit self, changes: [Change], mark: Mark?) -> Writer {
+  // A writer has a new number, for which all of its files were checked.
+  claim before Writer.new(txn, written, marked) {
+    last LockedStore.begin(_, files) returned number
+      and number == txn
+      and files == affected_files(written, marked)
+  }
+
+  Writer.new(@held().begin(affected_files(changes, mark)), changes, mark)
 }
 
 fn Session.held(self) -> edit LockedStore { @locked else panic("the store isn't locked") }

@@ -6,21 +6,26 @@ import ./records { FileId, Name, Record, RecordName, Txn }
 
 pub data Change { user: Name, room: Name, is_member: Bool }
 
-fn Change.room_side(self) -> Record {
+// A close or a reopen.
+pub data Mark { file: FileId, is_closed: Bool }
+
+pub fn Change.room_side(self) -> Record {
   Record { file: FileId { side: :room, name: @room }, name: @user }
 }
 
-fn Change.user_side(self) -> Record {
+pub fn Change.user_side(self) -> Record {
   Record { file: FileId { side: :user, name: @user }, name: @room }
 }
 
 // Returns the files that a transaction writes, in the order that it visits them.
-pub fn affected_files(changes: [Change]) -> Set<FileId> {
+pub fn affected_files(changes: [Change], mark: Mark?) -> Set<FileId> {
+  claim if mark is some(own) { result.position(own.file) == 0 }
   claim every change in changes {
     result.has(change.room_side().file) and result.has(change.user_side().file)
   }
 
   var files = Set<FileId>()
+  if mark is some(own) { files.add(own.file) }
   for change in changes {
     files.add(change.room_side().file)
     files.add(change.user_side().file)
@@ -53,9 +58,10 @@ pub Interference is Shown {
 }
 
 // If several changes are to the same membership, the last one counts.
-pub fn Writer.new(txn: Txn, changes: [Change]) -> Writer {
-  claim result.txn == txn and identical(result.files, affected_files(changes))
+pub fn Writer.new(txn: Txn, changes: [Change], mark: Mark? = none) -> Writer {
+  claim result.txn == txn and identical(result.files, affected_files(changes, mark))
   claim result.files_placed == 0 and result.files_committed == 0
+  claim if mark is some(own) { result.values.get(own.file.mark()) == own.is_closed }
   claim every change in changes { result.values.has(change.room_side()) }
   claim every at, change in changes {
     result.values.get(change.room_side()) == change.is_member or any later in at + 1..changes.size {
@@ -64,11 +70,13 @@ pub fn Writer.new(txn: Txn, changes: [Change]) -> Writer {
   }
 
   claim every record, _ in result.values {
-    any change in changes { record == change.room_side() or record == change.user_side() }
+    (mark is some(own) and record == own.file.mark())
+      or any change in changes { record == change.room_side() or record == change.user_side() }
   }
 
-  files = affected_files(changes)
+  files = affected_files(changes, mark)
   var values = Map<Record, Bool>()
+  if mark is some(own) { values[own.file.mark()] = own.is_closed }
   for change in changes {
     values[change.room_side()] = change.is_member
     values[change.user_side()] = change.is_member
@@ -83,6 +91,33 @@ pub fn Writer.next_file(self) -> FileId? {
 
   if @files_placed < @files.size { return @files.key_at(@files_placed) }
   if @files_committed < @files.size { @files.key_at(@files_committed) } else { none }
+}
+
+// Settling would finish this transaction, and not undo it.
+pub fn Writer.is_placed(self) -> Bool { @files_placed >= @files.size }
+
+// The transaction writes this membership, and hasn't yet committed it on both sides.
+pub spec fn Writer.could_change(self, record: Record) -> Bool {
+  @values.has(record)
+    and record.mirror() is some(mirror)
+    and not (@has_committed(record.file) and @has_committed(mirror.file))
+}
+
+fn Writer.has_committed(self, file: FileId) -> Bool {
+  @files.position(file) is some(at) and at < @files_committed
+}
+
+// Adds the name of each of a file's memberships that the transaction could still change.
+pub fn Writer.add_pending(self, file: FileId, edit names: Set<Name>) {
+  claim every name: Name {
+    names.has(name) == ((old names).has(name) or @could_change(Record { file, name }))
+  }
+
+  for record, _ in @values {
+    if record.file != file { continue }
+    mirror = record.mirror() else continue
+    if not (@has_committed(file) and @has_committed(mirror.file)) { names.add(mirror.file.name) }
+  }
 }
 
 // Takes one step on the contents of `next_file()`, which the caller has to save before the next.
