@@ -1,6 +1,7 @@
 // membership STORE [SCRIPT]
 //
 // Exits with 1 if the store can't be used, and with 2 if the command line or the script can't.
+// Otherwise it exits with 3 if a join was refused.
 import cli
 import io
 import system
@@ -37,7 +38,7 @@ fn load_script(options: Options) -> List<Command> {
   script.parse(io.reader_or_stdin(options.script?.path()).read_all())
 }
 
-fn run(folder: Path, commands: [Command]) {
+fn run(folder: Path, commands: [Command]) -> session.Outcome {
   writes = commands.any(command => command.changes_store())
   session.run(if writes { Store.open_or_create(folder) } else { Store.open(folder) }, commands)
 }
@@ -49,6 +50,6 @@ fn report_error(exit_code: u8, message: Str) -> u8 {
 fn main() -> u8 {
   options = cli.read<Options>("membership") catch e { return cli.report(e) }
   commands = load_script(options) catch e { return report_error(2, "{e}") }
-  run(options.store.path(), commands) catch e { return report_error(1, "{e}") }
-  0
+  outcome = run(options.store.path(), commands) catch e { return report_error(1, "{e}") }
+  if outcome == :some_refused { 3 } else { 0 }
 }

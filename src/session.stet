@@ -3,6 +3,7 @@ import file_details
 import io
 import ./cleanup
 import ./closing
+import ./gate { Gate }
 import ./reader { Reader }
 import ./records { FileId, Name, Record, Txn }
 import ./report
@@ -12,16 +13,20 @@ import ./store { LockedStore, Store }
 import ./view { View }
 import ./writer { Change, Mark, Writer, affected_files }
 
-type Actor = writer(Writer) | reader(Reader)
+type Actor = writer(Writer) | reader(Reader) | refused
 
 type Session {
   store: Store,
   locked: LockedStore? = none,  // It's none until the first command that changes the store.
   actors: Map<Name, Actor> = Map(),
   killed: List<Writer> = [],  // The killed writers that settling has yet to finish.
+  gate: Gate = Gate.new(),
+  has_refused: Bool = false,
 }
 
-pub fn run(store: Store, commands: [Command]) {
+pub type Outcome = all_accepted | some_refused
+
+pub fn run(store: Store, commands: [Command]) -> Outcome {
   // Only these may say that a transaction is over, and their claims say when.
   claim never uses LockedStore.note_finished except [step_writer]
   claim never uses LockedStore.note_settled except [Session.settle]
@@ -30,6 +35,7 @@ pub fn run(store: Store, commands: [Command]) {
   var session = Session { store }
   for command in commands { session.perform(command) }
   session.end()
+  if session.has_refused { :some_refused } else { :all_accepted }
 }
 
 fn Session.perform(edit self, command: Command) {
@@ -53,10 +59,11 @@ fn Session.perform(edit self, command: Command) {
 
   match command {
     :run(job) => {
-      actor = @start(job)
-      @finish(if job is :read(_) { "read" } else { "write" }, actor)
+      label = if job is :read(_) { "read" } else { "write" }
+      actor = @start(label, job)
+      @finish(label, actor)
     }
-    :start(name, job) => @actors[name] = @start(job)
+    :start(name, job) => @actors[name] = @start(name, job)
     :step(name, count) => {
       var actor = @remove(name)
       if actor.is_done() { Console.print("{name}: has no steps left") }
@@ -72,7 +79,11 @@ fn Session.perform(edit self, command: Command) {
       @finish(name, actor)
     }
     :kill(name) => {
-      if @remove(name) is :writer(writer) and writer.is_placed() { @killed.push(writer) }
+      if @remove(name) is :writer(writer) {
+        @gate.forget(writer.txn)
+        if writer.is_placed() { @killed.push(writer) }
+      }
+
       Console.print("{name}: is killed")
     }
     :settle => if @settle() == 0 { Console.print("settle: finds nothing to do") }
@@ -152,17 +163,27 @@ fn Session.remove(edit self, name: Name) -> Actor {
   @actors.swap_remove(name) else panic("the parser has checked that the name is running")
 }
 
-fn Session.start(edit self, job: Job) -> Actor {
+fn Session.start(edit self, label: Str, job: Job) -> Actor {
   match job {
     :read(files) => :reader(Reader.new(files))
-    :write(changes) => :writer(@begin(changes, none))
+    :write(changes) => @admit(label, changes)
     :mark(mark) => :writer(if mark.is_closed { @close(mark.file) } else { @begin([], mark) })
   }
 }
 
+fn Session.admit(edit self, label: Str, changes: [Change]) -> Actor {
+  edit locked = @locked else panic("the store isn't locked")
+  closed = @gate.find_closed(edit locked, changes) else return :writer(@begin(changes, none))
+  Console.print("{label}: is refused, since {closed} is closed")
+  @has_refused = true
+  :refused
+}
+
 fn Session.close(edit self, file: FileId) -> Writer {
   leaves = closing.leaves(file, @held().load(file), @pending(file))
-  @begin(leaves, Mark { file, is_closed: true })
+  writer = @begin(leaves, Mark { file, is_closed: true })
+  @gate.note_close(writer.txn, file)
+  writer
 }
 
 // Returns the names of a file's memberships that unfinished transactions could still change. Those
@@ -201,6 +222,7 @@ fn Actor.is_done(self) -> Bool {
   match self {
     :writer(writer) => writer.next_file() is none
     :reader(reader) => reader.next_file() is none
+    :refused => true
   }
 }
 
@@ -210,8 +232,12 @@ fn Session.finish(edit self, label: Str, take actor: Actor) {
 
 fn Session.step(edit self, label: Str, edit actor: Actor) {
   match edit actor {
-    :writer(writer) => step_writer(edit @held(), label, edit writer)
+    :writer(writer) => {
+      step_writer(edit @held(), label, edit writer)
+      @gate.forget(writer.txn)
+    }
     :reader(reader) => step_reader(@store, label, edit reader)
+    :refused => panic("a refused writer has no steps")
   }
 }
 

@@ -141,7 +141,7 @@ pub type LockedStore {
   claim every method except [note_finished, note_settled] {
     @needs_search == old @needs_search and @unfinished.has_all(old @unfinished)
   }
-  claim every method except [begin] { @checked == old @checked }
+  claim every method except [begin, check] { @checked == old @checked }
 
 // Waits until no other process is changing the store.
 pub fn Store.lock(self) -> LockedStore {
@@ -190,6 +190,17 @@ pub fn LockedStore.load(self, file: FileId) -> Partition {
   partition
 }
 
+// Loads a file, and spares `begin` from loading it again.
+pub fn LockedStore.check(edit self, file: FileId) -> Partition {
+  claim every other in @checked {
+    (old @checked).has(other) or LockedStore.load(_, other) returned _
+  }
+
+  partition = @load(file)
+  @checked.add(file)
+  partition
+}
+
 // Returns the number for a transaction that will write `files`. It's saved first, so it's never
 // reused. The files are checked before that, so that retrying can't push a bad counter forward.
 pub fn LockedStore.begin(edit self, files: Set<FileId>) -> Txn {
@@ -219,9 +230,7 @@ pub fn LockedStore.begin(edit self, files: Set<FileId>) -> Txn {
   }
 
   for file in files {
-    if @checked.has(file) { continue }
-    _ = @load(file)
-    @checked.add(file)
+    if not @checked.has(file) { _ = @check(file) }
   }
 
   txn = @counter.next_txn
