@@ -5,7 +5,7 @@ import tasks
 import server/scenarios {
   CommandResult, power_loss, read_file, remove_file, run_command, write_file,
 }
-import ./model { Event, Model }
+import ./model { ClosingEvent, Event, Model }
 import ./random_scripts
 
 fn with_tool(scene: fn()) { scenarios.run(main, autostart: false, scene) }
@@ -818,12 +818,14 @@ test "a run that fails after a refusal exits with 1" with scenarios {
 }
 
 // Plays random scripts on one store, and has the model check every line that they print.
-fn play_random(seed: u64, runs: Int, lines: Int) -> Model {
+fn play_random(seed: u64, runs: Int, lines: Int, has_closes: Bool = false) -> Model {
   var rng = random.new(seed), model = Model.new()
   _ = play("settle")  // This creates the store.
   for _ in 0..runs {
-    script = random_scripts.generate(edit rng, lines)
-    model.check_run(script, play(script.join("\n")))
+    script = random_scripts.generate(edit rng, lines, has_closes)
+    outcome = run_command("chat", input: script.join("\n"))
+    model.check_run(script, outcome.stdout)
+    expect outcome.stderr == "" and outcome.exit_code == model.exit_code
     if rng.below(4) == 0 { power_loss() }
   }
 
@@ -852,6 +854,19 @@ test "a long series of runs gets the model's answers, and reaches every kind of 
   with_tool(() => {
     events = play_random(1, runs: 30, lines: 100).events
     expect Event.all.filter(event => not events.has(event)) == []
+  })
+}
+
+test "random scripts with closes get the model's answers" (seed: u64) with scenarios {
+  with_tool(() => { _ = play_random(seed, runs: 3, lines: 60, has_closes: true) })
+}
+
+test "a long series of runs with closes gets the model's answers, and reaches every kind of event"
+    with scenarios {
+  set_time_limit(120s)
+  with_tool(() => {
+    events = play_random(1, runs: 40, lines: 150, has_closes: true).closing_events
+    expect ClosingEvent.all.filter(event => not events.has(event)) == []
   })
 }
 

@@ -3,7 +3,9 @@
 
 const every_file: List<Text> = ["room:den", "room:hall", "user:ann", "user:bob"]
 
-// What `file` says about `other`.
+const mark = "*"
+
+// What `file` says about `other`, which is a file or the mark.
 data Cell { file: Text, other: Text }
 
 data Transaction {
@@ -17,13 +19,14 @@ data Transaction {
 // `seen` has the position of a transaction in the model's list.
 data Read {
   files: List<Text>,
+  closes_done: List<Int>,  // The closes that were done when the read began.
   steps: Int = 0,
   seen: Map<Cell, Int> = Map(),
   repairs: Int = 0,
   restarts: Int = 0,
 }
 
-type Actor = writer(at: Int) | reader(Read)
+type Actor = writer(at: Int) | reader(Read) | refused
 
 // The rarer things that a script can lead to.
 pub type Event =
@@ -37,8 +40,21 @@ pub type Event =
   | later_run_finishes
   | later_run_undoes
 
+pub type ClosingEvent =
+  | covers_slow_writer
+  | covers_killed_writer
+  | covers_other_side_only
+  | refused_by_unplaced_close
+  | refused_by_killed_close
+  | mark_repaired
+  | mark_cleaned_out
+  | out_of_date_by_close
+  | out_of_date_by_reopen
+
 pub type Model {
   pub readonly events: Set<Event> = Set(),
+  pub readonly closing_events: Set<ClosingEvent> = Set(),
+  pub readonly exit_code: Int = 0,  // The last run's.
   transactions: List<Transaction> = [],
   actors: Map<Text, Actor> = Map(),
   has_settled: Bool = false,   // In this run.
@@ -51,6 +67,7 @@ pub fn Model.new() -> Model { Model {} }
 pub fn Model.check_run(edit self, script: [Text], printed: Str) {
   @unchecked = printed.lines().reversed().map(line => "{line}")
   @has_settled = false
+  @exit_code = 0
   for line in script { @follow(line.words().list()) }
   for name in @actors.keys().sorted() {
     if @is_done(name) { continue }
@@ -65,7 +82,8 @@ fn Model.prints(edit self, line: Str) { expect (@unchecked.pop() else "no more o
 
 fn Model.follow(edit self, words: [Str]) {
   // A run settles what earlier ones left behind just before it first changes anything.
-  if not @has_settled and words.any(word => word is "join" | "leave" | "cleanup") { _ = @settle() }
+  writes = words.any(word => word is "join" | "leave" | "close" | "reopen" | "cleanup")
+  if writes and not @has_settled { _ = @settle() }
 
   match words {
     ["start", name, ..] => @start(name, words[2..])
@@ -86,21 +104,90 @@ fn Model.follow(edit self, words: [Str]) {
 
 fn Model.start(edit self, name: Str, job: [Str]) {
   if job[0] == "read" {
-    @actors[name] = :reader(Read { files: job[1..].map(file => "{file}") })
+    closes_done = @positions().filter(at => @transactions[at].is_done_close())
+    @actors[name] = :reader(Read { files: job[1..].map(file => "{file}"), closes_done })
     return
   }
 
   var txn = Transaction {}
-  for change in job.chunks(3) {
-    user = "user:{change[1]}"
-    room = "room:{change[2].trim_suffix(",")}"
-    txn.writes[Cell { file: room, other: user }] = change[0] == "join"
-    txn.writes[Cell { file: user, other: room }] = change[0] == "join"
-    for file in [room, user] { txn.files.push_unique(file) }
+  if job[0] is "close" | "reopen" {
+    txn.writes[Cell { file: job[1], other: mark }] = job[0] == "close"
+    txn.files.push(job[1])
+    if job[0] == "close" { @add_leaves(edit txn, job[1]) }
+  } else {
+    changes = job.chunks(3).map(change => {
+      (change[0] == "join", "room:{change[2].trim_suffix(",")}", "user:{change[1]}")
+    })
+
+    for (joins, room, user) in changes { txn.add(room, user, joins) }
+    for (joins, room, user) in changes {
+      if not joins or not txn.writes[Cell { file: room, other: user }] { continue }
+      if @refuses(name, room) or @refuses(name, user) { return }
+    }
   }
 
   @actors[name] = :writer(@transactions.size)
   @transactions.push(txn)
+}
+
+fn Model.positions(self) -> List<Int> { List.filled_by(@transactions.size, at => at) }
+
+fn Transaction.add(edit self, room: Str, user: Str, joins: Bool) {
+  @writes[Cell { file: room, other: user }] = joins
+  @writes[Cell { file: user, other: room }] = joins
+  @files.push_unique(room)
+  @files.push_unique(user)
+}
+
+fn Model.add_leaves(edit self, edit close: Transaction, file: Str) {
+  for other in every_file {
+    cell = Cell { file, other }
+    is_listed = @newest_committed(cell) is some(at) and @transactions[at].writes[cell]
+    unfinished = @transactions.filter(txn => txn.could_change(cell))
+    if not is_listed and unfinished.is_empty() { continue }
+
+    (room, user) = if file.starts_with("room:") { (file, other[..]) } else { (other[..], file) }
+    close.add(room, user, false)
+    if is_listed { continue }
+    for txn in unfinished {
+      @closing_events.add(if txn.is_alive { :covers_slow_writer } else { :covers_killed_writer })
+      if txn.is_committed_in(file) { @closing_events.add(:covers_other_side_only) }
+    }
+  }
+}
+
+fn Transaction.could_change(self, cell: Cell) -> Bool {
+  @writes.has(cell)
+    and (@is_alive or @steps >= @files.size)
+    and not (@is_committed_in(cell.file) and @is_committed_in(cell.other))
+}
+
+fn Transaction.closes(self, file: Str) -> Bool { @writes.get(Cell { file, other: mark }) == true }
+
+fn Transaction.is_done_close(self) -> Bool { @is_done() and @closes(@files[0]) }
+
+fn Model.is_reopened_after(self, at: Int, file: Str) -> Bool {
+  @transactions[at + 1..].any(txn => {
+    txn.writes.get(Cell { file, other: mark }) == false and txn.is_committed_in(file)
+  })
+}
+
+// A dead writer with no steps was undone, or was killed before it placed anything.
+fn Model.refuses(edit self, name: Str, file: Str) -> Bool {
+  for at in @positions() {
+    txn = @transactions[at]
+    is_undone = not txn.is_alive and txn.steps == 0
+    if not txn.closes(file) or is_undone or @is_reopened_after(at, file) { continue }
+
+    if txn.steps == 0 { @closing_events.add(:refused_by_unplaced_close) }
+    if not txn.is_alive and not txn.is_done() { @closing_events.add(:refused_by_killed_close) }
+    @prints("{name}: is refused, since {file} is closed")
+    @actors[name] = :refused
+    @exit_code = 3
+    return true
+  }
+
+  false
 }
 
 fn Model.step_many(edit self, name: Str, count: Int) {
@@ -124,6 +211,7 @@ fn Model.is_done(self, name: Str) -> Bool {
   match @actors[name] {
     :writer(at) => @transactions[at].is_done()
     :reader(reading) => reading.steps == reading.files.size and @needed(reading).is_empty()
+    :refused => true
   }
 }
 
@@ -136,6 +224,7 @@ fn Model.step(edit self, name: Str) {
       @actors[name] = :reader(after)
       if @is_done(name) { @answer(name, after) }
     }
+    :refused => panic("a refused writer has no steps")
   }
 }
 
@@ -225,7 +314,7 @@ fn Model.dump(edit self) {
 fn Model.look(edit self, name: Str, take reading: Read) -> Read {
   file = reading.files[reading.steps]
   var found = List<Text>()
-  for other in every_file {
+  for other in ["{mark}"] + every_file {
     cell = Cell { file, other }
     at = @newest_committed(cell) else continue
     reading.seen[cell] = at
@@ -266,14 +355,20 @@ fn Model.repair(edit self, name: Str, take reading: Read) -> Read {
     })
 
     if reading.repairs > 0 { @events.add(:restart_after_repair) }
-    return Read { files: reading.files, restarts: reading.restarts + 1 }
+    if line.contains(mark) { @closing_events.add(:mark_cleaned_out) }
+    return reading.restarted()
   }
 
   expect line == "{name}: round 2 repairs {file}: {needed.map(version).sorted().join(" ")}"
   for cell, at in needed { reading.seen[cell] = at }
   reading.repairs += needed.size
+  if line.contains(mark) { @closing_events.add(:mark_repaired) }
   if not @has_settled { @events.add(:later_run_repairs) }
   reading
+}
+
+fn Read.restarted(self) -> Read {
+  Read { files: @files, closes_done: @closes_done, restarts: @restarts + 1 }
 }
 
 fn Model.is_between_repairs(self) -> Bool {
@@ -283,6 +378,16 @@ fn Model.is_between_repairs(self) -> Bool {
 }
 
 fn Model.answer(edit self, name: Str, reading: Read) {
+  for file in reading.files {
+    if not @lists(reading, file, mark) { continue }
+    other = every_file.first_where(other => @lists(reading, file, other)) else continue
+    is_older = reading.seen[Cell { file, other }] < reading.seen[Cell { file, other: mark }]
+    @closing_events.add(if is_older { :out_of_date_by_close } else { :out_of_date_by_reopen })
+    @prints("{name}: finds {file} out of date, and restarts")
+    @actors[name] = :reader(reading.restarted())
+    return
+  }
+
   rounds = if reading.repairs == 0 { "1 round" } else { "2 rounds" }
   repairs = reading.repairs.with_noun("repair", "repairs")
   restarts = reading.restarts.with_noun("restart", "restarts")
@@ -292,10 +397,21 @@ fn Model.answer(edit self, name: Str, reading: Read) {
 
   for file in reading.files {
     listed = every_file.filter(other => @lists(reading, file, other))
-    @prints("  {file} = [{listed.map(other => bare(other)).join(", ")}]")
+    closed = if @lists(reading, file, mark) { " (closed)" } else { "" }
+    @prints("  {file} = [{listed.map(other => bare(other)).join(", ")}]{closed}")
 
     // The model follows the same protocol as the program, so it's held to the promise too.
     for other in reading.files { expect listed.has(other) == @lists(reading, other, file) }
+  }
+
+  // And to this one: a close that was done leaves no membership to be seen, from either side.
+  for at in reading.closes_done {
+    file = @transactions[at].files[0]
+    if @is_reopened_after(at, file) { continue }
+    if reading.files.has(file) { expect @lists(reading, file, mark) }
+    for other in every_file {
+      expect not @lists(reading, file, other) and not @lists(reading, other, file)
+    }
   }
 }
 
