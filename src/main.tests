@@ -1029,3 +1029,90 @@ test "whatever fails while a store is created, the next run can use it" with sce
     expect find_ann() == "den"
   })
 }
+
+const fill_den = "join ann den, join bob den"
+const den_is_full = "user:ann = [den]  room:den = [ann, bob]  user:bob = [den]"
+const den_is_closed = "user:ann = []  room:den = [] (closed)  user:bob = []"
+
+// Returns whether the den is closed, and fails the test unless all three files agree on it.
+fn is_den_closed() -> Bool {
+  answer = answer_in(play("read user:ann room:den user:bob"))
+  expect answer == den_is_full or answer == den_is_closed
+  answer == den_is_closed
+}
+
+test "a read doesn't wait for a close that is stuck at any point" with scenarios {
+  operation = each(1..=200)
+  with_tool(() => {
+    _ = play(fill_den)
+    (_, waited) = sim.pause_at_file_operation(
+      operation,
+      1h,
+      () => play("close room:den"),
+      _ => {
+        began = Clock.monotonic()
+        _ = is_den_closed()
+        Clock.monotonic() - began
+      },
+    )
+
+    if waited is some(time) { expect time < 1s }
+    if operation == 1 { expect waited is not none }
+    if operation == 200 { expect waited is none }
+  })
+}
+
+test "no join from another process outlasts a close" with scenarios {
+  scripts: List<Text> = ["join cy den", "close room:den\ncleanup", "join di den"]
+  with_tool(() => {
+    _ = play(fill_den)
+    outcomes =
+      simulate(only: [], () => tasks.map(scripts, script => { run_command("chat", input: script) }))
+
+    for outcome in outcomes {
+      expect outcome.exit_code == if outcome.stdout.contains("is refused") { 3 } else { 0 }
+    }
+
+    expect is_den_closed()
+    expect answer_in(play("read user:cy user:di")) == "user:cy = []  user:di = []"
+  })
+}
+
+test "whatever fails, a close takes effect everywhere or nowhere" with scenarios {
+  set_time_limit(120s)
+  with_tool(() => {
+    _ = play(fill_den)
+    outcome = simulate(() => run_command("chat", input: "close room:den"))
+    was_seen = is_den_closed()
+    if outcome.exit_code == 0 or outcome.stdout.contains("is done") { expect was_seen }
+    if each(false, true) { power_loss() }
+
+    // This settles first, and is then refused exactly if the close was finished.
+    joined = run_command("chat", input: "join ann den")
+    is_closed = is_den_closed()
+    expect joined.exit_code == if is_closed { 3 } else { 0 }
+    if was_seen { expect is_closed }
+
+    power_loss()
+    expect is_den_closed() == is_closed and not play("dump").contains("placed")
+  })
+}
+
+test "whatever fails after a close is done, an earlier writer brings no membership back"
+    with scenarios {
+  set_time_limit(120s)
+  earlier = each("start w join ann den", "join ann den\nstart w leave ann den\nstep w 3")
+  with_tool(() => {
+    source = "{earlier}\nstart c close room:den\nfinish c\nfinish w\ncleanup"
+    outcome = simulate(() => run_command("chat", input: source))
+    if not outcome.stdout.lines().any(line => line.starts_with("c: ") and line.ends_with("done")) {
+      return
+    }
+
+    power_loss()
+    for before in ["", "cleanup"] {
+      expect answer_in(play("{before}\nread user:ann")) == "user:ann = []"
+      expect answer_in(play("read room:den")) == "room:den = [] (closed)"
+    }
+  })
+}
