@@ -123,6 +123,14 @@ pub fn Reader.answer(self) -> View? {
   }
 
   if @next_file() is not none { return none }
+  prove every history: History {
+    if view_follows(@view, history) and every _, writes in history { is_two_sided(writes) } {
+      @view.sides_agree(@requested)
+    }
+  } by {
+    sides_agree_if_whole(@view, @requested, history)
+  }
+
   if @view.find_disagreement(@requested) is some((record, mirror)) {
     fail Disagreement { record, mirror }
   }
@@ -165,6 +173,22 @@ pub fn Reader.restart_if_out_of_date(edit self) -> FileId? {
 
 fn Reader.restart(edit self) {
   self = Reader { requested: @requested, restarts: @restarts + 1 }
+}
+
+// Each side is at least as new as the other, since one transaction wrote and listed both.
+proof fn sides_agree_if_whole(view: View, requested: Set<FileId>, history: History) {
+  require view.knows_siblings() and view.is_whole_but_for(Map(), requested)
+  require every record, _ in view.versions { requested.has(record.file) }
+  require view_follows(view, history) and every _, writes in history { is_two_sided(writes) }
+  claim view.sides_agree(requested)
+
+  prove every record, version in view.versions {
+    if record.mirror() is some(mirror) and requested.has(mirror.file) {
+      mirror.mirror() == record
+        and view.versions.get(mirror) is some(other)
+        and other.txn >= version.txn
+    }
+  }
 }
 
 // Takes one step, given the present contents of `next_file()`.

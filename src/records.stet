@@ -55,6 +55,11 @@ pub Record is FromText {
 
 // Returns the other side of the same membership. A mark has none.
 pub fn Record.mirror(self) -> Record? {
+  claim (result is none) == (@name == mark_name)
+  claim if result is some(other) {
+    other.file.side != @file.side and other.file.name == @name and other.name == @file.name
+  }
+
   if @name == mark_name { return none }
   side: Side = if @file.side == :room { :user } else { :room }
   Record { file: FileId { side, name: @name }, name: @file.name }

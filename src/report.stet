@@ -70,6 +70,16 @@ pub fn members(requested: Set<FileId>, answer: View) -> Map<FileId, List<Name>> 
     every name: Name { names.has(name) == answer.lists(file, name) }
   }
 
+  prove every room in requested {
+    every user in requested {
+      if room.side == :room and user.side == :user {
+        Record { file: room, name: user.name }.mirror() == Record { file: user, name: room.name }
+          and Record { file: user, name: room.name }.mirror()
+            == Record { file: room, name: user.name }
+      }
+    }
+  }
+
   prove if answer.sides_agree(requested) {
     every room in requested {
       every user in requested {

@@ -46,7 +46,11 @@ pub fn View.is_closed(self, file: FileId) -> Bool {
 // No file is ever like this. But round 2 can bring a mark without the leaves that came before it,
 // or a join without the reopen that came before it.
 pub spec fn View.is_closed_with_members(self, file: FileId) -> Bool {
-  @is_closed(file) and any record, version in @versions {
+  @is_closed(file) and @has_members(file)
+}
+
+pub spec fn View.has_members(self, file: FileId) -> Bool {
+  any record, version in @versions {
     record.file == file and record.name != mark_name and version.is_member
   }
 }
@@ -151,17 +155,26 @@ pub fn View.find_closed_with_members(self, requested: Set<FileId>) -> FileId? {
 
   if not requested.any(file => @is_closed(file)) { return none }
 
-  var with_members = Set<FileId>()
-  for record, version in @versions {
-    if record.name != mark_name and version.is_member { with_members.add(record.file) }
-  }
-
+  with_members = @files_with_members()
   for at in 0..requested.size {
+    invariant every earlier in 0..at { not @is_closed_with_members(requested.key_at(earlier)) }
+
     file = requested.key_at(at)
     if with_members.has(file) and @is_closed(file) { return file }
   }
 
   none
+}
+
+fn View.files_with_members(self) -> Set<FileId> {
+  claim every file: FileId { result.has(file) == @has_members(file) }
+
+  var files = Set<FileId>()
+  for record, version in @versions {
+    if record.name != mark_name and version.is_member { files.add(record.file) }
+  }
+
+  files
 }
 
 // Returns a record and its other side, if that was requested and doesn't say the same.

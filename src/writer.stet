@@ -114,6 +114,12 @@ pub fn Writer.add_pending(self, file: FileId, edit names: Set<Name>) {
   }
 
   for record, _ in @values {
+    invariant every name: Name {
+      names.has(name)
+        == ((old names).has(name)
+          or (@could_change(Record { file, name }) and not _rest.has(Record { file, name })))
+    }
+
     if record.file != file { continue }
     mirror = record.mirror() else continue
     if not (@has_committed(file) and @has_committed(mirror.file)) { names.add(mirror.file.name) }
