@@ -25,6 +25,13 @@ pub spec fn Partition.has_committed(self, name: RecordName, txn: Txn) -> Bool {
   @batches.get(txn) is some(batch) and batch.is_committed and batch.values.has(name)
 }
 
+// The record's newest committed version is a join.
+pub spec fn Partition.lists(self, name: RecordName) -> Bool {
+  any txn, _ in @batches {
+    @has_committed(name, txn) and @value_at(name, txn) == true and not @has_newer(name, txn)
+  }
+}
+
 // Each version that was committed still is, with the same value, unless a newer one is.
 pub spec fn Partition.keeps_committed(self, was: Partition) -> Bool {
   every txn, batch in was.batches {

@@ -163,7 +163,12 @@ fn Session.remove(edit self, name: Name) -> Actor {
   @actors.swap_remove(name) else panic("the parser has checked that the name is running")
 }
 
+// The store is locked, and nothing that earlier runs left is unfinished.
+spec fn Session.has_settled(self) -> Bool { @locked is some(locked) and not locked.needs_search }
+
 fn Session.start(edit self, label: Str, job: Job) -> Actor {
+  proved require job is :read(_) or @has_settled()
+
   match job {
     :read(files) => :reader(Reader.new(files))
     :write(changes) => @admit(label, changes)
@@ -172,6 +177,15 @@ fn Session.start(edit self, label: Str, job: Job) -> Actor {
 }
 
 fn Session.admit(edit self, label: Str, changes: [Change]) -> Actor {
+  proved require @has_settled()
+
+  // A transaction is only begun if the gate lets it through. One that's refused takes no number.
+  claim before Session.begin(_, begun, _) {
+    begun == changes and last Gate.find_closed(_, _, asked) returned none and asked == changes
+  }
+
+  claim if succeeds and result is :refused { LockedStore.begin never called and @has_refused }
+
   edit locked = @locked else panic("the store isn't locked")
   closed = @gate.find_closed(edit locked, changes) else return :writer(@begin(changes, none))
   Console.print("{label}: is refused, since {closed} is closed")
@@ -180,6 +194,24 @@ fn Session.admit(edit self, label: Str, changes: [Change]) -> Actor {
 }
 
 fn Session.close(edit self, file: FileId) -> Writer {
+  proved require @has_settled()
+
+  // It ends what the file lists now, and all that a slow or killed writer could still change.
+  claim before Session.begin(_, changes, mark) {
+    mark == Mark { file, is_closed: true }
+      and last LockedStore.load(_, from) returned loaded
+      and from == file
+      and last closing.leaves(closed, given, pending) returned written
+      and closed == file
+      and identical(given, loaded)
+      and written == changes
+      and every name: Name {
+        pending.has(name) == (old self).could_change(Record { file, name })
+      }
+  }
+
+  claim if succeeds { Gate.note_close(_, result.txn, file) called }
+
   leaves = closing.leaves(file, @held().load(file), @pending(file))
   writer = @begin(leaves, Mark { file, is_closed: true })
   @gate.note_close(writer.txn, file)

@@ -17,6 +17,10 @@ pub fn Change.user_side(self) -> Record {
   Record { file: FileId { side: :user, name: @user }, name: @room }
 }
 
+pub spec fn Change.writes(self, record: Record) -> Bool {
+  record == @room_side() or record == @user_side()
+}
+
 // Returns the files that a transaction writes, in the order that it visits them.
 pub fn affected_files(changes: [Change], mark: Mark?) -> Set<FileId> {
   claim if mark is some(own) { result.position(own.file) == 0 }
