@@ -10,6 +10,9 @@ always show the two in agreement, without taking locks. It follows the RAMP-Fast
   the read starts again.
 - **Settling** finishes a killed writer's transaction if it was placed in every file, and otherwise
   undoes it.
+- A **close** is a transaction that marks a room or a user as closed, and writes a leave for each of
+  its memberships, even one that's still under way. Joins are refused from the moment that it starts
+  until a reopen is committed, or the close is undone.
 
 ## Running it
 
@@ -36,17 +39,22 @@ from `-e` options or from standard input.
 | A line of a script | What it does |
 |-|-|
 | `join USER ROOM`, `leave USER ROOM` | Writes a transaction. Commas put several changes in one: `leave ann den, join ann hall` |
+| `close FILE`, `reopen FILE` | Writes a transaction that closes one room or user, or reopens it. A reopen brings no membership back |
 | `read FILE...` | Reads files such as `room:den` and `user:ann` together |
-| `start NAME ...` | Names a join, a leave or a read, which then takes no step until it's told to |
+| `start NAME ...` | Names a write or a read, which then takes no step until it's told to |
 | `step NAME [COUNT]` | Has it place, commit or read one file, or COUNT files |
 | `finish NAME`, `kill NAME` | Runs it to its end, or drops it where it is |
 | `settle` | Finishes or undoes the transactions of killed writers |
 | `cleanup` | Removes superseded versions |
-| `dump` | Prints every version and its siblings, file by file. `+` is a join and `-` a leave |
+| `dump` | Prints every version and its siblings, file by file. `+` is a join and `-` a leave, `+*` a close and `-*` a reopen |
+
+A read shows a closed file as `room:den = [] (closed)`. If round 2 would leave one closed but still
+listing someone, the read finds it out of date, and restarts. A transaction that would join one
+prints `write: is refused, since room:den is closed`, and writes nothing. The script goes on.
 
 A `#` at the start of a word begins a comment. The exit code is 2 for a bad script or command line,
 and 1 for a store that is missing, damaged or can't be written. It's 101 if the output can't be
-written, and the script's writes may still have been done.
+written, and the script's writes may still have been done. Otherwise it's 3 if a join was refused.
 
 Any number of processes can read a store at once. Those that change it take turns, and each first
 settles what earlier ones left unfinished. Stop them all before you move or restore the store.
@@ -54,12 +62,17 @@ settles what earlier ones left unfinished. Stop them all before you move or rest
 The store is rooms/NAME.json, users/NAME.json, counter.json and settled_below. The last is left by a
 run that ends with nothing unfinished, and spares the next from searching every file. It's safe to
 delete, and stops matching the counter once that is copied or restored. If writes are refused
-because counter.json has gone back, set its `next_txn` above every number that `dump` shows.
+because counter.json has gone back, set its `next_txn` above every number that `dump` shows. A
+release from before `close` reports a file that was ever closed or reopened as damaged.
 
 Each step rewrites and syncs a whole file, so a join costs more in a larger room: 5,000 joins took
 9 s over 97 rooms, and 21 s into one. A transaction's sibling list goes in each of its files, so
 one of 1,000 joins takes about 30 MB, and one of 3,000 about 300 MB. Round 2 slows with the square of
 the files that it repairs: 10,000 took 0.2 s, and 40,000 took 2.5 s.
+
+A close costs what its leaves would in one transaction. For a room of 2,000 members, either took
+about 2 s and added 125 MB to the store. Cleanup doesn't win that space back, since it keeps each
+record's newest version.
 
 ## What's proved
 
@@ -75,7 +88,8 @@ many steps add up to across crashes and processes, are only tested.
   users agree. This supposes that no two transactions share a number.
 - Round 1 takes every requested file, and misses nothing that's committed there. A repaired value is
   the one that the file holds under the needed number. The answer is all that the rounds gathered.
-- A read restarts only if a version that it needs is gone and a newer one is committed. It gives no
+- A read restarts only if a version that it needs is gone and a newer one is committed, or if its
+  rounds end with a closed file that lists someone and has committed something newer. It gives no
   answer while it has a step left, and a restart drops every version that it had.
 - The lists are printed when the read is over, one for each requested file, with exactly the
   answer's members, sorted and once each. The wording of the lines is only tested.
@@ -83,14 +97,26 @@ many steps add up to across crashes and processes, are only tested.
   sleeps. That it answers however often a writer replaces them is only tested.
 
 **Writing**
-- A transaction writes the last change to each membership that it names, on both sides, and nothing
-  else. It commits nothing until it has taken a placing step for every affected file, and then
-  commits each of them, with the values that are there.
+- A transaction writes the last change to each membership that it names, on both sides, and the mark
+  of a close or a reopen, and nothing else. It commits nothing until it has taken a placing step for
+  every affected file, and then commits each of them, with the values that are there.
 - Each step's result is saved durably, to the file that it's meant for, before it's printed.
 - No command saves a file without a version that was committed when it loaded that file, unless a
   newer one of that record is committed there. Neither a writer's step nor a settling step changes
   another transaction's versions.
 - A writer gets the counter's next number, and only once the raised counter is saved durably.
+
+**Closing**
+- A close starts only after what earlier runs left is settled, and visits its own file first. It has
+  a leave for each membership that the file lists, and for each that a slow or killed writer which
+  the run remembers has yet to commit on both sides, and for no others. That the run remembers the
+  right writers, and the order of the leaves, are only tested.
+- A file is judged closed exactly if it holds a close, or the run has noted one as started, with no
+  later reopen committed. A transaction is begun only if each file that it would join has been
+  judged open, and a close that starts drops that judgment for its file. That a started close stays
+  noted until it's placed or killed is only tested.
+- A transaction is refused only for a file that it would join and that is judged closed, and then it
+  takes no number.
 
 **Settling and cleanup**
 - The search loads every room's and user's file in the folder's listing, and finds each transaction
@@ -111,6 +137,9 @@ Each of these is reported as damage, with exit code 1.
 
 - An answer in which a requested room and a requested user disagree. It's proved that every answer
   is checked, so none that disagrees is printed, whatever the files hold.
+- An answer with a closed file that lists someone, where nothing newer explains it. It's proved that
+  no list is printed for a closed file but an empty one, whatever the files hold. That a sound store
+  leads to a restart, and never to this report, is only tested.
 - A file with a number that the counter hasn't reached. It's proved that a transaction's files are
   checked before it gets its number. A search checks all the others too.
 - A file that doesn't parse, a needed version that is gone with no successor, or a transaction that
@@ -122,12 +151,14 @@ read of only one side, or a room's or a user's file that was deleted or put back
 ## What's only tested
 
 - Every line that random scripts print matches a slow model's. They run one after another on a
-  store, inherit killed writers, write and clean up between two repairs, and restart reads
-  repeatedly.
+  store, inherit killed writers, write and clean up between two repairs, restart reads
+  repeatedly, and close and reopen files.
+- Once a close is done, and until a reopen, no later read shows one of its memberships from either
+  side. That's checked on every read of the random scripts, and after simulated crashes.
 - Any contents read back from a file as they were saved.
-- On a simulated machine, a kill, a power cut or a failing disk at any point of a write, of settling
-  or of cleanup leaves a transaction everywhere or nowhere, and keeps one that was done or seen.
-  The next write finds whatever was left unfinished.
+- On a simulated machine, a kill, a power cut or a failing disk at any point of a write, of a close,
+  of settling or of cleanup leaves a transaction everywhere or nowhere, and keeps one that was done
+  or seen. The next write finds whatever was left unfinished.
 - If counter.json goes back past a number in the store between two runs, every write is refused,
   even if settled_below goes back with it.
 - Reads agree and don't wait while other processes write, hang or die, both simulated and real.
