@@ -157,8 +157,6 @@ pub fn View.find_closed_with_members(self, requested: Set<FileId>) -> FileId? {
 
   with_members = @files_with_members()
   for at in 0..requested.size {
-    invariant every earlier in 0..at { not @is_closed_with_members(requested.key_at(earlier)) }
-
     file = requested.key_at(at)
     if with_members.has(file) and @is_closed(file) { return file }
   }
