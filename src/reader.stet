@@ -62,7 +62,7 @@ pub ClosedWithMembers is Shown {
 
 pub fn Reader.new(files: [FileId]) -> Reader {
   claim every file: FileId { result.requested.has(file) == files.has(file) }
-  claim result.files_seen == 0
+  claim result.files_seen == 0 and result.out_of_date.is_empty()
   claim every history: History { view_follows(result.view, history) }
 
   Reader { requested: Set.of(files) }
@@ -150,6 +150,7 @@ pub fn Reader.restart_if_out_of_date(edit self) -> FileId? {
       and @restarts == old @restarts + 1
       and @files_seen == 0
       and @view.versions.is_empty()
+      and @out_of_date.is_empty()
   } else {
     identical(self, old self)
   }
@@ -254,7 +255,9 @@ pub fn Reader.step(edit self, partition: Partition) -> Progress {
   }
 
   // Nothing from before a restart can reach the answer.
-  claim if succeeds and result is :restarted(_) { @files_seen == 0 and @view.versions.is_empty() }
+  claim if succeeds and result is :restarted(_) {
+    @files_seen == 0 and @view.versions.is_empty() and @out_of_date.is_empty()
+  }
 
   file = @next_file() else panic("the read is over")
   if @files_seen < @requested.size { @look(file, partition) } else { @repair(file, partition) }

@@ -169,6 +169,15 @@ spec fn Session.has_settled(self) -> Bool { @locked is some(locked) and not lock
 fn Session.start(edit self, label: Str, job: Job) -> Actor {
   proved require job is :read(_) or @has_settled()
 
+  // No job goes around the gate, or marks a file closed without ending its memberships.
+  claim before Session.begin(_, changes, mark) {
+    if mark is some(own) {
+      not own.is_closed or last closing.leaves(own.file, _, _) returned changes
+    } else {
+      last Gate.find_closed(_, _, changes) returned none
+    }
+  }
+
   match job {
     :read(files) => :reader(Reader.new(files))
     :write(changes) => @admit(label, changes)
