@@ -6,6 +6,7 @@ import ./history { History, file_follows }
 import ./partition { Batch, Partition }
 import ./records { FileId, Txn }
 import ./store { LockedStore, Store }
+import ./writer { Interference }
 
 // How far a transaction has got in one file.
 pub type Stage = absent | placed | committed
@@ -108,7 +109,11 @@ pub fn settle(locked: LockedStore, txn: Txn, affected: Set<FileId>) -> Settlemen
 fn settle_file(locked: LockedStore, file: FileId, txn: Txn, verdict: Verdict) {
   claim if succeeds { was_saved(file, txn, verdict.outcome) }
 
-  locked.update(file, (edit partition) => apply(verdict, txn, edit partition))
+  locked.update(file, (edit partition) => {
+    // The lock doesn't stop a file from being edited by hand since the survey.
+    if stage_in(partition, txn) != :placed { fail Interference { file, txn } }
+    apply(verdict, txn, edit partition)
+  })
 }
 
 spec fn was_found(file: FileId, txn: Txn, stage: Stage) -> Bool {
