@@ -861,6 +861,13 @@ test "random scripts with closes get the model's answers" (seed: u64) with scena
   with_tool(() => { _ = play_random(seed, runs: 3, lines: 60, has_closes: true) })
 }
 
+test "a repair is still made after another has replaced the version that called for it"
+    with scenarios {
+  with_tool(() => {
+    _ = play_random(7527910336745924257, runs: 3, lines: 60, has_closes: true)
+  })
+}
+
 test "a long series of runs with closes gets the model's answers, and reaches every kind of event"
     with scenarios {
   set_time_limit(120s)

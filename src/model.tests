@@ -22,6 +22,7 @@ data Read {
   closes_done: List<Int>,  // The closes that were done when the read began.
   steps: Int = 0,
   seen: Map<Cell, Int> = Map(),
+  met: Set<Int> = Set(),  // Round 1's transactions, even those that a repair has since replaced.
   repairs: Int = 0,
   restarts: Int = 0,
 }
@@ -318,6 +319,7 @@ fn Model.look(edit self, name: Str, take reading: Read) -> Read {
     cell = Cell { file, other }
     at = @newest_committed(cell) else continue
     reading.seen[cell] = at
+    reading.met.add(at)
     found.push(version(cell, at))
   }
 
@@ -329,7 +331,7 @@ fn Model.look(edit self, name: Str, take reading: Read) -> Read {
 
 fn Model.needed(self, reading: Read) -> Map<Cell, Int> {
   var needed = Map<Cell, Int>()
-  for at in reading.seen.values().sorted() {
+  for at in reading.met.keys().sorted() {
     for cell, _ in @transactions[at].writes {
       if reading.files.has(cell.file) and (reading.seen.get(cell) else -1) < at {
         needed[cell] = at
