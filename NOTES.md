@@ -1,10 +1,12 @@
 # Notes
 
 ## Open questions
-- **When can an unfinished transaction "still change" a membership?** Here, until it has committed
-  that membership on both sides. So a close covers a slow leave of someone who isn't a member, and a
-  slow join that a higher number has already beaten. Neither shows in a read's lists, only in the
-  files that the close visits.
+- **May a read restart for a version that it only might need?** The ticket on dropping sibling lists
+  doesn't mention reads that are under way, and rule 1 still has to hold for them. If a
+  transaction's list is gone, and cleanup has also removed versions from a file since the read took
+  it, nothing says whether one of those was that transaction's. Here the read assumes so, wherever
+  a record has meanwhile gone from older than the transaction to newer. It restarts with the usual
+  line, which can thus name a version that was never written.
 
 ## Rules that must always hold
 1. If my read shows one of a transaction's writes, it shows that version or a newer one of every
@@ -20,6 +22,10 @@
    room or user, from either side. Slow writers, settling, cleanup and crashes can't bring one back.
 7. No read shows a closed room or user that lists anyone.
 8. A close takes effect everywhere or nowhere, and reads never wait for it.
+9. When cleanup ends, no finished transaction has a sibling list left. After 2,000 joins to one
+   room, its close and a cleanup, the store's files add up to less than 1 MB.
+10. Cleanup never changes who is in a room or what is closed, even if it's cut short, and the next
+    cleanup finishes the job.
 
 ## Other rules
 - A record is one side of one membership, or a file's mark, `*`, which says whether it's closed and
@@ -31,7 +37,7 @@
   or leaving a room that one isn't in, is an ordinary write.
 - A transaction gets its number when it starts. Of two changes to one membership, the higher number
   wins, whichever commits first. Within a transaction, the last change wins.
-- A transaction's size isn't limited. Cleanup keeps the sibling lists, which a slow read may need.
+- A transaction's size isn't limited.
 - A writer visits files in the order that its changes name them, with each room before its user. A
   read's first round goes in the order requested.
 - Only one read's answer has to agree with itself. While a transaction is half committed, a read of
@@ -55,8 +61,17 @@
   edited or restored, and a deleted one reads as empty.
 - A store mustn't be swapped for a copy while it's in use, or numbers can be reused.
 - A run fails if it loads a file whose folder has gone.
-- Cleanup keeps the newest version of each record for good, even a leave, and every version of a
-  transaction that is unfinished in any file.
+
+### Cleanup
+- Cleanup keeps the newest version of each record for good, even a leave, and every version and
+  sibling list of a transaction that is unfinished in any file. It drops all other lists, and
+  nothing else drops any.
+- After its `removes` lines, it counts the transactions that lost a list and still have a version
+  somewhere, unless there are none. A list that goes with a file's last version of its transaction
+  counts as lost. It "finds nothing to do" only if it neither removes nor drops anything.
+- A read that meets a version with no list still repairs the files that it took earlier. To find
+  what they lack, it loads them again within round 1's last step, which prints nothing more and
+  doesn't count as a round.
 
 ### Closing and reopening
 - A close and a reopen are transactions like any other, and of two marks the higher number wins.
@@ -65,6 +80,8 @@
   an unfinished transaction could still change on either side, even one that has placed nothing. It
   leaves out those of a killed writer that's bound to be undone. It neither waits for earlier
   writers nor stops them.
+- A transaction could still change a membership until it has committed it on both sides. So a close
+  covers a slow leave of someone who isn't a member, and a slow join that a higher number has beaten.
 - A close visits its own file, and then the rest in byte order of their names. Its mark comes first
   among its values and siblings, and the rest follow as if written by hand in name order.
 - A reopen visits only its own file, and brings no membership back.
