@@ -64,7 +64,7 @@ fn cleaned(partition: Partition, unfinished: Set<Txn>) -> Partition {
   }
 
   latest = partition.latest()
-  var kept = Partition.new()
+  var kept = Partition { ..partition, batches: Map() }
   for txn, batch in partition.batches {
     invariant every done, was in partition.batches {
       _rest.has(done) or every name, is_member in was.values {
@@ -80,6 +80,7 @@ fn cleaned(partition: Partition, unfinished: Set<Txn>) -> Partition {
 
     is_finished = batch.is_committed and not unfinished.has(txn)
     values = batch.values.filter((name, _) => not is_finished or latest[name].txn == txn)
+    if values != batch.values { kept.removals = partition.removals +% 1 }
     if not values.is_empty() { kept.batches[txn] = Batch { ..batch, values } }
   }
 

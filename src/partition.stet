@@ -9,9 +9,17 @@ pub data Version { txn: Txn, is_member: Bool }
 // one list of siblings, which names every record that the transaction writes, in any file.
 pub data Batch { is_committed: Bool, values: Map<RecordName, Bool>, siblings: List<Record> }
 
-pub data Partition { batches: Map<Txn, Batch> }
+pub data Partition {
+  batches: Map<Txn, Batch>,
+  // How many cleanups have removed versions from the file. A read only asks whether this has
+  // changed, so it's meant to wrap.
+  removals: u64 = 0,
+}
 
-pub Partition is Json { is_saved = true }
+pub Partition is Json {
+  is_saved = true
+  omits_defaults = true
+}
 
 pub fn Partition.new() -> Partition { Partition { batches: Map() } }
 
