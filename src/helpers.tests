@@ -23,3 +23,9 @@ pub fn file_with(record_name: Str, committed: [Txn] = [], placed: [Txn] = []) ->
 
   partition
 }
+
+// The same file, once cleanup has dropped the lists of the `finished` transactions.
+pub fn without_lists(take partition: Partition, finished: [Txn]) -> Partition {
+  for txn in finished { partition.batches[txn].siblings.clear() }
+  partition
+}

@@ -6,7 +6,8 @@ import ./records { Record, RecordName, Txn }
 pub data Version { txn: Txn, is_member: Bool }
 
 // The versions that one transaction has placed in one file. They are committed together, and share
-// one list of siblings, which names every record that the transaction writes, in any file.
+// one list of siblings, which names every record that the transaction writes, in any file. It's
+// only empty once cleanup has dropped it.
 pub data Batch { is_committed: Bool, values: Map<RecordName, Bool>, siblings: List<Record> }
 
 pub data Partition {

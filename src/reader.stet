@@ -1,10 +1,12 @@
 // One read, taken a file at a time. Round 1 collects the newest committed versions in each
 // requested file. Round 2 fetches, by number, the versions that their sibling lists show to be
 // missing. Those needn't be committed where they are, since they're committed somewhere else.
+// Where a list has been dropped, round 1 ends with rechecks, which find what it would have shown.
 //
 // The caller loads each file, so anything can happen to the store between two steps.
 import ./history { History, file_follows, is_two_sided, view_follows }
 import ./partition { Partition, Version }
+import ./rechecks { Rechecks }
 import ./records { FileId, Record, RecordName, Txn }
 import ./view { Gaps, View }
 
@@ -15,6 +17,7 @@ pub type Reader {
   files_seen: Size = 0,
   view: View = View {},
   gaps: Gaps = Map(),
+  rechecks: Rechecks = Rechecks {},
   // The closed files in which round 2 came across newer versions than the view has.
   out_of_date: Set<FileId> = Set(),
 }
@@ -71,7 +74,12 @@ pub fn Reader.new(files: [FileId]) -> Reader {
 // Returns the file that the next step needs, or none if the read is over.
 pub fn Reader.next_file(self) -> FileId? {
   if @files_seen < @requested.size { return @requested.key_at(@files_seen) }
+  if @is_rechecking() { return @requested.key_at(@rechecks.done) }
   if @gaps.is_empty() { none } else { @gaps.key_at(0).file }
+}
+
+pub fn Reader.is_rechecking(self) -> Bool {
+  @files_seen >= @requested.size and @rechecks.done < @rechecks.due
 }
 
 // This is the only way to get at what the read has found.
@@ -173,7 +181,7 @@ pub fn Reader.restart_if_out_of_date(edit self) -> FileId? {
 }
 
 fn Reader.restart(edit self) {
-  self = Reader { requested: @requested, restarts: @restarts + 1 }
+  self = Reader { requested: @requested, restarts: @restarts + 1, rechecks: @rechecks.restarted() }
 }
 
 // Each side is at least as new as the other, since one transaction wrote and listed both.
@@ -194,6 +202,7 @@ proof fn sides_agree_if_whole(view: View, requested: Set<FileId>, history: Histo
 
 // Takes one step, given the present contents of `next_file()`.
 pub fn Reader.step(edit self, partition: Partition) -> Progress {
+  require not @is_rechecking()
   spec loaded = (old self).next_file()
   claim identical(@requested, old @requested)
 
@@ -263,6 +272,14 @@ pub fn Reader.step(edit self, partition: Partition) -> Progress {
   if @files_seen < @requested.size { @look(file, partition) } else { @repair(file, partition) }
 }
 
+// Takes the present contents of `next_file()`, which round 1 may have taken too early.
+pub fn Reader.recheck(edit self, partition: Partition) {
+  require @is_rechecking()
+
+  @rechecks.add_gaps(edit @gaps, @view, @requested.key_at(@rechecks.done), partition)
+  @rechecks.done += 1
+}
+
 // The read needs this version from `next_file()`, whose contents don't have it.
 spec fn Reader.misses(self, record: Record, txn: Txn, partition: Partition) -> Bool {
   @gaps.get(record) == txn
@@ -275,6 +292,7 @@ fn Reader.look(edit self, file: FileId, partition: Partition) -> Progress {
   proved require file == @next_file()
 
   latest = @view.add_file(file, partition)
+  @rechecks.note_file(partition, @view)
   @files_seen += 1
   if @files_seen == @requested.size { @gaps = @view.find_gaps(@requested) }
   :saw(latest)

@@ -1,4 +1,4 @@
-import ./helpers { file_id, file_with, record }
+import ./helpers { file_id, file_with, record, without_lists }
 
 const in_room = "room:general/ann"
 const in_user = "user:ann/general"
@@ -81,4 +81,47 @@ test "a join with no reopen before it is damage, and isn't retried" {
   var reader = reader_that_repaired(room_with(ann: [3], marks: [1]))
   expect reader.restart_if_out_of_date() is none
   expect reader.answer() fails ClosedWithMembers { .. }
+}
+
+// Takes round 1, with `user` for the user's file and then t3 with no list in the room's. The
+// recheck finds `user_now`.
+fn Reader.meet_dropped_list(edit self, user: Partition, user_now: Partition) {
+  _ = @step(user)
+  _ = @step(without_lists(file_with(in_room, committed: [3]), [3]))
+  expect @answer() is none and @is_rechecking()
+  @recheck(user_now)
+  expect not @is_rechecking()
+}
+
+test "a file that was taken too early is repaired, although the list is gone" {
+  var reader = Reader.new([file_id("user:ann"), file_id("room:general")])
+  user_now = without_lists(file_with(in_user, committed: [3, 4]), [3])
+  reader.meet_dropped_list(each(Partition.new(), file_with(in_user, committed: [2])), user_now)
+  expect reader.step(user_now) == :repaired([Fetch { record: record(in_user), txn: 3 }])
+  expect reader.answer() is some(answer) and answer.versions.all((_, version) => version.txn == 3)
+}
+
+test "a read starts again if both the list and the version that it named are gone" {
+  var reader = Reader.new([file_id("user:ann"), file_id("room:general")])
+  user_now = Partition { ..file_with(in_user, committed: [4]), removals: 1 }
+  reader.meet_dropped_list(Partition.new(), user_now)
+  expect reader.step(user_now) == :restarted(Fetch { record: record(in_user), txn: 3 })
+}
+
+test "other writes to an earlier file don't hold up a read, if it has lost nothing since" {
+  var reader = Reader.new([file_id("user:bob"), file_id("room:general")])
+  user_now = Partition { ..file_with("user:bob/hall", committed: [4]), removals: 7 }
+  reader.meet_dropped_list(Partition { ..Partition.new(), removals: 7 }, user_now)
+  expect reader.answer() is not none and reader.restarts == 0
+}
+
+test "a transaction with no list restarts a read only once" {
+  var reader = Reader.new([file_id("user:bob"), file_id("room:general")])
+  user_now = Partition { ..file_with("user:bob/hall", committed: [4]), removals: 1 }
+  reader.meet_dropped_list(Partition.new(), user_now)
+  expect reader.step(user_now) is :restarted(_)
+
+  _ = reader.step(user_now)
+  _ = reader.step(without_lists(file_with(in_room, committed: [3]), [3]))
+  expect reader.answer() is not none
 }

@@ -348,6 +348,11 @@ fn step_reader(store: Store, label: Str, edit reader: Reader) {
 
   file = reader.next_file() else panic("the read is over")
   progress = reader.step(store.load(file))
+  while reader.is_rechecking() {
+    earlier = reader.next_file() else panic("a recheck has a file")
+    reader.recheck(store.load(earlier))
+  }
+
   Console.print("{label}: {report.read_step(file, progress)}")
   if reader.restart_if_out_of_date() is some(stale) {
     Console.print("{label}: finds {stale} out of date, and restarts")

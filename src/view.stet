@@ -24,13 +24,13 @@ pub spec fn View.is_whole_but_for(self, gaps: Gaps, requested: Set<FileId>) -> B
   }
 }
 
-// Each gap is a requested sibling of a transaction that the view has seen, and is newer than what
-// the view has.
+// Each gap is in a requested file, and is newer than what the view has. It's of a transaction that
+// the view has seen, and is on its list unless that was dropped.
 pub spec fn View.needs(self, gaps: Gaps, requested: Set<FileId>) -> Bool {
   every record, txn in gaps {
     requested.has(record.file)
       and @siblings.get(txn) is some(siblings)
-      and siblings.has(record)
+      and (siblings.has(record) or siblings.is_empty())
       and if @versions.get(record) is some(version) { version.txn < txn }
   }
 }
@@ -124,13 +124,22 @@ fn View.add_gaps(self, edit gaps: Gaps, txn: Txn, siblings: [Record], requested:
   }
 
   for sibling in siblings {
-    if not requested.has(sibling.file) or not @is_behind(sibling, txn) { continue }
-    if gaps.get(sibling) is some(wanted) and wanted > txn { continue }
-    gaps[sibling] = txn
+    if requested.has(sibling.file) { @add_gap(edit gaps, sibling, txn) }
   }
 }
 
-fn View.is_behind(self, record: Record, txn: Txn) -> Bool {
+pub fn View.add_gap(self, edit gaps: Gaps, record: Record, txn: Txn) {
+  if not @is_behind(record, txn) { return }
+  if gaps.get(record) is some(wanted) and wanted > txn { return }
+  gaps[record] = txn
+}
+
+// Returns true if the view has met a transaction, but only after cleanup had dropped its list.
+pub fn View.lacks_list(self, txn: Txn) -> Bool {
+  @siblings.get(txn) is some(siblings) and siblings.is_empty()
+}
+
+pub fn View.is_behind(self, record: Record, txn: Txn) -> Bool {
   version = @versions.get(record) else return true
   version.txn < txn
 }
