@@ -1,13 +1,18 @@
-// Removes superseded versions. Readers leave no trace in the store, so cleanup can't spare one that
-// a read is about to fetch, and that read restarts.
+// Removes superseded versions, and drops the sibling lists of finished transactions. Readers leave
+// no trace in the store, so cleanup can't spare what a read is about to need. That read restarts if
+// it's a version, and rechecks its files if it's a list.
 import ./history { History, file_follows }
 import ./partition { Batch, Partition }
-import ./records { FileId, Name, Txn }
+import ./records { FileId, Record, Txn }
 import ./settling
 import ./store { LockedStore }
 
-// Returns how many versions it removed from each file that had any to remove.
-pub fn run(locked: LockedStore) -> Map<FileId, Int> {
+pub data Summary {
+  removed: Map<FileId, Int>,  // How many versions went, from each file that had any to remove.
+  dropped: Size,  // How many transactions lost a list, and still have a version somewhere.
+}
+
+pub fn run(locked: LockedStore) -> Summary {
   // Every transaction that the search found is spared, in all that's saved.
   claim before cleaned(_, spared) {
     last settling.find_unfinished returned found and every txn, _ in found { spared.has(txn) }
@@ -21,17 +26,24 @@ pub fn run(locked: LockedStore) -> Map<FileId, Int> {
   }
 
   unfinished = Set.of(settling.find_unfinished(locked).keys())
-  var removed = Map<FileId, Int>()
+  var removed = Map<FileId, Int>(), lost_a_list = Set<Txn>(), remaining = Set<Txn>()
   for file in locked.store.files() {
     partition = locked.load(file)
     kept = cleaned(partition, unfinished)
-    count = count_versions(partition) - count_versions(kept)
-    if count == 0 { continue }
+    remaining.extend(kept.batches.keys())
+    if kept == partition { continue }
+
     locked.save(file, kept)
-    removed[file] = count
+    count = count_versions(partition) - count_versions(kept)
+    if count > 0 { removed[file] = count }
+    lost_a_list.add_all(with_lists(partition).difference(with_lists(kept)))
   }
 
-  removed
+  Summary { removed, dropped: lost_a_list.intersection(remaining).size }
+}
+
+fn with_lists(partition: Partition) -> Set<Txn> {
+  Set.of(partition.batches.keys().filter(txn => not partition.batches[txn].siblings.is_empty()))
 }
 
 fn count_versions(partition: Partition) -> Int {
@@ -39,7 +51,8 @@ fn count_versions(partition: Partition) -> Int {
 }
 
 // A transaction that's unfinished anywhere keeps all of its versions. If one were gone, settling
-// would conclude that it had never been placed, and undo a write that readers have seen.
+// would conclude that it had never been placed, and undo a write that readers have seen. It keeps
+// its lists too, which are how settling and readers find the versions that aren't committed.
 fn cleaned(partition: Partition, unfinished: Set<Txn>) -> Partition {
   // A version only goes if it's committed, its transaction is finished, and a newer one is
   // committed.
@@ -55,11 +68,15 @@ fn cleaned(partition: Partition, unfinished: Set<Txn>) -> Partition {
     if file_follows(file, partition, history) { file_follows(file, result, history) }
   }
 
-  // What stays is as it was.
+  // What stays is as it was, except that exactly the finished transactions have lost their lists.
   claim every txn, kept in result.batches {
     partition.batches.get(txn) is some(batch)
       and kept.is_committed == batch.is_committed
-      and kept.siblings == batch.siblings
+      and if batch.is_committed and not unfinished.has(txn) {
+        kept.siblings.is_empty()
+      } else {
+        kept.siblings == batch.siblings
+      }
       and every name, is_member in kept.values { batch.values.get(name) == is_member }
   }
 
@@ -81,7 +98,8 @@ fn cleaned(partition: Partition, unfinished: Set<Txn>) -> Partition {
     is_finished = batch.is_committed and not unfinished.has(txn)
     values = batch.values.filter((name, _) => not is_finished or latest[name].txn == txn)
     if values != batch.values { kept.removals = partition.removals +% 1 }
-    if not values.is_empty() { kept.batches[txn] = Batch { ..batch, values } }
+    siblings: List<Record> = if is_finished { [] } else { batch.siblings }
+    if not values.is_empty() { kept.batches[txn] = Batch { ..batch, values, siblings } }
   }
 
   prove every name, newest in latest { kept.has_committed(name, newest.txn) }

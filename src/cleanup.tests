@@ -1,15 +1,17 @@
-import ./helpers { file_with }
+import ./helpers { file_with, without_lists }
 
 const ann = "room:general/ann"
 
 test "the newest committed version stays, even if it's a leave, and so do uncommitted ones" {
-  expect cleaned(file_with(ann, committed: [2, 3, 4], placed: [1, 5]), Set())
-    == Partition { ..file_with(ann, committed: [4], placed: [1, 5]), removals: 1 }
+  expect cleaned(file_with(ann, committed: [2, 3, 4], placed: [1, 5]), Set()) == Partition {
+    ..without_lists(file_with(ann, committed: [4], placed: [1, 5]), [4]),
+    removals: 1,
+  }
 }
 
 test "a superseded version stays while its transaction is unfinished in another file" {
   expect cleaned(file_with(ann, committed: [1, 2, 3]), Set.of([Txn(1)]))
-    == Partition { ..file_with(ann, committed: [1, 3]), removals: 1 }
+    == Partition { ..without_lists(file_with(ann, committed: [1, 3]), [3]), removals: 1 }
 }
 
 test "a file's count of removals changes exactly when it loses a version" (removals: u64) {

@@ -14,6 +14,7 @@ data Transaction {
   steps: Int = 0,  // There's one to place each file, and then one to commit each.
   is_alive: Bool = true,
   cleaned: Set<Cell> = Set(),
+  has_lists: Bool = true,
 }
 
 // `seen` has the position of a transaction in the model's list.
@@ -23,6 +24,11 @@ data Read {
   steps: Int = 0,
   seen: Map<Cell, Int> = Map(),
   met: Set<Int> = Set(),  // Round 1's transactions, even those that a repair has since replaced.
+  // Those that it first met with no list, and the files that it had taken by then in this attempt.
+  listless: Map<Int, List<Text>> = Map(),
+  // How many versions each file had lost when it was taken.
+  cleaned_before: Map<Text, Int> = Map(),
+  guessed: Map<Cell, Int> = Map(),  // Versions that it can't tell from ones that were cleaned out.
   repairs: Int = 0,
   restarts: Int = 0,
 }
@@ -40,6 +46,9 @@ pub type Event =
   | later_run_repairs
   | later_run_finishes
   | later_run_undoes
+  | repair_without_list
+  | restart_without_list
+  | restart_on_a_guess
 
 pub type ClosingEvent =
   | covers_slow_writer
@@ -291,9 +300,21 @@ fn Model.clean_up(edit self) {
     }
   }
 
-  if removed.is_empty() { @prints("cleanup: finds nothing to do") }
+  var dropped = 0
+  for edit txn in @transactions {
+    if not txn.is_done() or not txn.has_lists { continue }
+    txn.has_lists = false
+    if txn.cleaned.size < txn.writes.size { dropped += 1 }
+  }
+
+  if removed.is_empty() and dropped == 0 { @prints("cleanup: finds nothing to do") }
   for file in removed.keys().sorted() {
     @prints("cleanup: removes {removed[file].with_noun("version", "versions")} from {file}")
+  }
+
+  if dropped == 1 { @prints("cleanup: drops the sibling lists of 1 transaction") }
+  if dropped > 1 {
+    @prints("cleanup: drops the sibling lists of {dropped} transactions")
   }
 }
 
@@ -307,7 +328,8 @@ fn Model.dump(edit self) {
       stage = if txn.is_committed_in(file) { "committed" } else { "placed" }
       values = kept.map((cell, joins) => "{if joins { "+" } else { "-" }}{bare(cell.other)}")
       siblings = txn.writes.map((cell, _) => "{cell.file}/{bare(cell.other)}")
-      @prints("{file} t{at + 1} {stage} {values.join(" ")} (siblings: {siblings.join(" ")})")
+      ending = if txn.has_lists { " (siblings: {siblings.join(" ")})" } else { "" }
+      @prints("{file} t{at + 1} {stage} {values.join(" ")}{ending}")
     }
   }
 }
@@ -319,22 +341,48 @@ fn Model.look(edit self, name: Str, take reading: Read) -> Read {
     cell = Cell { file, other }
     at = @newest_committed(cell) else continue
     reading.seen[cell] = at
-    reading.met.add(at)
+    if reading.met.add(at) and not @transactions[at].has_lists and not reading.listless.has(at) {
+      reading.listless[at] = copy reading.files[..reading.steps]
+    }
+
     found.push(version(cell, at))
   }
 
   listed = if found.is_empty() { "nothing committed" } else { found.join(" ") }
   @prints("{name}: round 1 reads {file}: {listed}")
+  reading.cleaned_before[file] = @count_cleaned(file)
   reading.steps += 1
+  if reading.steps == reading.files.size { reading.guessed = @guesses(reading) }
   reading
 }
 
+fn Model.count_cleaned(self, file: Str) -> Int {
+  @transactions.sum(txn => txn.cleaned.count(cell => cell.file == file))
+}
+
+// This is the only difference that dropped lists may make to a read. See NOTES.md.
+fn Model.guesses(self, reading: Read) -> Map<Cell, Int> {
+  var guesses = Map<Cell, Int>()
+  for at in reading.listless.keys().sorted() {
+    for file in reading.listless[at] {
+      if @count_cleaned(file) == reading.cleaned_before[file] { continue }
+      for other in ["{mark}"] + every_file {
+        cell = Cell { file, other }
+        newest = @newest_committed(cell) else continue
+        if (reading.seen.get(cell) else -1) < at < newest { guesses[cell] = at }
+      }
+    }
+  }
+
+  guesses
+}
+
 fn Model.needed(self, reading: Read) -> Map<Cell, Int> {
-  var needed = Map<Cell, Int>()
+  var needed = reading.guessed.filter((cell, at) => (reading.seen.get(cell) else -1) < at)
   for at in reading.met.keys().sorted() {
     for cell, _ in @transactions[at].writes {
       if reading.files.has(cell.file) and (reading.seen.get(cell) else -1) < at {
-        needed[cell] = at
+        needed[cell] = max(at, needed.get(cell) else at)
       }
     }
   }
@@ -350,11 +398,19 @@ fn Model.repair(edit self, name: Str, take reading: Read) -> Read {
   expect not needed.is_empty()
 
   file = needed.key_at(0).file
-  gone = needed.filter((cell, at) => @transactions[at].cleaned.has(cell))
+  gone = needed.filter((cell, at) => {
+    @transactions[at].cleaned.has(cell) or not @transactions[at].writes.has(cell)
+  })
+
   if not gone.is_empty() {
     expect gone.any((cell, at) => {
       line == "{name}: round 2 finds {version(cell, at)} cleaned out of {file}, and restarts"
     })
+
+    if gone.all((_, at) => reading.listless.has(at)) {
+      was_written = gone.any((cell, at) => @transactions[at].writes.has(cell))
+      @events.add(if was_written { :restart_without_list } else { :restart_on_a_guess })
+    }
 
     if reading.repairs > 0 { @events.add(:restart_after_repair) }
     if line.contains(mark) { @closing_events.add(:mark_cleaned_out) }
@@ -364,6 +420,7 @@ fn Model.repair(edit self, name: Str, take reading: Read) -> Read {
   expect line == "{name}: round 2 repairs {file}: {needed.map(version).sorted().join(" ")}"
   for cell, at in needed { reading.seen[cell] = at }
   reading.repairs += needed.size
+  if needed.any((_, at) => reading.listless.has(at)) { @events.add(:repair_without_list) }
   if line.contains(mark) { @closing_events.add(:mark_repaired) }
   if not @has_settled { @events.add(:later_run_repairs) }
   reading

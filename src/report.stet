@@ -103,7 +103,8 @@ pub fn dump_lines(file: FileId, partition: Partition) -> List<Text> {
     batch = partition.batches[txn]
     stage = if batch.is_committed { "committed" } else { "placed" }
     values = batch.values.map((name, is_member) => if is_member { "+{name}" } else { "-{name}" })
+    line = "{file} t{txn} {stage} {values.join(" ")}"
     siblings = batch.siblings.map(sibling => "{sibling}")
-    "{file} t{txn} {stage} {values.join(" ")} (siblings: {siblings.join(" ")})"
+    if siblings.is_empty() { line } else { "{line} (siblings: {siblings.join(" ")})" }
   })
 }

@@ -283,10 +283,16 @@ fn Session.step(edit self, label: Str, edit actor: Actor) {
 }
 
 fn clean_up(locked: LockedStore) {
-  removed = cleanup.run(locked)
-  if removed.is_empty() { Console.print("cleanup: finds nothing to do") }
-  for file, count in removed {
+  summary = cleanup.run(locked)
+  for file, count in summary.removed {
     Console.print("cleanup: removes {count.with_noun("version", "versions")} from {file}")
+  }
+
+  if summary.dropped > 0 {
+    transactions = summary.dropped.with_noun("transaction", "transactions")
+    Console.print("cleanup: drops the sibling lists of {transactions}")
+  } else if summary.removed.is_empty() {
+    Console.print("cleanup: finds nothing to do")
   }
 }
 
