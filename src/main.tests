@@ -1071,6 +1071,97 @@ test "a partly superseded transaction counts as dropped, and an undone one doesn
   })
 }
 
+// Returns what a script prints, apart from its writes and cleanups.
+fn reads_in(source: Str) -> Text {
+  play(source).lines().filter(line => line.cut(':').0 is not "write" | "cleanup").join("\n")
+}
+
+test "a slow read sees all of a move whose lists were dropped meanwhile" with scenarios {
+  source = """
+    join ann den
+    start r read room:den room:hall
+    step r
+    {move_to_hall}
+    cleanup
+    step r 2
+    kill r
+    """
+  with_tool(() => {
+    expect reads_in(source) == """
+      r: round 1 reads room:den: ann@t1
+      r: round 1 reads room:hall: ann@t2
+      r: round 2 repairs room:den: ann@t2
+      r: answers in 2 rounds with 1 repair
+        room:den = []
+        room:hall = [ann]
+      r: is killed
+      """
+  })
+}
+
+test "a slow read restarts if a move has lost both its lists and its other half" with scenarios {
+  source = """
+    join ann den
+    start r read room:den room:hall
+    step r
+    {move_to_hall}
+    leave ann den
+    cleanup
+    finish r
+    """
+  with_tool(() => {
+    expect reads_in(source) == """
+      r: round 1 reads room:den: ann@t1
+      r: round 1 reads room:hall: ann@t2
+      r: round 2 finds ann@t2 cleaned out of room:den, and restarts
+      r: round 1 reads room:den: ann@t3
+      r: round 1 reads room:hall: ann@t2
+      r: answers in 1 round with 0 repairs, after 1 restart
+        room:den = []
+        room:hall = [ann]
+      """
+  })
+}
+
+test "a list that was dropped long ago doesn't let a busy room starve a read" with scenarios {
+  (traffic, ending) = each(
+    ("join NEW den", ""),
+    ("join NEW den\ncleanup", ""),
+    ("join NEW den\nleave NEW den\ncleanup", ", after 1 restart"),
+  )
+  steps = ["b", "c", "d", "e", "f"].map(name => "step r\n{traffic.replace("NEW", name)}")
+  source = "join ann hall\ncleanup\nstart r read room:den user:ann\n{steps.join("\n")}\nkill r"
+  with_tool(() => {
+    expect play(source).contains("r: answers in 1 round with 0 repairs{ending}\n")
+  })
+}
+
+test "a store from before lists were dropped opens, and shrinks at its next cleanup"
+    with scenarios {
+  saved = `{"batches":[[1,{"is_committed":true,"values":{"NAME":true},`
+    + `"siblings":["room:den/ann","user:ann/den"]}]]}`
+  with_tool(() => {
+    _ = play("join ann den")
+    expect contents("chat/rooms/den.json") == "{saved.replace("NAME", "ann")}\n"
+    expect contents("chat/users/ann.json") == "{saved.replace("NAME", "den")}\n"
+    expect play("cleanup") == "cleanup: drops the sibling lists of 1 transaction"
+    expect contents("chat/rooms/den.json").size < saved.size
+  })
+}
+
+test "a transaction counts again if a cleanup that was cut short left it a list" with scenarios {
+  // The list that's left is dropped, or goes with its superseded version.
+  (later, count) = each(("", "1 transaction"), ("leave ann den", "2 transactions"))
+  with_tool(() => {
+    _ = play("join ann den, join ann hall\n{later}")
+    untouched = contents("chat/rooms/den.json")
+    _ = play("cleanup")
+    write_file("chat/rooms/den.json", untouched)
+    expect play("cleanup").ends_with("cleanup: drops the sibling lists of {count}")
+    expect not play("dump").contains("siblings")
+  })
+}
+
 // Plays random scripts on one store, and has the model check every line that they print.
 fn play_random(seed: u64, runs: Int, lines: Int, has_closes: Bool = false) -> Model {
   var rng = random.new(seed), model = Model.new()
@@ -1179,6 +1270,44 @@ test "a read is whole if another process writes and cleans up at any point in it
       _ => play("{move_to_den}\ncleanup"),
     )
     if operation == 40 { expect other is none }
+  })
+}
+
+// With no user's file in the read, there are no two sides whose check could catch half a move.
+fn expect_ann_in_one_room() {
+  expect answer_in(play("read room:den room:hall")) is "room:den = [ann]  room:hall = []"
+    | "room:den = []  room:hall = [ann]"
+}
+
+test "a read is whole if another process drops a write's lists at any point in it" with scenarios {
+  later = each("", "leave ann den")
+  operation = each(1..=30)
+  with_tool(() => {
+    _ = play("{move_to_den}\ncleanup")
+    (_, other) = sim.pause_at_file_operation(
+      operation,
+      1h,
+      () => expect_ann_in_one_room(),
+      _ => play("{move_to_hall}\n{later}\ncleanup"),
+    )
+    if operation == 1 { expect other is not none }
+    if operation == 30 { expect other is none }
+  })
+}
+
+test "reads are whole while other processes move Ann and clean up" with scenarios {
+  set_time_limit(120s)
+  moves: List<Text> = [move_to_hall, move_to_den]
+  with_tool(() => {
+    _ = play(move_to_den)
+    _ = simulate(only: [], () => tasks.map_index(4, i => {
+      if i < moves.size {
+        _ = play_in_turn("{moves[i]}\ncleanup")
+      } else {
+        for _ in 0..3 { expect_ann_in_one_room() }
+        _ = find_ann()
+      }
+    }))
   })
 }
 
@@ -1375,5 +1504,30 @@ test "whatever fails after a close is done, an earlier writer brings no membersh
       expect answer_in(play("{before}\nread user:ann")) == "user:ann = []"
       expect answer_in(play("read room:den")) == "room:den = [] (closed)"
     }
+  })
+}
+
+test "whatever fails in a cleanup, no answer changes, and the next one finishes the job"
+    with scenarios {
+  set_time_limit(120s)
+  files = "room:den room:hall user:ann user:bob"
+  reads = "read {files}\n{files.words().map(file => "read {file}").join("\n")}"
+  with_tool(() => {
+    _ = play("{fill_den}, join ann hall\nclose room:den")
+    before = play(reads)
+    _ = simulate(() => run_command("chat -e cleanup"))
+    if each(false, true) { power_loss() }
+    expect play(reads) == before
+    expect play_refused("join cy den") == "write: is refused, since room:den is closed"
+
+    _ = play("cleanup")
+    expect play(reads) == before
+    expect play("dump") == """
+      room:den t2 committed +* -ann -bob
+      room:hall t1 committed +ann
+      user:ann t1 committed +hall
+      user:ann t2 committed -den
+      user:bob t2 committed -den
+      """
   })
 }
