@@ -3,9 +3,9 @@
 // it's a version, and rechecks its files if it's a list.
 import ./history { History, file_follows }
 import ./partition { Batch, Partition }
-import ./records { FileId, Record, Txn }
+import ./records { FileId, Record, RecordName, Txn }
 import ./settling
-import ./store { LockedStore }
+import ./store { LockedStore, Store }
 
 pub data Summary {
   removed: Map<FileId, Int>,  // How many versions went, from each file that had any to remove.
@@ -13,9 +13,10 @@ pub data Summary {
 }
 
 pub fn run(locked: LockedStore) -> Summary {
-  // Every transaction that the search found is spared, in all that's saved.
+  // Exactly the transactions that the search found are spared, in all that's saved.
   claim before cleaned(_, spared) {
-    last settling.find_unfinished returned found and every txn, _ in found { spared.has(txn) }
+    last settling.find_unfinished returned found
+      and every txn: Txn { spared.has(txn) == found.has(txn) }
   }
 
   claim before LockedStore.save(_, _, saved) {
@@ -23,6 +24,15 @@ pub fn run(locked: LockedStore) -> Summary {
       and last cleaned(given, _) returned kept
       and identical(given, loaded)
       and identical(kept, saved)
+  }
+
+  // No file is passed over, unless it's clean already.
+  claim if succeeds {
+    last Store.files returned files and every file in files { was_cleaned(file) }
+  }
+
+  claim after cleaned(given, _) returned kept {
+    kept == given or LockedStore.save(_, _, kept) called
   }
 
   unfinished = Set.of(settling.find_unfinished(locked).keys())
@@ -40,6 +50,12 @@ pub fn run(locked: LockedStore) -> Summary {
   }
 
   Summary { removed, dropped: lost_a_list.intersection(remaining).size }
+}
+
+spec fn was_cleaned(file: FileId) -> Bool {
+  any LockedStore.load(_, from) returned loaded {
+    from == file and any cleaned(given, _) returned _ { identical(given, loaded) }
+  }
 }
 
 fn with_lists(partition: Partition) -> Set<Txn> {
@@ -61,6 +77,14 @@ fn cleaned(partition: Partition, unfinished: Set<Txn>) -> Partition {
       result.value_at(name, txn) == is_member
         or (batch.is_committed and not unfinished.has(txn) and partition.has_newer(name, txn))
     }
+  }
+
+  // Nobody joins or leaves, and nothing is closed or reopened.
+  claim every name: RecordName { result.lists(name) == partition.lists(name) }
+
+  // A slow read can tell that a version has gone.
+  claim result.removals != partition.removals or every txn, batch in partition.batches {
+    every name, is_member in batch.values { result.value_at(name, txn) == is_member }
   }
 
   claim result.keeps_committed(partition)
@@ -95,6 +119,12 @@ fn cleaned(partition: Partition, unfinished: Set<Txn>) -> Partition {
       }
     }
 
+    invariant kept.removals != partition.removals or every done, was in partition.batches {
+      _rest.has(done)
+        or (kept.batches.get(done) is some(now) and now.values == was.values)
+        or was.values.is_empty()
+    }
+
     is_finished = batch.is_committed and not unfinished.has(txn)
     values = batch.values.filter((name, _) => not is_finished or latest[name].txn == txn)
     if values != batch.values { kept.removals = partition.removals +% 1 }
@@ -112,5 +142,19 @@ fn cleaned(partition: Partition, unfinished: Set<Txn>) -> Partition {
     }
   }
 
+  proof lists_the_same(partition, kept)
   kept
+}
+
+proof fn lists_the_same(was: Partition, now: Partition) {
+  require now.keeps_committed(was)
+  require every name: RecordName, txn: Txn {
+    if now.has_committed(name, txn) {
+      was.has_committed(name, txn) and now.value_at(name, txn) == was.value_at(name, txn)
+    }
+  }
+
+  claim every name: RecordName { now.lists(name) == was.lists(name) }
+
+  prove every name: RecordName, txn: Txn { now.has_newer(name, txn) == was.has_newer(name, txn) }
 }

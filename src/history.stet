@@ -20,11 +20,12 @@ spec fn lists_all(siblings: [Record], writes: Writes) -> Bool {
   every record, _ in writes { siblings.has(record) }
 }
 
-// Each version is what its transaction wrote, and lists all else that the transaction wrote.
+// Each version is what its transaction wrote, and lists all else that the transaction wrote, unless
+// it's committed and its list has been dropped.
 pub spec fn file_follows(file: FileId, partition: Partition, history: History) -> Bool {
   every txn, batch in partition.batches {
     history.get(txn) is some(writes)
-      and lists_all(batch.siblings, writes)
+      and (lists_all(batch.siblings, writes) or (batch.is_committed and batch.siblings.is_empty()))
       and every name, is_member in batch.values { writes.get(Record { file, name }) == is_member }
   }
 }
@@ -32,9 +33,18 @@ pub spec fn file_follows(file: FileId, partition: Partition, history: History) -
 // The same, of what a read has gathered.
 pub spec fn view_follows(view: View, history: History) -> Bool {
   (every txn, siblings in view.siblings {
-    history.get(txn) is some(writes) and lists_all(siblings, writes)
+    history.get(txn) is some(writes) and (lists_all(siblings, writes) or siblings.is_empty())
   })
     and every record, version in view.versions {
       history.get(version.txn) is some(writes) and writes.get(record) == version.is_member
     }
+}
+
+// The view has all that each of its transactions wrote in the requested files, or newer versions.
+pub spec fn has_all_writes(view: View, requested: Set<FileId>, history: History) -> Bool {
+  every txn, _ in view.siblings {
+    history.get(txn) is some(writes) and every record, _ in writes {
+      not requested.has(record.file) or not view.is_behind(record, txn)
+    }
+  }
 }

@@ -34,7 +34,7 @@ pub spec fn Partition.has_committed(self, name: RecordName, txn: Txn) -> Bool {
   @batches.get(txn) is some(batch) and batch.is_committed and batch.values.has(name)
 }
 
-// The record's newest committed version is a join.
+// The record's newest committed version is a join, or for the mark a close.
 pub spec fn Partition.lists(self, name: RecordName) -> Bool {
   any txn, _ in @batches {
     @has_committed(name, txn) and @value_at(name, txn) == true and not @has_newer(name, txn)
@@ -53,6 +53,16 @@ pub spec fn Partition.keeps_committed(self, was: Partition) -> Bool {
 
 pub spec fn Partition.has_same_values(self, was: Partition, txn: Txn) -> Bool {
   every name: RecordName { @value_at(name, txn) == was.value_at(name, txn) }
+}
+
+pub spec fn Partition.has_same_list(self, was: Partition, txn: Txn) -> Bool {
+  @batches.get(txn) is some(now)
+    and was.batches.get(txn) is some(then)
+    and now.siblings == then.siblings
+}
+
+pub spec fn Partition.lacks_list(self, txn: Txn) -> Bool {
+  @batches.get(txn) is some(batch) and batch.siblings.is_empty()
 }
 
 pub spec fn Partition.is_all_before(self, limit: Txn) -> Bool {

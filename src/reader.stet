@@ -4,7 +4,7 @@
 // Where a list has been dropped, round 1 ends with rechecks, which find what it would have shown.
 //
 // The caller loads each file, so anything can happen to the store between two steps.
-import ./history { History, file_follows, is_two_sided, view_follows }
+import ./history { History, file_follows, has_all_writes, is_two_sided, view_follows }
 import ./partition { Partition, Version }
 import ./rechecks { Rechecks }
 import ./records { FileId, Record, RecordName, Txn }
@@ -30,6 +30,57 @@ pub type Reader {
   } else {
     @view.is_whole_but_for(@gaps, @requested)
   }
+  claim @rechecks.removals.size == @files_seen and @rechecks.due <= @files_seen <= @requested.size
+  claim if @files_seen < @requested.size { @rechecks.done == 0 }
+  // Each file that was taken before a version with no list is rechecked.
+  claim every txn, _ in @view.siblings {
+    if @view.lacks_list(txn) { @rechecks.finished.has(txn) }
+  }
+  claim every txn, taken in @rechecks.finished {
+    taken <= @rechecks.due and (taken == 0 or @view.lacks_list(txn))
+  }
+
+// What the read has gathered is true to the history. And it has missed nothing that a transaction
+// with no list wrote, except in the files that it has yet to take or recheck.
+spec fn Reader.follows(self, history: History) -> Bool {
+  view_follows(@view, history) and every txn, taken in @rechecks.finished {
+    if history.get(txn) is some(writes) {
+      every record, _ in writes {
+        if @requested.position(record.file) is some(at) and at < @files_seen {
+          @view.covers(@gaps, record, txn) or @rechecks.done <= at < taken
+        }
+      }
+    }
+  }
+}
+
+// A list is only dropped once its transaction is committed everywhere. So the file in which the
+// read meets that, and each that's loaded later, has the transaction's versions or newer ones.
+spec fn Reader.finds_finished(self, partition: Partition, history: History) -> Bool {
+  every txn, writes in history {
+    if @rechecks.finished.has(txn) or partition.lacks_list(txn) {
+      every record, _ in writes {
+        record.file != @next_file()
+          or partition.has_committed(record.name, txn)
+          or partition.has_newer(record.name, txn)
+      }
+    }
+  }
+}
+
+// If a rechecked file has the same count of removals, any of those versions that it lacks was
+// superseded before round 1 took it.
+spec fn Reader.can_trust_count(self, partition: Partition, history: History) -> Bool {
+  every txn, writes in history {
+    if @rechecks.finished.has(txn) and not @rechecks.has_lost_versions(partition) {
+      every record, _ in writes {
+        record.file != @next_file()
+          or partition.has_committed(record.name, txn)
+          or not @view.is_behind(record, txn)
+      }
+    }
+  }
+}
 
 // A version that round 2 asks for.
 pub data Fetch { record: Record, txn: Txn }
@@ -66,7 +117,7 @@ pub ClosedWithMembers is Shown {
 pub fn Reader.new(files: [FileId]) -> Reader {
   claim every file: FileId { result.requested.has(file) == files.has(file) }
   claim result.files_seen == 0 and result.out_of_date.is_empty()
-  claim every history: History { view_follows(result.view, history) }
+  claim every history: History { result.follows(history) }
 
   Reader { requested: Set.of(files) }
 }
@@ -103,7 +154,7 @@ pub fn Reader.answer(self) -> View? {
 
   // That is only checked, but the check never fails on what writers wrote.
   claim every history: History {
-    if view_follows(@view, history) and every _, writes in history { is_two_sided(writes) } {
+    if @follows(history) and every _, writes in history { is_two_sided(writes) } {
       never fails Disagreement(_)
     }
   }
@@ -117,7 +168,7 @@ pub fn Reader.answer(self) -> View? {
 
   // There, the lists leave out nothing that a transaction wrote.
   claim every history: History {
-    if succeeds and result is some(answer) and view_follows(@view, history) {
+    if succeeds and result is some(answer) and @follows(history) {
       every _, seen in answer.versions {
         history.get(seen.txn) is some(writes) and every record, is_member in writes {
           if @requested.has(record.file) {
@@ -132,7 +183,11 @@ pub fn Reader.answer(self) -> View? {
 
   if @next_file() is not none { return none }
   prove every history: History {
-    if view_follows(@view, history) and every _, writes in history { is_two_sided(writes) } {
+    if @follows(history) { has_all_writes(@view, @requested, history) }
+  }
+
+  prove every history: History {
+    if @follows(history) and every _, writes in history { is_two_sided(writes) } {
       @view.sides_agree(@requested)
     }
   } by {
@@ -170,7 +225,7 @@ pub fn Reader.restart_if_out_of_date(edit self) -> FileId? {
   }
 
   claim every history: History {
-    if view_follows(old @view, history) { view_follows(@view, history) }
+    if (old self).follows(history) { @follows(history) }
   }
 
   if @next_file() is not none { return none }
@@ -186,7 +241,7 @@ fn Reader.restart(edit self) {
 
 // Each side is at least as new as the other, since one transaction wrote and listed both.
 proof fn sides_agree_if_whole(view: View, requested: Set<FileId>, history: History) {
-  require view.knows_siblings() and view.is_whole_but_for(Map(), requested)
+  require view.knows_siblings() and has_all_writes(view, requested, history)
   require every record, _ in view.versions { requested.has(record.file) }
   require view_follows(view, history) and every _, writes in history { is_two_sided(writes) }
   claim view.sides_agree(requested)
@@ -253,8 +308,9 @@ pub fn Reader.step(edit self, partition: Partition) -> Progress {
   claim every history: History {
     if loaded is some(file)
         and file_follows(file, partition, history)
-        and view_follows(old @view, history) {
-      view_follows(@view, history)
+        and (old self).finds_finished(partition, history)
+        and (old self).follows(history) {
+      @follows(history)
     }
   }
 
@@ -275,6 +331,23 @@ pub fn Reader.step(edit self, partition: Partition) -> Progress {
 // Takes the present contents of `next_file()`, which round 1 may have taken too early.
 pub fn Reader.recheck(edit self, partition: Partition) {
   require @is_rechecking()
+  claim identical(@requested, old @requested) and identical(@view, old @view)
+  claim @rechecks.done == old @rechecks.done + 1
+
+  // It only asks for a version that the file has, or that cleanup may have removed during the read.
+  claim every record, txn in @gaps {
+    (old @gaps).get(record) == txn
+      or (record.file == (old self).next_file()
+        and (old @rechecks).may_have_missed(partition, record.name, txn))
+  }
+
+  claim every history: History {
+    if (old self).follows(history)
+        and (old self).finds_finished(partition, history)
+        and (old self).can_trust_count(partition, history) {
+      @follows(history)
+    }
+  }
 
   @rechecks.add_gaps(edit @gaps, @view, @requested.key_at(@rechecks.done), partition)
   @rechecks.done += 1

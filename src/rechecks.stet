@@ -4,7 +4,7 @@
 // then on has its part. But a file that was taken earlier may have been too early. The read loads
 // those again, and looks for the transaction's number there.
 import ./partition { Partition }
-import ./records { FileId, Record, Txn }
+import ./records { FileId, Record, RecordName, Txn }
 import ./view { Gaps, View }
 
 // Files go by their positions in the request.
@@ -18,11 +18,26 @@ pub data Rechecks {
 
 // What was finished before a restart can't cause another, so a busy cleanup can't starve a read.
 pub fn Rechecks.restarted(self) -> Rechecks {
+  claim every txn, _ in @finished { result.finished.has(txn) }
+  claim every _, taken in result.finished { taken == 0 }
+
   Rechecks { finished: Map.of(@finished.keys(), txn => (txn, Size(0))) }
 }
 
 // Notes the file that round 1 has just added to `view`.
 pub fn Rechecks.note_file(edit self, partition: Partition, view: View) {
+  claim @removals == old @removals + [partition.removals] and @done == old @done
+  claim @due == old @due or @due == old @removals.size
+  claim every txn, _ in partition.batches {
+    if view.lacks_list(txn) { @finished.has(txn) }
+  }
+
+  claim every txn, taken in old @finished { @finished.get(txn) == taken }
+  claim every txn, taken in @finished {
+    (old @finished).has(txn)
+      or (view.lacks_list(txn) and taken == old @removals.size and @due == taken)
+  }
+
   for txn, _ in partition.batches {
     if not view.lacks_list(txn) or @finished.has(txn) { continue }
     @finished[txn] = @removals.size
@@ -37,24 +52,93 @@ fn Rechecks.is_in_doubt(self, txn: Txn) -> Bool {
   @finished.get(txn) is some(taken) and @done < taken
 }
 
+// Returns true if cleanup has removed versions from the next file to recheck, since it was taken.
+pub fn Rechecks.has_lost_versions(self, partition: Partition) -> Bool {
+  @removals.get(@done) != partition.removals
+}
+
+// The next file to recheck has this version, or may have lost it since it was taken.
+pub spec fn Rechecks.may_have_missed(
+  self,
+  partition: Partition,
+  name: RecordName,
+  txn: Txn,
+) -> Bool {
+  @is_in_doubt(txn)
+    and (partition.value_at(name, txn) is not none
+      or (@has_lost_versions(partition) and partition.has_newer(name, txn)))
+}
+
 // Adds what the view lacks from the next file to recheck, given its present contents.
 pub fn Rechecks.add_gaps(self, edit gaps: Gaps, view: View, file: FileId, partition: Partition) {
+  claim every name: RecordName, txn: Txn {
+    if @may_have_missed(partition, name, txn) { view.covers(gaps, Record { file, name }, txn) }
+  }
+
+  claim every record, was in old gaps { gaps.get(record) is some(now) and now >= was }
+  claim every record, txn in gaps {
+    (old gaps).get(record) == txn
+      or (record.file == file
+        and view.is_behind(record, txn)
+        and @may_have_missed(partition, record.name, txn))
+  }
+
   for txn, batch in partition.batches {
+    invariant every name: RecordName, other: Txn {
+      if @is_in_doubt(other)
+          and not _rest.has(other)
+          and partition.value_at(name, other) is not none {
+        view.covers(gaps, Record { file, name }, other)
+      }
+    }
+
     if not @is_in_doubt(txn) { continue }
     for name, _ in batch.values { view.add_gap(edit gaps, Record { file, name }, txn) }
   }
 
-  if partition.removals != @removals[@done] { @add_removed(edit gaps, view, file, partition) }
+  if @has_lost_versions(partition) { @add_removed(edit gaps, view, file, partition) }
 }
 
 // A removed version leaves no trace, so this asks for each that could have been one. Round 2 will
 // find it gone, and restart.
 fn Rechecks.add_removed(self, edit gaps: Gaps, view: View, file: FileId, partition: Partition) {
-  for name, newest in partition.latest() {
-    record = Record { file, name }
-    if not view.is_behind(record, newest.txn) { continue }
-    for txn, _ in @finished {
-      if txn < newest.txn and @is_in_doubt(txn) { view.add_gap(edit gaps, record, txn) }
+  claim every name: RecordName, txn: Txn {
+    if @is_in_doubt(txn) and partition.has_newer(name, txn) {
+      view.covers(gaps, Record { file, name }, txn)
     }
   }
+
+  claim every record, was in old gaps { gaps.get(record) is some(now) and now >= was }
+  claim every record, txn in gaps {
+    (old gaps).get(record) == txn
+      or (record.file == file
+        and view.is_behind(record, txn)
+        and @is_in_doubt(txn)
+        and partition.has_newer(record.name, txn))
+  }
+
+  latest = partition.latest()
+  for name, newest in latest {
+    invariant every other: RecordName, txn: Txn {
+      if @is_in_doubt(txn)
+          and not _rest.has(other)
+          and latest.get(other) is some(version)
+          and txn < version.txn {
+        view.covers(gaps, Record { file, name: other }, txn)
+      }
+    }
+
+    record = Record { file, name }
+    if not view.is_behind(record, newest.txn) { continue }
+    if @newest_in_doubt(newest.txn) is some(txn) { view.add_gap(edit gaps, record, txn) }
+  }
+}
+
+fn Rechecks.newest_in_doubt(self, below: Txn) -> Txn? {
+  claim if result is some(txn) { txn < below and @is_in_doubt(txn) }
+  claim every txn, _ in @finished {
+    if txn < below and @is_in_doubt(txn) { result is some(newest) and newest >= txn }
+  }
+
+  @finished.keys().filter(txn => txn < below and @is_in_doubt(txn)).max()
 }

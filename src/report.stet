@@ -41,6 +41,7 @@ pub spec fn lists_agree(lists: Map<FileId, List<Name>>) -> Bool {
 pub fn members(requested: Set<FileId>, answer: View) -> Map<FileId, List<Name>> {
   claim result.keys() == requested.keys()
   claim if answer.sides_agree(requested) { lists_agree(result) }
+  claim every file, names in result { names.is_empty() or answer.has_members(file) }
   claim every file, names in result {
     names.is_sorted() and every name: Name {
       names.count_of(name) == if answer.lists(file, name) { 1 } else { 0 }
@@ -70,6 +71,7 @@ pub fn members(requested: Set<FileId>, answer: View) -> Map<FileId, List<Name>> 
     every name: Name { names.has(name) == answer.lists(file, name) }
   }
 
+  prove every file, names in lists { names.is_empty() or answer.lists(file, names[0]) }
   prove every room in requested {
     every user in requested {
       if room.side == :room and user.side == :user {

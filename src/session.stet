@@ -354,11 +354,7 @@ fn step_reader(store: Store, label: Str, edit reader: Reader) {
 
   file = reader.next_file() else panic("the read is over")
   progress = reader.step(store.load(file))
-  while reader.is_rechecking() {
-    earlier = reader.next_file() else panic("a recheck has a file")
-    reader.recheck(store.load(earlier))
-  }
-
+  recheck(store, edit reader)
   Console.print("{label}: {report.read_step(file, progress)}")
   if reader.restart_if_out_of_date() is some(stale) {
     Console.print("{label}: finds {stale} out of date, and restarts")
@@ -367,6 +363,21 @@ fn step_reader(store: Store, label: Str, edit reader: Reader) {
   answer = reader.answer() else return
   Console.print("{label}: {report.read_summary(reader)}")
   print_lists(report.members(reader.requested, answer), answer)
+}
+
+// Rechecks belong to round 1's last step, so a script's steps don't depend on what was dropped.
+fn recheck(store: Store, edit reader: Reader) {
+  claim if succeeds { not reader.is_rechecking() }
+  claim before Reader.recheck(stepped, given) {
+    last Store.load(_, file) returned loaded
+      and file == stepped.next_file()
+      and identical(given, loaded)
+  }
+
+  while reader.is_rechecking() {
+    file = reader.next_file() else panic("a recheck has a file")
+    reader.recheck(store.load(file))
+  }
 }
 
 fn print_lists(lists: Map<FileId, List<Name>>, answer: View) {

@@ -160,6 +160,7 @@ fn apply(verdict: Verdict, txn: Txn, edit partition: Partition) {
   require stage_in(partition, txn) == :placed
   claim stage_in(partition, txn) == if verdict == :finish { :committed } else { :absent }
   claim if verdict == :finish { partition.has_same_values(old partition, txn) }
+  claim if verdict == :finish { partition.has_same_list(old partition, txn) }
   claim every other: Txn {
     other == txn or identical(partition.batches.get(other), (old partition).batches.get(other))
   }

@@ -35,6 +35,11 @@ pub spec fn View.needs(self, gaps: Gaps, requested: Set<FileId>) -> Bool {
   }
 }
 
+// The record is at this version or a newer one, or will be once `gaps` are filled.
+pub spec fn View.covers(self, gaps: Gaps, record: Record, txn: Txn) -> Bool {
+  not @is_behind(record, txn) or (gaps.get(record) is some(wanted) and wanted >= txn)
+}
+
 pub spec fn View.lists(self, file: FileId, name: Name) -> Bool {
   @versions.get(Record { file, name }) is some(version) and version.is_member
 }
@@ -129,6 +134,12 @@ fn View.add_gaps(self, edit gaps: Gaps, txn: Txn, siblings: [Record], requested:
 }
 
 pub fn View.add_gap(self, edit gaps: Gaps, record: Record, txn: Txn) {
+  claim @covers(gaps, record, txn)
+  claim every other, was in old gaps { gaps.get(other) is some(now) and now >= was }
+  claim every other, now in gaps {
+    (old gaps).get(other) == now or (other == record and now == txn and @is_behind(record, txn))
+  }
+
   if not @is_behind(record, txn) { return }
   if gaps.get(record) is some(wanted) and wanted > txn { return }
   gaps[record] = txn

@@ -160,7 +160,7 @@ pub fn Writer.step(edit self, edit partition: Partition) -> Progress {
 
   // What it commits is what it placed.
   claim if succeeds and old @files_placed >= @files.size {
-    partition.has_same_values(old partition, @txn)
+    partition.has_same_values(old partition, @txn) and partition.has_same_list(old partition, @txn)
   }
 
   // It takes each file in turn, first to place and then to commit, and skips none.
