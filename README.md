@@ -10,6 +10,9 @@ always show the two in agreement, without taking locks. It follows the RAMP-Fast
   the read starts again.
 - **Settling** finishes a killed writer's transaction if it was placed in every file, and otherwise
   undoes it.
+- **Cleanup** removes superseded versions, and drops the sibling lists of each transaction that's
+  committed in all of its files. A read that meets a version with no list may have taken other files
+  before that transaction reached them. So round 1 ends by **rechecking** those for its number.
 - A **close** is a transaction that marks a room or a user as closed, and writes a leave for each of
   its memberships, even one that's still under way. Joins are refused from the moment that it starts
   until a reopen is committed, or the close is undone.
@@ -45,8 +48,8 @@ from `-e` options or from standard input.
 | `step NAME [COUNT]` | Has it place, commit or read one file, or COUNT files |
 | `finish NAME`, `kill NAME` | Runs it to its end, or drops it where it is |
 | `settle` | Finishes or undoes the transactions of killed writers |
-| `cleanup` | Removes superseded versions |
-| `dump` | Prints every version and its siblings, file by file. `+` is a join and `-` a leave, `+*` a close and `-*` a reopen |
+| `cleanup` | Removes superseded versions, and drops the sibling lists of finished transactions |
+| `dump` | Prints every version, file by file, with its siblings unless they were dropped. `+` is a join and `-` a leave, `+*` a close and `-*` a reopen |
 
 A read shows a closed file as `room:den = [] (closed)`. If round 2 would leave one closed but still
 listing someone, the read finds it out of date, and restarts. A transaction that would join one
@@ -63,7 +66,9 @@ The store is rooms/NAME.json, users/NAME.json, counter.json and settled_below. T
 run that ends with nothing unfinished, and spares the next from searching every file. It's safe to
 delete, and stops matching the counter once that is copied or restored. If writes are refused
 because counter.json has gone back, set its `next_txn` above every number that `dump` shows. A
-release from before `close` reports a file that was ever closed or reopened as damaged.
+release from before `close` reports a file that was ever closed or reopened as damaged. One from
+before lists were dropped says that of a file from which this one's cleanup has removed a version,
+and its reads aren't safe while this one cleans up.
 
 Each step rewrites and syncs a whole file, so a join costs more in a larger room: 5,000 joins took
 9 s over 97 rooms, and 21 s into one. A transaction's sibling list goes in each of its files, so
@@ -71,8 +76,9 @@ one of 1,000 joins takes about 30 MB, and one of 3,000 about 300 MB. Round 2 slo
 the files that it repairs: 10,000 took 0.2 s, and 40,000 took 2.5 s.
 
 A close costs what its leaves would in one transaction. For a room of 2,000 members, either took
-about 2 s and added 125 MB to the store. Cleanup doesn't win that space back, since it keeps each
-record's newest version.
+about 2 s. With 2,000 joins and that close, a store takes 132 MB. **After a cleanup, which took 2 s,
+it takes 0.2 MB** (213,026 bytes, with names such as `u1234`). Rechecks load a file at most once more
+in each attempt: a read of 5,097 files took 42 ms before a cleanup, and 66 ms after it.
 
 ## What's proved
 
@@ -83,14 +89,19 @@ many steps add up to across crashes and processes, are only tested.
 **Reading**
 - If an answer has one of a transaction's writes, it has that version or a newer one of every
   requested sibling on the transaction's list.
-- Writing, settling and cleanup keep each file true to what its transactions wrote, with complete
-  lists. A read of such files has that guarantee for all that a transaction wrote, and its rooms and
-  users agree. This supposes that no two transactions share a number.
+- Writing, settling and cleanup keep each file true to what its transactions wrote, and each list
+  complete until it's dropped. A read of such files has that guarantee for all that a transaction
+  wrote, and its rooms and users agree. This supposes that no two transactions share a number.
+- Where a read meets a dropped list, that proof supposes two more things, which are only tested
+  across steps. Each file that's loaded from then on has committed that transaction's versions or
+  newer ones. And a file whose count of removals hasn't changed has lost none of them since round 1.
 - Round 1 takes every requested file, and misses nothing that's committed there. A repaired value is
   the one that the file holds under the needed number. The answer is all that the rounds gathered.
 - A read restarts only if a version that it needs is gone and a newer one is committed, or if its
   rounds end with a closed file that lists someone and has committed something newer. It gives no
   answer while it has a step left, and a restart drops every version that it had.
+- Without a list, a read only counts a version as needed if the rechecked file has it, or has a
+  newer one and a changed count of removals. In that last case it may never have been written.
 - The lists are printed when the read is over, one for each requested file, with exactly the
   answer's members, sorted and once each. The wording of the lines is only tested.
 - Starting, stepping or finishing a read never takes the lock. Its step only reads files, and never
@@ -130,6 +141,10 @@ many steps add up to across crashes and processes, are only tested.
   had its last step saved, or was no longer running when it settled.
 - Cleanup removes a version only if a newer one is committed in the same file, and spares every
   transaction that the search found.
+- Cleanup goes through every file in the listing. It leaves no list on a committed version, except
+  for the transactions that the search found, whose lists it keeps whole. Committing and settling
+  keep the list of each version that stays.
+- Each file that cleanup saves lists the same names as before, and is closed exactly if it was.
 
 ## What's checked at run time
 
@@ -152,7 +167,11 @@ read of only one side, or a room's or a user's file that was deleted or put back
 
 - Every line that random scripts print matches a slow model's. They run one after another on a
   store, inherit killed writers, write and clean up between two repairs, restart reads
-  repeatedly, and close and reopen files.
+  repeatedly, and close and reopen files. The model expects each repair that a dropped list would
+  have led to, and checks cleanup's counts.
+- A cleanup that's cut short at any point changes no answer, and the next one finishes the job.
+  After 2,000 joins, a close and a cleanup, the store takes less than 1 MB.
+- A list that was dropped long ago doesn't let writers and cleanups restart a read over and over.
 - Once a close is done, and until a reopen, no later read shows one of its memberships from either
   side. That's checked on every read of the random scripts, and after simulated crashes.
 - Any contents read back from a file as they were saved.
