@@ -1401,6 +1401,7 @@ test "whatever fails, the next write finds what was left unfinished" with scenar
 
 test "whatever fails in settling and cleanup, the next attempt has the same outcome"
     with scenarios {
+  set_time_limit(120s)
   (steps, room) = each((2, "den"), (3, "hall"), (4, "hall"))
   with_tool(() => {
     _ = play("{move_to_den}\nstart w {move_to_hall}\nstep w {steps}")
