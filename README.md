@@ -82,26 +82,27 @@ in each attempt: a read of 5,097 files took 42 ms before a cleanup, and 66 ms af
 
 ## What's proved
 
-Each proof is about one step or command, given what was loaded for it. That a saved file loads again
-as it was, that a script is parsed rightly, that the lock keeps writing processes apart, and what
-many steps add up to across crashes and processes, are only tested.
+Each proof is about one step or command, given what was loaded for it. These are only tested: that a
+saved file loads again as it was, that each writer and reader is given just what its line asks for,
+that the lock keeps writing processes apart, and what many steps add up to across crashes and
+processes.
 
 **Reading**
 - If an answer has one of a transaction's writes, it has that version or a newer one of every
-  requested sibling on the transaction's list.
+  requested sibling on the transaction's list. This says nothing once the list is dropped.
 - Writing, settling and cleanup keep each file true to what its transactions wrote, and each list
-  complete until it's dropped. A read of such files has that guarantee for all that a transaction
-  wrote, and its rooms and users agree. This supposes that no two transactions share a number.
-- Where a read meets a dropped list, that proof supposes two more things, which are only tested
-  across steps. Each file that's loaded from then on has committed that transaction's versions or
-  newer ones. And a file whose count of removals hasn't changed has lost none of them since round 1.
+  complete until it's dropped. A read of such files never shows half of a transaction, and its rooms
+  and users agree. This supposes that no two transactions share a number.
+- Where a read meets a dropped list, that proof supposes two more things, which are only tested.
+  The transaction really was committed in all of its files. And if cleanup removes a version during
+  the read, the file shows it, by a count of removals that it keeps.
 - Round 1 takes every requested file, and misses nothing that's committed there. A repaired value is
   the one that the file holds under the needed number. The answer is all that the rounds gathered.
-- A read restarts only if a version that it needs is gone and a newer one is committed, or if its
-  rounds end with a closed file that lists someone and has committed something newer. It gives no
-  answer while it has a step left, and a restart drops every version that it had.
-- Without a list, a read only counts a version as needed if the rechecked file has it, or has a
-  newer one and a changed count of removals. In that last case it may never have been written.
+- A read restarts only if a version that it asks for is missing and a newer one is committed, or if
+  its rounds end with a closed file that lists someone and has committed something newer. It gives
+  no answer while it has a step left, and a restart drops every version that it had.
+- Where a list is dropped, a read only asks for a version that the file has, or that cleanup might
+  have removed during the read. So it can restart over a version that was never written.
 - The lists are printed when the read is over, one for each requested file, with exactly the
   answer's members, sorted and once each. The wording of the lines is only tested.
 - Starting, stepping or finishing a read never takes the lock. Its step only reads files, and never
@@ -139,11 +140,11 @@ many steps add up to across crashes and processes, are only tested.
 - A run settles before it writes or cleans up, unless settled_below matches the counter. It writes
   settled_below only if it found that match or has settled, and each transaction that it began has
   had its last step saved, or was no longer running when it settled.
-- Cleanup removes a version only if a newer one is committed in the same file, and spares every
-  transaction that the search found.
-- Cleanup goes through every file in the listing. It leaves no list on a committed version, except
-  for the transactions that the search found, whose lists it keeps whole. Committing and settling
-  keep the list of each version that stays.
+- Cleanup removes a version only if a newer one is committed in the same file.
+- A transaction that the search found uncommitted somewhere keeps all of its versions and lists.
+  Cleanup drops every other list, in every file. It doesn't check that those transactions are in all
+  of their files, so a missing or restored file doesn't stop it.
+- Committing and settling keep the list of each version that stays.
 - Each file that cleanup saves lists the same names as before, and is closed exactly if it was.
 
 ## What's checked at run time
@@ -162,6 +163,8 @@ Each of these is reported as damage, with exit code 1.
 
 There are no checksums, so other changes that still parse can go unnoticed: a changed value in a
 read of only one side, or a room's or a user's file that was deleted or put back from an old copy.
+After a cleanup, a read of only rooms or only users can then show half of a transaction, even if the
+same read reported the damage before. So mend a damaged store before you clean it up.
 
 ## What's only tested
 
