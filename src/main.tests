@@ -1162,6 +1162,163 @@ test "a transaction counts again if a cleanup that was cut short left it a list"
   })
 }
 
+const den_path = "chat/rooms/den.json"
+
+const every_path: List<Text> = [
+  den_path,
+  "chat/rooms/hall.json",
+  "chat/users/ann.json",
+  "chat/users/bob.json",
+]
+
+// Copies the rooms and the users. It leaves out counter.json and settled_below, which therefore
+// still match after a restore.
+fn back_up() -> Map<Text, Text> {
+  Map.of_pairs(every_path.filter_map(path => (copy path, try read_file(path))))
+}
+
+fn restore(backup: Map<Text, Text>, paths: [Text] = every_path) {
+  for path in paths {
+    if backup.get(path) is some(saved) { write_file(path, saved) } else { remove_file(path) }
+  }
+}
+
+// Leaves a script's killed writers in a store that has been marked as settled.
+fn play_and_restore(source: Str) {
+  _ = play(source)
+  backup = back_up()
+  _ = play("settle")
+  restore(backup)
+}
+
+test "a close settles a restored join first" with scenarios {
+  with_tool(() => {
+    play_and_restore("start w join ann den\nstep w 2")
+    expect play("close room:den\nsettle\nread user:ann\nread room:den") == """
+      settle: finishes t1 in room:den user:ann
+      write: places t2 in room:den
+      write: places t2 in user:ann
+      write: commits t2 in room:den
+      write: commits t2 in user:ann
+      write: t2 is done
+      settle: finds nothing to do
+      read: round 1 reads user:ann: den@t2
+      read: answers in 1 round with 0 repairs
+        user:ann = []
+      read: round 1 reads room:den: *@t2 ann@t2
+      read: answers in 1 round with 0 repairs
+        room:den = [] (closed)
+      """
+  })
+}
+
+test "a restored killed close is undone, and refuses no join" with scenarios {
+  with_tool(() => {
+    play_and_restore("join ann den\nstart c close room:den\nstep c")
+    expect play("join bob den") == """
+      settle: undoes t2 in room:den
+      write: places t3 in room:den
+      write: places t3 in user:bob
+      write: commits t3 in room:den
+      write: commits t3 in user:bob
+      write: t3 is done
+      """
+  })
+}
+
+test "a restored half-committed leave doesn't outlast a close" with scenarios {
+  with_tool(() => {
+    play_and_restore("join ann den, join bob den\nstart w leave bob den\nstep w 3")
+    expect play("close room:den\nread user:bob") == """
+      settle: finishes t2 in user:bob
+      write: places t3 in room:den
+      write: places t3 in user:ann
+      write: commits t3 in room:den
+      write: commits t3 in user:ann
+      write: t3 is done
+      read: round 1 reads user:bob: den@t2
+      read: answers in 1 round with 0 repairs
+        user:bob = []
+      """
+  })
+}
+
+test "a restored writer is settled by a close, a cleanup or a write that meets it" with scenarios {
+  (line, settles) = each(
+    ("cleanup", true),
+    ("close user:cy", true),
+    ("start c close user:cy", true),
+    ("reopen user:ann", true),
+    ("leave ann pub", true),
+    ("start w join bob pub, join ann pub", true),
+    ("join bob hall, leave ann pub", true),  // This is then refused.
+    ("join bob hall", false),
+    ("join bob den", false),
+    ("reopen room:den", false),
+    ("read user:ann", false),
+  )
+  with_tool(() => {
+    play_and_restore("close room:hall\nstart w join ann den\nstep w 3")
+    outcome = run_command("chat", input: line)
+    expect outcome.stderr == ""
+    expect outcome.stdout.starts_with("settle: finishes t2 in user:ann\n") == settles
+  })
+}
+
+test "a script's own writers wait while a restored one is settled" with scenarios {
+  source = """
+    start a join bob hall
+    step a 2
+    kill a
+    start b join cy hall
+    step b
+    kill b
+    start slow join di hall
+    step slow
+    start c close room:hall
+    step c 3
+    settle
+    """
+  with_tool(() => {
+    play_and_restore("start w join ann den\nstep w 2")
+    expect play(source) == """
+      a: places t2 in room:hall
+      a: places t2 in user:bob
+      a: is killed
+      b: places t3 in room:hall
+      b: is killed
+      slow: places t4 in room:hall
+      settle: finishes t1 in room:den user:ann
+      c: places t5 in room:hall
+      c: places t5 in user:bob
+      c: places t5 in user:di
+      settle: finishes t2 in room:hall user:bob
+      settle: undoes t3 in room:hall
+      c: is killed
+      slow: is killed
+      """
+  })
+}
+
+test "a run searches once for all of its closes, and never for its own writers" with scenarios {
+  with_tool(() => {
+    _ = play("join ann den")
+
+    // Only a search would come across this file.
+    write_file("chat/users/zed.json", "\{")
+    _ = play("start w join bob den\nstep w 2\nkill w\nleave bob den\nreopen user:bob")
+    remove_file("chat/users/zed.json")
+
+    (_, written) = sim.pause_at_file_operation(
+      200,
+      1h,
+      () => play("close room:hall\n".repeat(20)),
+      _ => write_file("chat/users/zed.json", "\{"),
+    )
+    expect written is not none
+  })
+}
+
 // Plays random scripts on one store, and has the model check every line that they print.
 fn play_random(seed: u64, runs: Int, lines: Int, has_closes: Bool = false) -> Model {
   var rng = random.new(seed), model = Model.new()
