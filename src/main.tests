@@ -1319,15 +1319,19 @@ test "a run searches once for all of its closes, and never for its own writers" 
   })
 }
 
-// Plays random scripts on one store, and has the model check every line that they print.
+// Runs a script, and has the model check every line that it prints.
+fn play_checked(edit model: Model, script: [Text]) {
+  outcome = run_command("chat", input: script.join("\n"))
+  model.check_run(script, outcome.stdout)
+  expect outcome.stderr == "" and outcome.exit_code == model.exit_code
+}
+
+// The same, for a series of random scripts on one store.
 fn play_random(seed: u64, runs: Int, lines: Int, has_closes: Bool = false) -> Model {
   var rng = random.new(seed), model = Model.new()
   _ = play("settle")  // This creates the store.
   for _ in 0..runs {
-    script = random_scripts.generate(edit rng, lines, has_closes)
-    outcome = run_command("chat", input: script.join("\n"))
-    model.check_run(script, outcome.stdout)
-    expect outcome.stderr == "" and outcome.exit_code == model.exit_code
+    play_checked(edit model, random_scripts.generate(edit rng, lines, has_closes))
     if rng.below(4) == 0 { power_loss() }
   }
 
@@ -1361,6 +1365,23 @@ test "a long series of runs gets the model's answers, and reaches every kind of 
 
 test "random scripts with closes get the model's answers" (seed: u64) with scenarios {
   with_tool(() => { _ = play_random(seed, runs: 3, lines: 60, has_closes: true) })
+}
+
+test "random scripts get the model's answers after every room and user is restored" (seed: u64)
+    with scenarios {
+  with_tool(() => {
+    var rng = random.new(seed), model = Model.new()
+    for _ in 0..3 {
+      play_checked(edit model, random_scripts.killed_writers(edit rng, 2))
+      (backup, model_then) = (back_up(), copy model)
+      play_checked(edit model, random_scripts.generate(edit rng, rng.below(5), true) + ["settle"])
+      restore(backup)
+      model.restore(model_then)
+      for _ in 0..2 {
+        play_checked(edit model, random_scripts.generate(edit rng, 12, true))
+      }
+    }
+  })
 }
 
 test "a repair is still made after another has replaced the version that called for it"

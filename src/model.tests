@@ -67,6 +67,8 @@ pub type Model {
   pub readonly exit_code: Int = 0,  // The last run's.
   transactions: List<Transaction> = [],
   actors: Map<Text, Actor> = Map(),
+  inherited: Int = 0,          // How many of the transactions are earlier runs'.
+  is_restored: Bool = false,   // Nothing but the rooms and users shows what is unfinished.
   has_settled: Bool = false,   // In this run.
   unchecked: List<Text> = [],  // The rest of the output, with the next line last.
 }
@@ -77,6 +79,7 @@ pub fn Model.new() -> Model { Model {} }
 pub fn Model.check_run(edit self, script: [Text], printed: Str) {
   @unchecked = printed.lines().reversed().map(line => "{line}")
   @has_settled = false
+  @inherited = @transactions.size
   @exit_code = 0
   for line in script { @follow(line.words().list()) }
   for name in @actors.keys().sorted() {
@@ -85,15 +88,25 @@ pub fn Model.check_run(edit self, script: [Text], printed: Str) {
   }
 
   @actors.clear()
+  if @transactions[@inherited..].any(txn => not txn.is_done()) { @is_restored = false }
   expect @unchecked.is_empty()
+}
+
+// Puts every room and user back as it was, in a store that has just been settled. The transactions
+// since the backup leave nothing but their numbers.
+pub fn Model.restore(edit self, backup: Model) {
+  for at in @positions() {
+    @transactions[at] = backup.transactions.get(at)
+      else Transaction { ..@transactions[at], steps: 0, is_alive: false, cleaned: Set() }
+  }
+
+  @is_restored = true
 }
 
 fn Model.prints(edit self, line: Str) { expect (@unchecked.pop() else "no more output") == line }
 
 fn Model.follow(edit self, words: [Str]) {
-  // A run settles what earlier ones left behind just before it first changes anything.
-  writes = words.any(word => word is "join" | "leave" | "close" | "reopen" | "cleanup")
-  if writes and not @has_settled { _ = @settle() }
+  if not @has_settled and @settles_first(words) { _ = @settle(@inherited) }
 
   match words {
     ["start", name, ..] => @start(name, words[2..])
@@ -101,7 +114,7 @@ fn Model.follow(edit self, words: [Str]) {
     ["step", name, count] => @step_many(name, count.to_int() else panic("not a count"))
     ["finish", name] => @finish(name)
     ["kill", name] => @kill(name)
-    ["settle"] => if @settle() == 0 { @prints("settle: finds nothing to do") }
+    ["settle"] => if @settle(@transactions.size) == 0 { @prints("settle: finds nothing to do") }
     ["cleanup"] => @clean_up()
     ["dump"] => @dump()
     else => {
@@ -110,6 +123,23 @@ fn Model.follow(edit self, words: [Str]) {
       @finish(name)
     }
   }
+}
+
+// A run settles what earlier ones left behind just before it first changes anything. After a
+// restore, that takes a close, a cleanup or a write whose own files hold some of it.
+fn Model.settles_first(self, words: [Str]) -> Bool {
+  job = if words[0] == "start" { words[2..] } else { words }
+  if job[0] is "close" | "cleanup" { return true }
+  if job[0] is not "join" | "leave" | "reopen" { return false }
+  if not @is_restored { return true }
+  if job[0] == "reopen" { return @holds_inherited(job[1]) }
+  job.chunks(3).any(change => {
+    @holds_inherited("user:{change[1]}") or @holds_inherited("room:{change[2].trim_suffix(",")}")
+  })
+}
+
+fn Model.holds_inherited(self, file: Str) -> Bool {
+  @transactions[..@inherited].any(txn => txn.is_placed_in(file) and not txn.is_committed_in(file))
 }
 
 fn Model.start(edit self, name: Str, job: [Str]) {
@@ -261,10 +291,10 @@ fn Model.step_writer(edit self, name: Str, at: Int) {
   if @is_between_repairs() { @events.add(:write_between_repairs) }
 }
 
-// Returns how many transactions it settled.
-fn Model.settle(edit self) -> Int {
+// Settles the dead writers that come before position `end`, and returns how many there were.
+fn Model.settle(edit self, end: Int) -> Int {
   var count = 0
-  for at in 0..@transactions.size {
+  for at in 0..end {
     txn = @transactions[at]
     placed = txn.files.filter(file => txn.is_placed_in(file) and not txn.is_committed_in(file))
     if txn.is_alive or placed.is_empty() { continue }

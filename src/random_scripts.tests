@@ -23,6 +23,16 @@ pub fn generate(edit rng: random.Rng, length: Int, has_closes: Bool = false) -> 
   script
 }
 
+// Each writer is killed somewhere between its first step and its end.
+pub fn killed_writers(edit rng: random.Rng, count: Int) -> List<Text> {
+  var script = List<Text>()
+  for _ in 0..count {
+    script.append(["start w {any_write(edit rng, true)}", "step w {1 + rng.below(6)}", "kill w"])
+  }
+
+  script
+}
+
 // These keep most files open and full, leave a close unsettled, or put a slow read out of date by a
 // leave and a close.
 fn closing_lines(edit rng: random.Rng) -> List<Text> {
