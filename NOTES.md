@@ -20,6 +20,7 @@
    Another writer, cleanup, a crash or a power cut can't. A close's leaves are such changes.
 6. Once my close is done, and until a reopen, no read that begins later shows a membership of that
    room or user, from either side. Slow writers, settling, cleanup and crashes can't bring one back.
+   That holds even if every room and user was restored from one backup beforehand.
 7. No read shows a closed room or user that lists anyone.
 8. A close takes effect everywhere or nowhere, and reads never wait for it.
 9. When cleanup ends, no finished transaction has a sibling list left. After 2,000 joins to one
@@ -50,8 +51,10 @@
 - A writer that a script kills stays unsettled until a `settle` line, or the next run that changes
   the store.
 - A run that fails or dies in the middle of a write may still have that write finished by settling.
-- `settle` and `cleanup` search the whole store, and so does a run's first write unless
-  settled_below spares it. A damaged file anywhere then stops the run.
+- `settle`, `cleanup` and a run's first close search the whole store, and so does its first write
+  unless settled_below spares it. A damaged file anywhere then stops the run.
+- A join, a leave or a reopen also searches if one of its own files holds a version that an earlier
+  run left uncommitted. It then settles all that earlier runs left, even if it goes on to be refused.
 - A script waits for other writing processes at its first write, `settle` or `cleanup`, and keeps
   them out until it ends. After 10 s of waiting it says so on standard error. Such a script creates
   the store if it's missing. Any other script never waits, and fails if there's no store.

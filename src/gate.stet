@@ -29,6 +29,9 @@ pub fn Gate.forget(edit self, txn: Txn) { @unplaced_closes.swap_remove(txn) }
 // Returns the first closed file that a transaction would join.
 pub fn Gate.find_closed(edit self, edit locked: LockedStore, changes: [Change]) -> FileId? {
   claim locked.needs_search == old locked.needs_search
+  claim every file: FileId {
+    if (old locked).is_settled(file) { locked.is_settled(file) }
+  }
 
   // Each file is judged by its own contents.
   claim before Gate.is_closed(_, file, given) {
@@ -46,11 +49,16 @@ pub fn Gate.find_closed(edit self, edit locked: LockedStore, changes: [Change]) 
 
   for file in joined_files(changes) {
     if @open.has(file) { continue }
-    if @is_closed(file, locked.check(file)) { return file }
-    @open.add(file)
+    @inspect(edit locked, file)
+    if not @open.has(file) { return file }
   }
 
   none
+}
+
+// Has the store check a file, and remembers it if it's open, so that one load serves both.
+pub fn Gate.inspect(edit self, edit locked: LockedStore, file: FileId) {
+  if not @is_closed(file, locked.check(file)) { @open.add(file) }
 }
 
 // A close counts as soon as it starts, but a reopen only once it's committed.

@@ -1374,7 +1374,9 @@ test "random scripts get the model's answers after every room and user is restor
     for _ in 0..3 {
       play_checked(edit model, random_scripts.killed_writers(edit rng, 2))
       (backup, model_then) = (back_up(), copy model)
-      play_checked(edit model, random_scripts.generate(edit rng, rng.below(5), true) + ["settle"])
+      play_checked(edit model, random_scripts.generate(edit rng, rng.below(5), true))
+      play_checked(edit model, ["settle"])
+      expect read_file("chat/settled_below") is not none
       restore(backup)
       model.restore(model_then)
       for _ in 0..2 {

@@ -48,13 +48,22 @@ fn Session.perform(edit self, command: Command) {
 
   // What earlier runs left is settled before this one writes or cleans up.
   claim before LockedStore.begin(locked, _) { not locked.needs_search }
-  claim before cleanup.run(locked) { not locked.needs_search }
+
+  // A restore can make settled_below wrong, so neither takes its word.
+  claim before cleanup.run(locked) { not locked.needs_search and locked.has_searched }
+  claim before LockedStore.begin(locked, files) {
+    every file in files { locked.is_settled(file) }
+  }
+
+  claim before Gate.find_closed(_, locked, changes) {
+    every file in affected_files(changes, none) { locked.is_settled(file) }
+  }
 
   if command.changes_store() {
     if @locked is none { @locked = @store.lock() }
 
     // Whoever held the lock before is gone, and so are its writers.
-    if @held().needs_search and command is not :settle { _ = @settle() }
+    if @held().needs_search and command is not :settle { @settle_leftovers() }
   }
 
   match command {
@@ -86,8 +95,11 @@ fn Session.perform(edit self, command: Command) {
 
       Console.print("{name}: is killed")
     }
-    :settle => if @settle() == 0 { Console.print("settle: finds nothing to do") }
-    :cleanup => clean_up(@held())
+    :settle => if @settle(waiting: Set()) == 0 { Console.print("settle: finds nothing to do") }
+    :cleanup => {
+      if not @held().has_searched { @settle_leftovers() }
+      clean_up(@held())
+    }
     :dump => for file in @store.files() {
       for line in report.dump_lines(file, @store.load(file)) { Console.print(line) }
     }
@@ -121,12 +133,35 @@ fn Session.running(self) -> Set<Txn> {
   running
 }
 
-// Settles each unfinished transaction whose writer isn't running, and returns how many there were.
-fn Session.settle(edit self) -> Size {
+// Settles what earlier runs left unfinished. This run's killed writers wait for a `settle` line.
+fn Session.settle_leftovers(edit self) {
+  claim before settling.settle(locked, txn, _) { not locked.unfinished.has(txn) }
+  claim if succeeds { @has_settled_all() }
+
+  _ = @settle(waiting: @held().unfinished)
+}
+
+// The same, but only if one of these files shows the need, so that a write costs no search.
+fn Session.settle_leftovers_in(edit self, files: Set<FileId>) {
+  claim if succeeds and (old self).is_ready() { @has_settled(files) }
+
+  edit locked = @locked else panic("the store isn't locked")
+  for file in files {
+    if not locked.is_settled(file) { @gate.inspect(edit locked, file) }
+  }
+
+  if not files.all(file => locked.is_settled(file)) { @settle_leftovers() }
+}
+
+// Settles each unfinished transaction that's neither running nor `waiting`, and returns how many
+// there were.
+fn Session.settle(edit self, waiting: Set<Txn>) -> Size {
   // A slow writer is never taken for a dead one, and its transaction still counts as unfinished.
   claim before settling.settle(_, txn, _) { not (old self).is_running(txn) }
   claim before LockedStore.note_settled(_, spared) {
-    every txn: Txn { spared.has(txn) == (old self).is_running(txn) }
+    every txn: Txn {
+      spared.has(txn) == ((old self).is_running(txn) or waiting.has(txn))
+    }
   }
 
   // All the others that the search found are settled, each in the files that it was found to
@@ -142,8 +177,8 @@ fn Session.settle(edit self) -> Size {
 
   claim if succeeds { LockedStore.note_settled called }
 
-  running = @running()
-  abandoned = settling.find_unfinished(@held()).filter((txn, _) => not running.has(txn))
+  spared = @running().union(waiting)
+  abandoned = settling.find_unfinished(@held()).filter((txn, _) => not spared.has(txn))
   oldest_first = abandoned.keys().sorted()
   prove every txn, _ in abandoned { oldest_first.has(txn) }
   for at, txn in oldest_first {
@@ -154,8 +189,8 @@ fn Session.settle(edit self) -> Size {
     Console.print("settle: {verb} t{txn} in {settlement.files.map(file => "{file}").join(" ")}")
   }
 
-  @held().note_settled(running)
-  @killed.clear()
+  @held().note_settled(spared)
+  @killed.retain(writer => waiting.has(writer.txn))
   abandoned.size
 }
 
@@ -163,11 +198,21 @@ fn Session.remove(edit self, name: Name) -> Actor {
   @actors.swap_remove(name) else panic("the parser has checked that the name is running")
 }
 
-// The store is locked, and nothing that earlier runs left is unfinished.
-spec fn Session.has_settled(self) -> Bool { @locked is some(locked) and not locked.needs_search }
+// The store is locked, and has been searched unless settled_below matched.
+spec fn Session.is_ready(self) -> Bool { @locked is some(locked) and not locked.needs_search }
+
+// Nothing that earlier runs left is unfinished in these files.
+spec fn Session.has_settled(self, files: Set<FileId>) -> Bool {
+  @is_ready() and @locked is some(locked) and every file in files { locked.is_settled(file) }
+}
+
+// Nor in any other.
+spec fn Session.has_settled_all(self) -> Bool {
+  @is_ready() and @locked is some(locked) and locked.has_searched
+}
 
 fn Session.start(edit self, label: Str, job: Job) -> Actor {
-  proved require job is :read(_) or @has_settled()
+  proved require job is :read(_) or @is_ready()
 
   // No job goes around the gate, or marks a file closed without ending its memberships.
   claim before Session.begin(_, changes, mark) {
@@ -181,12 +226,19 @@ fn Session.start(edit self, label: Str, job: Job) -> Actor {
   match job {
     :read(files) => :reader(Reader.new(files))
     :write(changes) => @admit(label, changes)
-    :mark(mark) => :writer(if mark.is_closed { @close(mark.file) } else { @begin([], mark) })
+    :mark(mark) if mark.is_closed => {
+      if not @held().has_searched { @settle_leftovers() }
+      :writer(@close(mark.file))
+    }
+    :mark(mark) => {
+      @settle_leftovers_in(affected_files([], mark))
+      :writer(@begin([], mark))
+    }
   }
 }
 
 fn Session.admit(edit self, label: Str, changes: [Change]) -> Actor {
-  proved require @has_settled()
+  proved require @is_ready()
 
   // A transaction is only begun if the gate lets it through. One that's refused takes no number.
   claim before Session.begin(_, begun, _) {
@@ -195,6 +247,7 @@ fn Session.admit(edit self, label: Str, changes: [Change]) -> Actor {
 
   claim if succeeds and result is :refused { LockedStore.begin never called and @has_refused }
 
+  @settle_leftovers_in(affected_files(changes, none))
   edit locked = @locked else panic("the store isn't locked")
   closed = @gate.find_closed(edit locked, changes) else return :writer(@begin(changes, none))
   Console.print("{label}: is refused, since {closed} is closed")
@@ -203,7 +256,8 @@ fn Session.admit(edit self, label: Str, changes: [Change]) -> Actor {
 }
 
 fn Session.close(edit self, file: FileId) -> Writer {
-  proved require @has_settled()
+  // What an earlier run left may be in any file, and not just in those that the close will write.
+  proved require @has_settled_all()
 
   // It ends what the file lists now, and all that a slow or killed writer could still change.
   claim before Session.begin(_, changes, mark) {
@@ -247,6 +301,8 @@ spec fn Session.could_change(self, record: Record) -> Bool {
 }
 
 fn Session.begin(edit self, changes: [Change], mark: Mark?) -> Writer {
+  proved require @has_settled_all() or @has_settled(affected_files(changes, mark))
+
   // A writer has a new number, for which all of its files were checked.
   claim before Writer.new(txn, written, marked) {
     last LockedStore.begin(_, files) returned number

@@ -131,21 +131,33 @@ fn Store.counter_changed(self) -> FileTime? {
 pub type LockedStore {
   pub readonly store: Store,
   pub readonly needs_search: Bool,  // Earlier runs may have left transactions unfinished.
+  // Until then, a restore may have brought some back, whatever settled_below says.
+  pub readonly has_searched: Bool = false,
   // This run's, whether their writers are alive or dead.
   pub readonly unfinished: Set<Txn> = Set(),
   counter: Counter,
   // These were found to have no number that the counter hadn't reached.
   checked: Set<FileId> = Set(),
+  // These were also found to hold no leftovers: versions that earlier runs left uncommitted.
+  without_leftovers: Set<FileId> = Set(),
   _lock: io.Lock,
 }
   claim every method except [note_finished, note_settled] {
     @needs_search == old @needs_search and @unfinished.has_all(old @unfinished)
   }
-  claim every method except [begin, check] { @checked == old @checked }
+  claim every method except [note_settled] { @has_searched == old @has_searched }
+  claim every method { @without_leftovers.has_all(old @without_leftovers) }
+  claim every method except [begin, check] {
+    @checked == old @checked and @without_leftovers == old @without_leftovers
+  }
 
 // Waits until no other process is changing the store.
 pub fn Store.lock(self) -> LockedStore {
   claim if succeeds { result.checked.is_empty() }
+  claim if succeeds {
+    not result.has_searched and result.without_leftovers.is_empty()
+  }
+
   claim if succeeds and not result.needs_search {
     last io.read(path, _) returned saved
       and path == @settled_path()
@@ -196,9 +208,25 @@ pub fn LockedStore.check(edit self, file: FileId) -> Partition {
     (old @checked).has(other) or LockedStore.load(_, other) returned _
   }
 
+  claim every other in @without_leftovers {
+    (old @without_leftovers).has(other)
+      or (succeeds
+        and other == file
+        and every txn, batch in result.batches { batch.is_committed or @unfinished.has(txn) })
+  }
+
   partition = @load(file)
   @checked.add(file)
+  if partition.batches.all((txn, batch) => batch.is_committed or @unfinished.has(txn)) {
+    @without_leftovers.add(file)
+  }
+
   partition
+}
+
+// Returns true if the run has made sure that earlier ones left nothing uncommitted in a file.
+pub fn LockedStore.is_settled(self, file: FileId) -> Bool {
+  @has_searched or @without_leftovers.has(file)
 }
 
 // Returns the number for a transaction that will write `files`. It's saved first, so it's never
@@ -250,9 +278,10 @@ pub fn LockedStore.note_finished(edit self, txn: Txn) {
 
 // Notes that the whole store has been searched, and all but the `spared` transactions settled.
 pub fn LockedStore.note_settled(edit self, spared: Set<Txn>) {
-  claim not @needs_search and @unfinished == spared
+  claim not @needs_search and @has_searched and @unfinished == spared
 
   @needs_search = false
+  @has_searched = true
   @unfinished = spared
 }
 
