@@ -1319,6 +1319,63 @@ test "a run searches once for all of its closes, and never for its own writers" 
   })
 }
 
+fn lost_version(record: Str, txn: Int) -> CommandResult {
+  failure(1, "the store is damaged: {record} has lost its version t{txn}")
+}
+
+test "cleanup reports an old copy of a file, until its record is written anew" with scenarios {
+  with_tool(() => {
+    _ = play("join ann den")
+    backup = back_up()
+    _ = play(move_to_hall)
+    restore(backup, [den_path])
+
+    damaged = back_up()
+    expect run_command("chat -e cleanup") == lost_version("room:den/ann", 2)
+    expect back_up() == damaged
+    expect play("leave ann den\ncleanup\nread room:den room:hall") == """
+      write: places t3 in room:den
+      write: places t3 in user:ann
+      write: commits t3 in room:den
+      write: commits t3 in user:ann
+      write: t3 is done
+      cleanup: removes 1 version from room:den
+      cleanup: removes 2 versions from user:ann
+      cleanup: drops the sibling lists of 2 transactions
+      read: round 1 reads room:den: ann@t3
+      read: round 1 reads room:hall: ann@t2
+      read: answers in 1 round with 0 repairs
+        room:den = []
+        room:hall = [ann]
+      """
+  })
+}
+
+test "cleanup reports a file that is away with an uncommitted version, until it's back"
+    with scenarios {
+  with_tool(() => {
+    _ = play("start w {fill_den}\nstep w 5")
+    backup = back_up()
+    remove_file("chat/users/bob.json")
+    expect run_command("chat -e cleanup") == lost_version("user:bob/den", 1)
+
+    restore(backup, ["chat/users/bob.json"])
+    expect answer_in(play("read user:ann user:bob")) == "user:ann = [den]  user:bob = [den]"
+    expect play("cleanup")
+      == "settle: finishes t1 in user:bob\ncleanup: drops the sibling lists of 1 transaction"
+  })
+}
+
+test "a slow read restarts if a lost version is written anew, and cleanup drops its lists"
+    with scenarios {
+  with_tool(() => {
+    _ = play("join ann den, join ann hall")
+    remove_file(den_path)
+    printed = play("start r read room:den room:hall\nstep r\njoin ann den\ncleanup\nfinish r")
+    expect printed.ends_with("after 1 restart\n  room:den = [ann]\n  room:hall = [ann]")
+  })
+}
+
 // Runs a script, and has the model check every line that it prints.
 fn play_checked(edit model: Model, script: [Text]) {
   outcome = run_command("chat", input: script.join("\n"))
