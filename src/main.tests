@@ -1443,6 +1443,52 @@ test "random scripts get the model's answers after every room and user is restor
   })
 }
 
+// Returns the versions that a dump's lists name, and that it shows no file to have reached.
+fn lost_in(dump: Str) -> List<(Text, Int)> {
+  var newest = Map<Text, Int>(), listed = List<(Text, Int)>()
+  for line in dump.lines() {
+    (versions, siblings) = line.trim_suffix(")").cut_text(" (siblings: ")
+    (words, txn) = (versions.words().list(), number_between(line, " t", " "))
+    expect words[2] == "committed"
+    for value in words[3..] { newest["{words[0]}/{value[1..]}"] = txn }
+    for sibling in (siblings else "").words() { listed.push(("{sibling}", txn)) }
+  }
+
+  listed.filter(((record, txn)) => (newest.get(record) else 0) < txn)
+}
+
+// Neither read has two sides, whose check could catch half of a transaction.
+fn one_sided_answers() -> List<Text> {
+  ["room:den room:hall", "user:ann user:bob"].map(files => {
+    outcome = run_command("chat", input: "read {files}")
+    "{answer_in(outcome.stdout)}{outcome.stderr}"
+  })
+}
+
+test "whichever files are old or away, cleanup reports a lost version, and changes no answer" (
+  seed: u64,
+) with scenarios {
+  with_tool(() => {
+    var rng = random.new(seed), backups: List<Map<Text, Text>> = [Map()]
+    for _ in 0..3 {
+      _ = run_command("chat", input: random_scripts.generate(edit rng, 10, true).join("\n"))
+      _ = play("settle")
+      backups.push(back_up())
+    }
+
+    for _ in 0..=rng.below(2) { restore(backups[rng.below(3)], [every_path[rng.below(4)]]) }
+    (damaged, answers, lost) = (back_up(), one_sided_answers(), lost_in(play("dump")))
+    outcome = run_command("chat -e cleanup")
+    expect one_sided_answers() == answers
+    if lost.is_empty() {
+      expect outcome.exit_code == 0 and not play("dump").contains("siblings")
+    } else {
+      expect lost.any(((record, txn)) => outcome == lost_version(record, txn))
+      expect back_up() == damaged
+    }
+  })
+}
+
 test "a repair is still made after another has replaced the version that called for it"
     with scenarios {
   with_tool(() => {
