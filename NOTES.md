@@ -27,6 +27,7 @@
    room, its close and a cleanup, the store's files add up to less than 1 MB.
 10. Cleanup never changes who is in a room or what is closed, even if it's cut short, and the next
     cleanup finishes the job.
+11. Cleanup never turns a read's report of damage into half of a transaction.
 
 ## Other rules
 - A record is one side of one membership, or a file's mark, `*`, which says whether it's closed and
@@ -69,6 +70,9 @@
 - Cleanup keeps the newest version of each record for good, even a leave, and every version and
   sibling list of a transaction that is unfinished in any file. It drops all other lists, and
   nothing else drops any.
+- If several records have lost a version, cleanup's report of damage names just one.
+- A listed version that's gone but has a successor counts as removed by the cleanup that drops its
+  list, although no `removes` line includes it. So it can restart a read that's under way.
 - After its `removes` lines, it counts the transactions that lost a list and still have a version
   somewhere, unless there are none. A list that goes with a file's last version of its transaction
   counts as lost. It "finds nothing to do" only if it neither removes nor drops anything.

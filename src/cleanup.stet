@@ -1,11 +1,12 @@
 // Removes superseded versions, and drops the sibling lists of finished transactions. Readers leave
 // no trace in the store, so cleanup can't spare what a read is about to need. That read restarts if
 // it's a version, and rechecks its files if it's a list.
+import ./census { Census, was_seen_committed }
 import ./history { History, file_follows }
-import ./partition { Batch, Partition }
+import ./partition { Batch, LostVersion, Partition }
 import ./records { FileId, Record, RecordName, Txn }
-import ./settling
 import ./store { LockedStore, Store }
+import ./writer { Interference }
 
 pub data Summary {
   removed: Map<FileId, Int>,  // How many versions went, from each file that had any to remove.
@@ -14,16 +15,27 @@ pub data Summary {
 
 pub fn run(locked: LockedStore) -> Summary {
   // Exactly the transactions that the search found are spared, in all that's saved.
-  claim before cleaned(_, spared) {
-    last settling.find_unfinished returned found
-      and every txn: Txn { spared.has(txn) == found.has(txn) }
-  }
+  claim before cleaned(_, spared) { last Census.of returned found and spared == found.unfinished }
 
   claim before LockedStore.save(_, _, saved) {
     last LockedStore.load returned loaded
-      and last cleaned(given, _) returned kept
-      and identical(given, loaded)
-      and identical(kept, saved)
+      and (identical(saved.batches, loaded.batches)
+        or (last cleaned(given, _) returned kept
+          and identical(given, loaded)
+          and identical(kept, saved)))
+  }
+
+  // Nothing is removed or dropped until every finished transaction's list is accounted for.
+  claim before cleaned(_, _) {
+    last Census.of returned found and was_all_accounted_for(found)
+  }
+
+  claim before cleaned(given, spared) {
+    every txn, batch in given.batches {
+      if batch.is_committed and not spared.has(txn) {
+        every record in batch.siblings { was_accounted_for(record, txn) }
+      }
+    }
   }
 
   // No file is passed over, unless it's clean already.
@@ -35,11 +47,18 @@ pub fn run(locked: LockedStore) -> Summary {
     kept == given or LockedStore.save(_, _, kept) called
   }
 
-  unfinished = Set.of(settling.find_unfinished(locked).keys())
+  census = Census.of(locked)
+  account_for_gone(locked, census)
+
   var removed = Map<FileId, Int>(), lost_a_list = Set<Txn>(), remaining = Set<Txn>()
-  for file in locked.store.files() {
+  files = locked.store.files()
+  for at, file in files {
+    invariant was_all_accounted_for(census)
+    invariant every done in files[..at] { was_cleaned(done) }
+
     partition = locked.load(file)
-    kept = cleaned(partition, unfinished)
+    check_lists(file, partition, census)
+    kept = cleaned(partition, census.unfinished)
     remaining.extend(kept.batches.keys())
     if kept == partition { continue }
 
@@ -50,6 +69,83 @@ pub fn run(locked: LockedStore) -> Summary {
   }
 
   Summary { removed, dropped: lost_a_list.intersection(remaining).size }
+}
+
+// The version was committed in its file, or the file had a newer one and has counted it as removed.
+pub spec fn was_accounted_for(record: Record, txn: Txn) -> Bool {
+  was_seen_committed(record, txn) or any count_removal(_, file, versions) returned _ {
+    file == record.file and versions.has((record.name, txn))
+  }
+}
+
+spec fn was_all_accounted_for(census: Census) -> Bool {
+  every record: Record, txn: Txn {
+    if census.is_listed(record, txn) and not census.unfinished.has(txn) {
+      was_accounted_for(record, txn)
+    }
+  }
+}
+
+// A list may be all that shows a read that a file lacks a version. So before any list goes, each
+// version that's gone has to have a successor, and its file has to count it as removed. An earlier
+// cleanup may have counted it already, but not if it was lost and its record written anew.
+fn account_for_gone(locked: LockedStore, census: Census) {
+  claim if succeeds {
+    last Census.find_gone returned gone
+      and every file, versions in gone { count_removal(_, file, versions) returned _ }
+  }
+
+  gone = census.find_gone()
+  for file, versions in gone { check_superseded(file, locked.load(file), versions) }
+  for file, versions in gone { count_removal(locked, file, versions) }
+}
+
+fn count_removal(locked: LockedStore, file: FileId, versions: Set<(RecordName, Txn)>) {
+  claim if succeeds { LockedStore.save(_, file, _) returned _ }
+  claim before LockedStore.save(_, _, now) {
+    last Store.load returned was
+      and now.removals != was.removals
+      and every (name, txn) in versions { now.has_newer(name, txn) }
+  }
+
+  locked.update(file, (edit partition) => {
+    // The lock doesn't stop a file from being taken away since it was checked.
+    check_superseded(file, partition, versions)
+    partition.removals = partition.removals +% 1
+  })
+}
+
+fn check_superseded(file: FileId, partition: Partition, versions: Set<(RecordName, Txn)>) {
+  claim if succeeds {
+    every (name, txn) in versions { partition.has_newer(name, txn) }
+  }
+
+  claim if fails LostVersion(lost) {
+    lost.record.file == file
+      and versions.has((lost.record.name, lost.txn))
+      and not partition.has_newer(lost.record.name, lost.txn)
+  }
+
+  latest = partition.latest()
+  for (name, txn) in versions {
+    if latest.get(name) is some(newest) and newest.txn > txn { continue }
+    fail LostVersion { record: Record { file, name }, txn }
+  }
+}
+
+// A file that has come back since the census may bring a list that nothing has checked.
+fn check_lists(file: FileId, partition: Partition, census: Census) {
+  claim if succeeds {
+    every txn, batch in partition.batches {
+      not batch.is_committed or every record in batch.siblings { census.is_listed(record, txn) }
+    }
+  }
+
+  for txn, batch in partition.batches {
+    if batch.is_committed and not census.has_list(txn, batch.siblings) {
+      fail Interference { file, txn }
+    }
+  }
 }
 
 spec fn was_cleaned(file: FileId) -> Bool {

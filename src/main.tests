@@ -1578,6 +1578,24 @@ test "a read is whole if another process drops a write's lists at any point in i
   })
 }
 
+test "cleanup drops no unchecked list, if a file comes back at any point in it" with scenarios {
+  operation = each(1..=100)
+  with_tool(() => {
+    _ = play("join bob attic\njoin ann den, join ann hall")
+    backup = back_up()
+    for path in [den_path, "chat/rooms/hall.json", "chat/users/ann.json"] { remove_file(path) }
+    (_, restored) = sim.pause_at_file_operation(
+      operation,
+      1h,
+      () => run_command("chat -e cleanup"),
+      _ => restore(backup, [den_path]),
+    )
+
+    if restored is not none { expect contents(den_path) == backup[den_path] }
+    if operation == 100 { expect restored is none }
+  })
+}
+
 test "reads are whole while other processes move Ann and clean up" with scenarios {
   set_time_limit(120s)
   moves: List<Text> = [move_to_hall, move_to_den]

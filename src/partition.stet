@@ -12,14 +12,24 @@ pub data Batch { is_committed: Bool, values: Map<RecordName, Bool>, siblings: Li
 
 pub data Partition {
   batches: Map<Txn, Batch>,
-  // How many cleanups have removed versions from the file. A read only asks whether this has
-  // changed, so it's meant to wrap.
+  // How many times cleanup has removed versions from the file, or found listed ones gone from it. A
+  // read only asks whether this has changed, so it's meant to wrap.
   removals: u64 = 0,
 }
 
 pub Partition is Json {
   is_saved = true
   omits_defaults = true
+}
+
+// A version that a list names is gone and nothing newer has replaced it, which cleanup can't have
+// caused. A read that started again would only be led back to it.
+pub data LostVersion { record: Record, txn: Txn }
+
+pub LostVersion is Shown {
+  fn text(self) -> Text {
+    "the store is damaged: {@record} has lost its version t{@txn}"
+  }
 }
 
 pub fn Partition.new() -> Partition { Partition { batches: Map() } }

@@ -5,7 +5,7 @@
 //
 // The caller loads each file, so anything can happen to the store between two steps.
 import ./history { History, file_follows, has_all_writes, is_two_sided, view_follows }
-import ./partition { Partition, Version }
+import ./partition { LostVersion, Partition, Version }
 import ./rechecks { Rechecks }
 import ./records { FileId, Record, RecordName, Txn }
 import ./view { Gaps, View }
@@ -86,16 +86,6 @@ spec fn Reader.can_trust_count(self, partition: Partition, history: History) -> 
 pub data Fetch { record: Record, txn: Txn }
 
 pub type Progress = saw(Map<RecordName, Version>) | repaired(List<Fetch>) | restarted(Fetch)
-
-// A needed version is gone and nothing newer has replaced it, which cleanup can't have caused.
-// Starting again would only lead back to it.
-pub data LostVersion { record: Record, txn: Txn }
-
-pub LostVersion is Shown {
-  fn text(self) -> Text {
-    "the store is damaged: {@record} has lost its version t{@txn}"
-  }
-}
 
 // The two sides of a membership still differ after round 2, which no writer can have caused.
 pub data Disagreement { record: Record, mirror: Record }
