@@ -13,7 +13,22 @@ pub data Summary {
   dropped: Size,  // How many transactions lost a list, and still have a version somewhere.
 }
 
+// The store holds a transaction that an earlier run left unfinished, which has to be settled first.
+// It's only reported if it's there after settling.
+pub data Unsettled {}
+
+pub Unsettled is Shown {
+  fn text(self) -> Text {
+    "the store is damaged: a file was put back while it was being settled"
+  }
+}
+
 pub fn run(locked: LockedStore) -> Summary {
+  // Whatever settled_below says, nothing is saved while an earlier run's writer is unsettled.
+  claim before LockedStore.save(_, _, _) {
+    last Census.of returned found and locked.unfinished.has_all(found.unfinished)
+  }
+
   // Exactly the transactions that the search found are spared, in all that's saved.
   claim before cleaned(_, spared) { last Census.of returned found and spared == found.unfinished }
 
@@ -48,6 +63,7 @@ pub fn run(locked: LockedStore) -> Summary {
   }
 
   census = Census.of(locked)
+  if not locked.unfinished.has_all(census.unfinished) { fail Unsettled {} }
   account_for_gone(locked, census)
 
   var removed = Map<FileId, Int>(), lost_a_list = Set<Txn>(), remaining = Set<Txn>()

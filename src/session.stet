@@ -48,9 +48,9 @@ fn Session.perform(edit self, command: Command) {
 
   // What earlier runs left is settled before this one writes or cleans up.
   claim before LockedStore.begin(locked, _) { not locked.needs_search }
+  claim before cleanup.run(locked) { not locked.needs_search }
 
-  // A restore can make settled_below wrong, so neither takes its word.
-  claim before cleanup.run(locked) { not locked.needs_search and locked.has_searched }
+  // A restore can make settled_below wrong, so a write doesn't take its word for its own files.
   claim before LockedStore.begin(locked, files) {
     every file in files { locked.is_settled(file) }
   }
@@ -96,8 +96,8 @@ fn Session.perform(edit self, command: Command) {
       Console.print("{name}: is killed")
     }
     :settle => if @settle(waiting: Set()) == 0 { Console.print("settle: finds nothing to do") }
-    :cleanup => {
-      if not @held().has_searched { @settle_leftovers() }
+    :cleanup => clean_up(@held()) catch cleanup.Unsettled(_) {
+      @settle_leftovers()
       clean_up(@held())
     }
     :dump => for file in @store.files() {
