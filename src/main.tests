@@ -1376,6 +1376,28 @@ test "a slow read restarts if a lost version is written anew, and cleanup drops 
   })
 }
 
+test "settling reports a missing file that a writer has visited, until it's back" with scenarios {
+  (changes, steps, away, file, settled) = each(
+    ("join ann den", 3, den_path, "room:den", "finishes t1 in user:ann"),
+    (fill_den, 5, "chat/users/ann.json", "user:ann", "finishes t1 in user:bob"),
+    (fill_den, 2, den_path, "room:den", "undoes t1 in room:den user:ann"),
+  )
+  with_tool(() => {
+    _ = play("start w {changes}\nstep w {steps}")
+    saved = contents(away)
+    remove_file(away)
+    damaged = back_up()
+    for line in ["join bob hall", "join bob den", "settle", "cleanup"] {
+      expect run_command("chat", input: line)
+        == failure(1, "the store is damaged: {file} has no file, but t1 was placed there")
+    }
+
+    expect back_up() == damaged
+    write_file(away, saved)
+    expect play("join bob hall").starts_with("settle: {settled}\nwrite: places t2")
+  })
+}
+
 // Runs a script, and has the model check every line that it prints.
 fn play_checked(edit model: Model, script: [Text]) {
   outcome = run_command("chat", input: script.join("\n"))
