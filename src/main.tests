@@ -1511,6 +1511,31 @@ test "whichever files are old or away, cleanup reports a lost version, and chang
   })
 }
 
+test "whichever files are away for a while, settling keeps a write that was seen" (seed: u64)
+    with scenarios {
+  read_all = "read room:den room:hall user:ann user:bob"
+  meanwhile = ["settle", "cleanup", "join cy pub", "close room:pub"]
+  with_tool(() => {
+    var rng = random.new(seed)
+    for _ in 0..6 {
+      _ = run_command("chat", input: random_scripts.killed_writers(edit rng, 1).join("\n"))
+      (backup, seen) = (back_up(), play(read_all))
+      newest = number_between(contents("chat/counter.json"), ":", "}") - 1
+
+      var away = List<Text>()
+      for _ in 0..=rng.below(3) { away.push(every_path[rng.below(4)]) }
+      for path in away { remove_file(path) }
+      _ = run_command("chat", input: meanwhile[rng.below(4)])
+      restore(backup, away)
+
+      settled = play("settle\n{read_all}")
+      if seen.words().any(word => word.ends_with("@t{newest}")) {
+        expect answer_in(settled) == answer_in(seen)
+      }
+    }
+  })
+}
+
 test "a repair is still made after another has replaced the version that called for it"
     with scenarios {
   with_tool(() => {
