@@ -28,6 +28,7 @@
 10. Cleanup never changes who is in a room or what is closed, even if it's cut short, and the next
     cleanup finishes the job.
 11. Cleanup never turns a read's report of damage into half of a transaction.
+12. A file that's away for a while never makes settling undo a write that I saw.
 
 ## Other rules
 - A record is one side of one membership, or a file's mark, `*`, which says whether it's closed and
@@ -51,6 +52,8 @@
 - A killed writer that has placed every version is finished, even if it has committed none.
 - A writer that a script kills stays unsettled until a `settle` line, or the next run that changes
   the store.
+- Settling goes oldest first, and stops at a transaction that shows damage. Those before it stay
+  settled.
 - A run that fails or dies in the middle of a write may still have that write finished by settling.
 - `settle`, `cleanup` and a run's first close search the whole store, and so does its first write
   unless settled_below spares it. A damaged file anywhere then stops the run.

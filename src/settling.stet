@@ -27,7 +27,17 @@ pub Unsettleable is Shown {
   }
 }
 
-// Returns each transaction that has an uncommitted version, with all the files that it affects.
+// Nothing deletes a file, so this one is away, and may have a mark that a reader has seen.
+pub data MissingFile { file: FileId, txn: Txn }
+
+pub MissingFile is Shown {
+  fn text(self) -> Text {
+    "the store is damaged: {@file} has no file, but t{@txn} was placed there"
+  }
+}
+
+// Returns each transaction that has an uncommitted version, with all the files that it affects, in
+// the order that its writer visits them.
 pub fn find_unfinished(locked: LockedStore) -> Map<Txn, Set<FileId>> {
   claim if succeeds {
     last Store.files returned files and every file in files { Store.load(_, file) returned _ }
@@ -86,6 +96,18 @@ pub fn settle(locked: LockedStore, txn: Txn, affected: Set<FileId>) -> Settlemen
     }
   }
 
+  // A reader can only have seen it if it was committed in its first file. So it's only undone if
+  // that file is there to say that it isn't.
+  claim before apply(verdict, _, _) {
+    verdict == :finish
+      or any Store.find(_, from) returned some(partition) {
+        affected.position(from) == 0 and stage_in(partition, txn) != :committed
+      }
+  }
+
+  // It's left alone if a file is missing that comes before one with its versions.
+  claim before apply(_, _, _) { is_none_missing(txn, affected, affected.size) }
+
   // Every file ends up with the transaction committed, or every file ends up without it.
   claim if succeeds {
     every file in affected {
@@ -117,7 +139,31 @@ fn settle_file(locked: LockedStore, file: FileId, txn: Txn, verdict: Verdict) {
 }
 
 spec fn was_found(file: FileId, txn: Txn, stage: Stage) -> Bool {
-  any Store.load(_, from) returned partition { from == file and stage_in(partition, txn) == stage }
+  any Store.find(_, from) returned found {
+    from == file
+      and if found is some(partition) {
+        stage_in(partition, txn) == stage
+      } else {
+        stage == :absent
+      }
+  }
+}
+
+spec fn was_there(file: FileId) -> Bool { Store.find(_, file) returned some(_) }
+
+// The file was there, and `stages` has what it held.
+spec fn was_surveyed(file: FileId, txn: Txn, stages: Map<FileId, Stage>) -> Bool {
+  any Store.find(_, from) returned some(partition) {
+    from == file and stages.get(file) == stage_in(partition, txn)
+  }
+}
+
+// Among the first `count` files, none is missing that comes before one with the versions.
+spec fn is_none_missing(txn: Txn, affected: Set<FileId>, count: Int) -> Bool {
+  every later in 0..min(count, affected.size) {
+    was_found(affected.key_at(later), txn, :absent)
+      or every earlier in 0..later { was_there(affected.key_at(earlier)) }
+  }
 }
 
 spec fn was_saved(file: FileId, txn: Txn, stage: Stage) -> Bool {
@@ -133,8 +179,36 @@ fn survey(locked: LockedStore, txn: Txn, affected: Set<FileId>) -> Map<FileId, S
     }
   }
 
-  var stages = Map<FileId, Stage>()
-  for file in affected { stages[file] = stage_in(locked.load(file), txn) }
+  claim if succeeds { is_none_missing(txn, affected, affected.size) }
+  claim if succeeds {
+    every _, stage in result {
+      stage == :absent or (affected.size > 0 and was_surveyed(affected.key_at(0), txn, result))
+    }
+  }
+
+  var stages = Map<FileId, Stage>(), first_missing: FileId? = none
+  for at in 0..affected.size {
+    invariant is_none_missing(txn, affected, at)
+    invariant if first_missing is none {
+      every done in 0..at { was_there(affected.key_at(done)) }
+    }
+
+    invariant if first_missing is none and at > 0 { was_surveyed(affected.key_at(0), txn, stages) }
+    invariant every _, stage in stages {
+      stage == :absent or (at > 0 and was_surveyed(affected.key_at(0), txn, stages))
+    }
+
+    file = affected.key_at(at)
+    found = locked.store.find(file)
+    if found is none and first_missing is none { first_missing = file }
+    stage = stage_in(found else Partition.new(), txn)
+    if stage != :absent and first_missing is some(earlier) {
+      fail MissingFile { file: earlier, txn }
+    }
+
+    stages[file] = stage
+  }
+
   stages
 }
 

@@ -57,13 +57,15 @@ fn Store.path(self, file: FileId) -> Path { "{@folder}/{file.side.folder}/{file.
 fn Store.counter_path(self) -> Path { "{@folder}/counter.json" }
 fn Store.settled_path(self) -> Path { "{@folder}/settled_below" }
 
-// A room or a user that has never been written has no versions. A file is also missing if its whole
-// folder has gone, and that mustn't pass for an empty one.
-pub fn Store.load(self, file: FileId) -> Partition {
-  load_json<Partition>(@path(file)) else {
-    @check_folder(file.side)
-    Partition.new()
-  }
+// A room or a user that has never been written has no versions.
+pub fn Store.load(self, file: FileId) -> Partition { @find(file) else Partition.new() }
+
+// Returns none if the file doesn't exist. A file is also missing if its whole folder has gone, and
+// that mustn't pass for one that was never written.
+pub fn Store.find(self, file: FileId) -> Partition? {
+  found = load_json<Partition>(@path(file))
+  if found is none { @check_folder(file.side) }
+  found
 }
 
 // Lists the rooms and then the users. Other files, such as a killed save's, are passed over.
