@@ -1123,6 +1123,47 @@ test "a slow read restarts if a move has lost both its lists and its other half"
   })
 }
 
+test "a restart doesn't name a version that the read only might need" with scenarios {
+  source = """
+    join ann den
+    start r read room:den room:hall
+    step r
+    join bob hall
+    leave ann den
+    cleanup
+    finish r
+    """
+  with_tool(() => {
+    expect reads_in(source) == """
+      r: round 1 reads room:den: ann@t1
+      r: round 1 reads room:hall: bob@t2
+      r: finds room:den out of date, and restarts
+      r: round 1 reads room:den: ann@t3
+      r: round 1 reads room:hall: bob@t2
+      r: answers in 1 round with 0 repairs, after 1 restart
+        room:den = []
+        room:hall = [bob]
+      """
+  })
+}
+
+test "a restart names a version with no list, if a recheck saw it before it went" with scenarios {
+  source = """
+    join ann den
+    start r read room:den room:hall
+    step r
+    {move_to_hall}
+    cleanup
+    step r
+    leave ann den
+    cleanup
+    step r
+    """
+  with_tool(() => {
+    expect play(source).contains("r: round 2 finds ann@t2 cleaned out of room:den, and restarts")
+  })
+}
+
 test "a list that was dropped long ago doesn't let a busy room starve a read" with scenarios {
   (traffic, ending) = each(
     ("join NEW den", ""),
