@@ -16,6 +16,10 @@ pub spec fn is_two_sided(writes: Writes) -> Bool {
   }
 }
 
+pub spec fn was_written(record: Record, txn: Txn, history: History) -> Bool {
+  history.get(txn) is some(writes) and writes.has(record)
+}
+
 spec fn lists_all(siblings: [Record], writes: Writes) -> Bool {
   every record, _ in writes { siblings.has(record) }
 }

@@ -29,6 +29,7 @@ data Read {
   // How many versions each file had lost when it was taken.
   cleaned_before: Map<Text, Int> = Map(),
   guessed: Map<Cell, Int> = Map(),  // Versions that it can't tell from ones that were cleaned out.
+  known: Set<(Cell, Int)> = Set(),  // Those that a list named, or that were there after round 1.
   repairs: Int = 0,
   restarts: Int = 0,
 }
@@ -382,8 +383,24 @@ fn Model.look(edit self, name: Str, take reading: Read) -> Read {
   @prints("{name}: round 1 reads {file}: {listed}")
   reading.cleaned_before[file] = @count_cleaned(file)
   reading.steps += 1
-  if reading.steps == reading.files.size { reading.guessed = @guesses(reading) }
+  if reading.steps == reading.files.size {
+    reading.guessed = @guesses(reading)
+    reading.known = @known(reading)
+  }
+
   reading
+}
+
+fn Model.known(self, reading: Read) -> Set<(Cell, Int)> {
+  var known = Set<(Cell, Int)>()
+  for at in reading.met {
+    txn = @transactions[at]
+    for cell, _ in txn.writes {
+      if not reading.listless.has(at) or not txn.cleaned.has(cell) { known.add((cell, at)) }
+    }
+  }
+
+  known
 }
 
 fn Model.count_cleaned(self, file: Str) -> Int {
@@ -420,7 +437,7 @@ fn Model.needed(self, reading: Read) -> Map<Cell, Int> {
   needed
 }
 
-// Round 2 may take its files in any order, and a restart may name any version that's gone from
+// Round 2 may take its files in any order, and a restart may be for any version that's gone from
 // one, so those two choices are read from the output.
 fn Model.repair(edit self, name: Str, take reading: Read) -> Read {
   line = @unchecked.pop() else "no more output"
@@ -434,12 +451,16 @@ fn Model.repair(edit self, name: Str, take reading: Read) -> Read {
 
   if not gone.is_empty() {
     expect gone.any((cell, at) => {
-      line == "{name}: round 2 finds {version(cell, at)} cleaned out of {file}, and restarts"
+      if reading.known.has((cell, at)) {
+        line == "{name}: round 2 finds {version(cell, at)} cleaned out of {file}, and restarts"
+      } else {
+        line == "{name}: finds {file} out of date, and restarts"
+      }
     })
 
     if gone.all((_, at) => reading.listless.has(at)) {
-      was_written = gone.any((cell, at) => @transactions[at].writes.has(cell))
-      @events.add(if was_written { :restart_without_list } else { :restart_on_a_guess })
+      is_named = line.contains("cleaned out")
+      @events.add(if is_named { :restart_without_list } else { :restart_on_a_guess })
     }
 
     if reading.repairs > 0 { @events.add(:restart_after_repair) }

@@ -4,7 +4,7 @@
 // Where a list has been dropped, round 1 ends with rechecks, which find what it would have shown.
 //
 // The caller loads each file, so anything can happen to the store between two steps.
-import ./history { History, file_follows, has_all_writes, is_two_sided, view_follows }
+import ./history { History, file_follows, has_all_writes, is_two_sided, view_follows, was_written }
 import ./partition { LostVersion, Partition, Version }
 import ./rechecks { Rechecks }
 import ./records { FileId, Record, RecordName, Txn }
@@ -284,6 +284,13 @@ pub fn Reader.step(edit self, partition: Partition) -> Progress {
   claim if succeeds and result is :restarted(fetch) {
     (old self).misses(fetch.record, fetch.txn, partition)
       and partition.has_newer(fetch.record.name, fetch.txn)
+  }
+
+  // A restart only names a version that was written.
+  claim every history: History {
+    if succeeds and result is :restarted(fetch) and (old self).follows(history) {
+      was_written(fetch.record, fetch.txn, history)
+    }
   }
 
   claim if fails LostVersion(lost) {
