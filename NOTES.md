@@ -1,13 +1,5 @@
 # Notes
 
-## Open questions
-- **May a read restart for a version that it only might need?** The ticket on dropping sibling lists
-  doesn't mention reads that are under way, and rule 1 still has to hold for them. If a
-  transaction's list is gone, and cleanup has also removed versions from a file since the read took
-  it, nothing says whether one of those was that transaction's. Here the read assumes so, wherever
-  a record has meanwhile gone from older than the transaction to newer. It restarts with the usual
-  line, which can thus name a version that was never written.
-
 ## Rules that must always hold
 1. If my read shows one of a transaction's writes, it shows that version or a newer one of every
    sibling in the files that I asked for. So a room lists me exactly when I list the room.
@@ -82,6 +74,9 @@
 - A read that meets a version with no list still repairs the files that it took earlier. To find
   what they lack, it loads them again within round 1's last step, which prints nothing more and
   doesn't count as a round.
+- If such a file has also lost versions since the read took it, the read restarts wherever a record
+  has meanwhile gone from older than the transaction to newer. It names the version only if it had it
+  from a list, or saw it on loading the file again. Seeing the other side's version doesn't count.
 
 ### Closing and reopening
 - A close and a reopen are transactions like any other, and of two marks the higher number wins.

@@ -20,16 +20,18 @@ pub spec fn was_written(record: Record, txn: Txn, history: History) -> Bool {
   history.get(txn) is some(writes) and writes.has(record)
 }
 
-spec fn lists_all(siblings: [Record], writes: Writes) -> Bool {
-  every record, _ in writes { siblings.has(record) }
+spec fn lists_exactly(siblings: [Record], writes: Writes) -> Bool {
+  (every record, _ in writes { siblings.has(record) })
+    and every record in siblings { writes.has(record) }
 }
 
-// Each version is what its transaction wrote, and lists all else that the transaction wrote, unless
+// Each version is what its transaction wrote, and lists just what the transaction wrote, unless
 // it's committed and its list has been dropped.
 pub spec fn file_follows(file: FileId, partition: Partition, history: History) -> Bool {
   every txn, batch in partition.batches {
     history.get(txn) is some(writes)
-      and (lists_all(batch.siblings, writes) or (batch.is_committed and batch.siblings.is_empty()))
+      and (lists_exactly(batch.siblings, writes)
+        or (batch.is_committed and batch.siblings.is_empty()))
       and every name, is_member in batch.values { writes.get(Record { file, name }) == is_member }
   }
 }
@@ -37,7 +39,7 @@ pub spec fn file_follows(file: FileId, partition: Partition, history: History) -
 // The same, of what a read has gathered.
 pub spec fn view_follows(view: View, history: History) -> Bool {
   (every txn, siblings in view.siblings {
-    history.get(txn) is some(writes) and (lists_all(siblings, writes) or siblings.is_empty())
+    history.get(txn) is some(writes) and (lists_exactly(siblings, writes) or siblings.is_empty())
   })
     and every record, version in view.versions {
       history.get(version.txn) is some(writes) and writes.get(record) == version.is_member

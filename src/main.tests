@@ -1113,7 +1113,7 @@ test "a slow read restarts if a move has lost both its lists and its other half"
     expect reads_in(source) == """
       r: round 1 reads room:den: ann@t1
       r: round 1 reads room:hall: ann@t2
-      r: round 2 finds ann@t2 cleaned out of room:den, and restarts
+      r: finds room:den out of date, and restarts
       r: round 1 reads room:den: ann@t3
       r: round 1 reads room:hall: ann@t2
       r: answers in 1 round with 0 repairs, after 1 restart

@@ -18,6 +18,7 @@ pub type Reader {
   view: View = View {},
   gaps: Gaps = Map(),
   rechecks: Rechecks = Rechecks {},
+  sighted: Set<Fetch> = Set(),  // The needed versions that rechecks saw in their files.
   // The closed files in which round 2 came across newer versions than the view has.
   out_of_date: Set<FileId> = Set(),
 }
@@ -43,15 +44,17 @@ pub type Reader {
 // What the read has gathered is true to the history. And it has missed nothing that a transaction
 // with no list wrote, except in the files that it has yet to take or recheck.
 spec fn Reader.follows(self, history: History) -> Bool {
-  view_follows(@view, history) and every txn, taken in @rechecks.finished {
-    if history.get(txn) is some(writes) {
-      every record, _ in writes {
-        if @requested.position(record.file) is some(at) and at < @files_seen {
-          @view.covers(@gaps, record, txn) or @rechecks.done <= at < taken
+  view_follows(@view, history)
+    and (every fetch in @sighted { was_written(fetch.record, fetch.txn, history) })
+    and every txn, taken in @rechecks.finished {
+      if history.get(txn) is some(writes) {
+        every record, _ in writes {
+          if @requested.position(record.file) is some(at) and at < @files_seen {
+            @view.covers(@gaps, record, txn) or @rechecks.done <= at < taken
+          }
         }
       }
     }
-  }
 }
 
 // A list is only dropped once its transaction is committed everywhere. So the file in which the
@@ -85,7 +88,11 @@ spec fn Reader.can_trust_count(self, partition: Partition, history: History) -> 
 // A version that round 2 asks for.
 pub data Fetch { record: Record, txn: Txn }
 
-pub type Progress = saw(Map<RecordName, Version>) | repaired(List<Fetch>) | restarted(Fetch)
+pub type Progress =
+  | saw(Map<RecordName, Version>)
+  | repaired(List<Fetch>)
+  | restarted(Fetch)
+  | restarted_in_doubt(Fetch)  // The version may never have been written.
 
 // The two sides of a membership still differ after round 2, which no writer can have caused.
 pub data Disagreement { record: Record, mirror: Record }
@@ -273,7 +280,7 @@ pub fn Reader.step(edit self, partition: Partition) -> Progress {
     }
   }
 
-  claim if succeeds and result is not :restarted(_) {
+  claim if succeeds and result is :saw(_) | :repaired(_) {
     every record, was in old @view.versions {
       @view.versions.get(record) is some(now) and now.txn >= was.txn
     }
@@ -281,7 +288,7 @@ pub fn Reader.step(edit self, partition: Partition) -> Progress {
 
   // It restarts only for a needed version that has given way to a newer one, and fails only for one
   // that's gone with no successor. Otherwise it repairs all that it needs from this file.
-  claim if succeeds and result is :restarted(fetch) {
+  claim if succeeds and result is :restarted(fetch) | :restarted_in_doubt(fetch) {
     (old self).misses(fetch.record, fetch.txn, partition)
       and partition.has_newer(fetch.record.name, fetch.txn)
   }
@@ -317,7 +324,7 @@ pub fn Reader.step(edit self, partition: Partition) -> Progress {
   }
 
   // Nothing from before a restart can reach the answer.
-  claim if succeeds and result is :restarted(_) {
+  claim if succeeds and result is :restarted(_) | :restarted_in_doubt(_) {
     @files_seen == 0 and @view.versions.is_empty() and @out_of_date.is_empty()
   }
 
@@ -340,14 +347,33 @@ pub fn Reader.recheck(edit self, partition: Partition) {
 
   claim every history: History {
     if (old self).follows(history)
+        and (old self).next_file() is some(file)
+        and file_follows(file, partition, history)
         and (old self).finds_finished(partition, history)
         and (old self).can_trust_count(partition, history) {
       @follows(history)
     }
   }
 
-  @rechecks.add_gaps(edit @gaps, @view, @requested.key_at(@rechecks.done), partition)
+  file = @requested.key_at(@rechecks.done)
+  @rechecks.add_gaps(edit @gaps, @view, file, partition)
+  add_sighted(edit @sighted, @gaps, file, partition)
   @rechecks.done += 1
+}
+
+fn add_sighted(edit sighted: Set<Fetch>, gaps: Gaps, file: FileId, partition: Partition) {
+  claim every fetch in sighted {
+    (old sighted).has(fetch)
+      or (fetch.record.file == file
+        and partition.value_at(fetch.record.name, fetch.txn) is not none)
+  }
+
+  for txn, batch in partition.batches {
+    for name, _ in batch.values {
+      record = Record { file, name }
+      if gaps.get(record) == txn { sighted.add(Fetch { record, txn }) }
+    }
+  }
 }
 
 // The read needs this version from `next_file()`, whose contents don't have it.
@@ -360,15 +386,63 @@ spec fn Reader.misses(self, record: Record, txn: Txn, partition: Partition) -> B
 fn Reader.look(edit self, file: FileId, partition: Partition) -> Progress {
   require @files_seen < @requested.size
   proved require file == @next_file()
+  claim every history: History {
+    if file_follows(file, partition, history)
+        and (old self).finds_finished(partition, history)
+        and (old self).follows(history) {
+      @follows(history)
+    }
+  }
 
   latest = @view.add_file(file, partition)
+  prove every history: History {
+    if file_follows(file, partition, history) and view_follows(old @view, history) {
+      view_follows(@view, history)
+    }
+  }
+
+  prove every record: Record {
+    record.file == file or @view.versions.get(record) == (old @view.versions).get(record)
+  }
+
+  prove every name: RecordName, txn: Txn {
+    if partition.has_committed(name, txn) or partition.has_newer(name, txn) {
+      not @view.is_behind(Record { file, name }, txn)
+    }
+  }
+
   @rechecks.note_file(partition, @view)
+  prove every txn, _ in @rechecks.finished {
+    (old @rechecks.finished).has(txn) or partition.lacks_list(txn)
+  }
+
   @files_seen += 1
   if @files_seen == @requested.size { @gaps = @view.find_gaps(@requested) }
   :saw(latest)
 }
 
 fn Reader.repair(edit self, file: FileId, partition: Partition) -> Progress {
+  claim identical(@requested, old @requested)
+  claim if succeeds and result is :restarted(fetch) {
+    (old @gaps).get(fetch.record) == fetch.txn
+      and ((old @sighted).has(fetch)
+        or ((old @view.siblings).get(fetch.txn) is some(siblings) and siblings.has(fetch.record)))
+  }
+
+  claim if fails or result is :repaired(_) {
+    @files_seen == old @files_seen
+      and identical(@rechecks, old @rechecks)
+      and identical(@sighted, old @sighted)
+      and identical(@view.siblings, old @view.siblings)
+      and every record, was in old @view.versions {
+        @view.versions.get(record) is some(now) and now.txn >= was.txn
+      }
+  }
+
+  claim every history: History {
+    if file_follows(file, partition, history) and (old self).follows(history) { @follows(history) }
+  }
+
   var repaired = List<Fetch>()
   fetches = @gaps.filter((behind, _) => behind.file == file)
   for record, txn in fetches {
@@ -384,14 +458,16 @@ fn Reader.repair(edit self, file: FileId, partition: Partition) -> Progress {
       }
     }
 
+    fetch = Fetch { record, txn }
     is_member = partition.value_at(record.name, txn) else {
       if not partition.has_newer(record.name, txn) { fail LostVersion { record, txn } }
+      is_known = not @view.lacks_list(txn) or @sighted.has(fetch)
       @restart()
-      return :restarted(Fetch { record, txn })
+      return if is_known { :restarted(fetch) } else { :restarted_in_doubt(fetch) }
     }
 
     @fill_gap(record, is_member)
-    repaired.push(Fetch { record, txn })
+    repaired.push(fetch)
   }
 
   if @view.is_closed(file) and @view.is_behind_file(file, partition) { @out_of_date.add(file) }

@@ -105,7 +105,7 @@ test "a read starts again if both the list and the version that it named are gon
   var reader = Reader.new([file_id("user:ann"), file_id("room:general")])
   user_now = Partition { ..file_with(in_user, committed: [4]), removals: 1 }
   reader.meet_dropped_list(Partition.new(), user_now)
-  expect reader.step(user_now) == :restarted(Fetch { record: record(in_user), txn: 3 })
+  expect reader.step(user_now) == :restarted_in_doubt(Fetch { record: record(in_user), txn: 3 })
 }
 
 test "other writes to an earlier file don't hold up a read, if it has lost nothing since" {
@@ -119,7 +119,7 @@ test "a transaction with no list restarts a read only once" {
   var reader = Reader.new([file_id("user:bob"), file_id("room:general")])
   user_now = Partition { ..file_with("user:bob/hall", committed: [4]), removals: 1 }
   reader.meet_dropped_list(Partition.new(), user_now)
-  expect reader.step(user_now) is :restarted(_)
+  expect reader.step(user_now) is :restarted_in_doubt(_)
 
   _ = reader.step(user_now)
   _ = reader.step(without_lists(file_with(in_room, committed: [3]), [3]))

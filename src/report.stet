@@ -10,8 +10,11 @@ pub fn read_step(file: FileId, progress: Progress) -> Text {
     :saw(latest) => "round 1 reads {file}: {numbers(latest)}"
     :repaired(fetches) => "round 2 repairs {file}: {fetches.map(number).sorted().join(" ")}"
     :restarted(fetch) => "round 2 finds {number(fetch)} cleaned out of {file}, and restarts"
+    :restarted_in_doubt(_) => out_of_date(file)
   }
 }
+
+pub fn out_of_date(file: FileId) -> Text { "finds {file} out of date, and restarts" }
 
 fn numbers(latest: Map<RecordName, Version>) -> Text {
   if latest.is_empty() { return "nothing committed" }

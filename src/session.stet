@@ -413,7 +413,7 @@ fn step_reader(store: Store, label: Str, edit reader: Reader) {
   recheck(store, edit reader)
   Console.print("{label}: {report.read_step(file, progress)}")
   if reader.restart_if_out_of_date() is some(stale) {
-    Console.print("{label}: finds {stale} out of date, and restarts")
+    Console.print("{label}: {report.out_of_date(stale)}")
   }
 
   answer = reader.answer() else return

@@ -199,6 +199,7 @@ fn Writer.batch_for(self, file: FileId) -> Batch {
   }
 
   claim every name, is_member in result.values { @values.get(Record { file, name }) == is_member }
+  claim every record in result.siblings { @values.has(record) }
 
   var values = Map<RecordName, Bool>()
   for record, is_member in @values {
