@@ -53,6 +53,10 @@ pub fn run(locked: LockedStore) -> Summary {
     }
   }
 
+  claim before LockedStore.save(_, _, now) {
+    last Store.load returned was and drops_only_checked(was, now)
+  }
+
   // No file is passed over, unless it's clean already.
   claim if succeeds {
     last Store.files returned files and every file in files { was_cleaned(file) }
@@ -88,9 +92,23 @@ pub fn run(locked: LockedStore) -> Summary {
 }
 
 // The version was committed in its file, or the file had a newer one and has counted it as removed.
-pub spec fn was_accounted_for(record: Record, txn: Txn) -> Bool {
-  was_seen_committed(record, txn) or any count_removal(_, file, versions) returned _ {
+spec fn was_accounted_for(record: Record, txn: Txn) -> Bool {
+  was_seen_committed(record, txn) or was_counted(record, txn)
+}
+
+spec fn was_counted(record: Record, txn: Txn) -> Bool {
+  any count_removal(_, file, versions) returned _ {
     file == record.file and versions.has((record.name, txn))
+  }
+}
+
+pub spec fn drops_only_checked(was: Partition, now: Partition) -> Bool {
+  every txn, batch in now.batches {
+    if batch.is_committed {
+      was.batches.get(txn) is some(then)
+        and (batch.siblings == then.siblings
+          or every record in then.siblings { was_accounted_for(record, txn) })
+    }
   }
 }
 
@@ -107,13 +125,19 @@ spec fn was_all_accounted_for(census: Census) -> Bool {
 // cleanup may have counted it already, but not if it was lost and its record written anew.
 fn account_for_gone(locked: LockedStore, census: Census) {
   claim if succeeds {
-    last Census.find_gone returned gone
-      and every file, versions in gone { count_removal(_, file, versions) returned _ }
+    every record: Record, txn: Txn {
+      if census.is_listed(record, txn) and not census.unfinished.has(txn) {
+        census.committed.has((record, txn)) or was_counted(record, txn)
+      }
+    }
   }
 
   gone = census.find_gone()
   for file, versions in gone { check_superseded(file, locked.load(file), versions) }
   for file, versions in gone { count_removal(locked, file, versions) }
+  prove every file, versions in gone {
+    every (name, txn) in versions { was_counted(Record { file, name }, txn) }
+  }
 }
 
 fn count_removal(locked: LockedStore, file: FileId, versions: Set<(RecordName, Txn)>) {
@@ -200,6 +224,7 @@ fn cleaned(partition: Partition, unfinished: Set<Txn>) -> Partition {
   }
 
   claim result.keeps_committed(partition)
+  claim result.counts_removals(partition)
   claim every file: FileId, history: History {
     if file_follows(file, partition, history) { file_follows(file, result, history) }
   }

@@ -5,6 +5,7 @@
 import cli
 import io
 import system
+import ./cleanup { drops_only_checked }
 import ./script { Command }
 import ./session
 import ./store { LockedStore, Store }
@@ -12,6 +13,17 @@ import ./store { LockedStore, Store }
 // No command takes away a committed version, unless a newer one of that record is committed.
 claim before LockedStore.save(_, file, now) {
   last Store.load(_, from) returned was and from == file and now.keeps_committed(was)
+}
+
+// Nor without raising the file's count of removals, which never goes back.
+claim before LockedStore.save(_, _, now) {
+  last Store.load returned was and now.counts_removals(was)
+}
+
+// A committed version has the list that it was placed with, until every version on that list has
+// been accounted for in its own file.
+claim before LockedStore.save(_, _, now) {
+  last Store.load returned was and drops_only_checked(was, now)
 }
 
 // `LockedStore.save` is the only one of these that writes a room's file or a user's.

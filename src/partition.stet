@@ -61,6 +61,17 @@ pub spec fn Partition.keeps_committed(self, was: Partition) -> Bool {
   }
 }
 
+pub spec fn Partition.has_all_committed(self, was: Partition) -> Bool {
+  every name: RecordName, txn: Txn {
+    if was.has_committed(name, txn) { @has_committed(name, txn) }
+  }
+}
+
+// The count of removals has gone up by one, or it's the same and no committed version has gone.
+pub spec fn Partition.counts_removals(self, was: Partition) -> Bool {
+  @removals == was.removals +% 1 or (@removals == was.removals and @has_all_committed(was))
+}
+
 pub spec fn Partition.has_same_values(self, was: Partition, txn: Txn) -> Bool {
   every name: RecordName { @value_at(name, txn) == was.value_at(name, txn) }
 }

@@ -359,6 +359,14 @@ fn step_writer(edit locked: LockedStore, label: Str, edit writer: Writer) {
       and any Writer.step(_, changed) returned _ { identical(changed, saved) }
   }
 
+  claim before LockedStore.save(_, to, now) {
+    last Store.load(_, from) returned was
+      and from == to
+      and now.keeps_committed(was)
+      and now.counts_removals(was)
+      and cleanup.drops_only_checked(was, now)
+  }
+
   claim before Console.print(_) { LockedStore.save returned _ }
 
   // A transaction is only over once its last step has been saved.

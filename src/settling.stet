@@ -240,6 +240,7 @@ fn apply(verdict: Verdict, txn: Txn, edit partition: Partition) {
   }
 
   claim partition.keeps_committed(old partition)
+  claim partition.counts_removals(old partition)
   claim every file: FileId, history: History {
     if file_follows(file, old partition, history) { file_follows(file, partition, history) }
   }

@@ -143,6 +143,7 @@ pub fn Writer.step(edit self, edit partition: Partition) -> Progress {
   }
 
   claim partition.keeps_committed(old partition)
+  claim partition.counts_removals(old partition)
   claim every history: History {
     if (old self).next_file() is some(file)
         and history.get(@txn) == @values
