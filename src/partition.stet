@@ -44,6 +44,10 @@ pub spec fn Partition.has_committed(self, name: RecordName, txn: Txn) -> Bool {
   @batches.get(txn) is some(batch) and batch.is_committed and batch.values.has(name)
 }
 
+pub spec fn Partition.has_reached(self, name: RecordName, txn: Txn) -> Bool {
+  @has_committed(name, txn) or @has_newer(name, txn)
+}
+
 // The record's newest committed version is a join, or for the mark a close.
 pub spec fn Partition.lists(self, name: RecordName) -> Bool {
   any txn, _ in @batches {

@@ -8,6 +8,7 @@ import ./history { History, file_follows, has_all_writes, is_two_sided, view_fol
 import ./partition { LostVersion, Partition, Version }
 import ./rechecks { Rechecks }
 import ./records { FileId, Record, RecordName, Txn }
+import ./timeline { Timeline, always_follows, count_shows_removal, dropped_is_finished }
 import ./view { Gaps, View }
 
 pub type Reader {
@@ -85,6 +86,85 @@ spec fn Reader.can_trust_count(self, partition: Partition, history: History) -> 
   }
 }
 
+// What the read has noted for its rechecks came from the timeline's files, no later than `now`.
+spec fn Reader.took_from(self, timeline: Timeline, now: Int) -> Bool {
+  (every txn, _ in @rechecks.finished { timeline.has_dropped(now, txn) })
+    and every at in 0..@files_seen {
+      any time in 0..=now {
+        was_taken(
+          @view,
+          @requested.key_at(at),
+          @rechecks.removals[at],
+          timeline.at(time, @requested.key_at(at)),
+        )
+      }
+    }
+}
+
+spec fn was_taken(view: View, file: FileId, removals: u64, partition: Partition) -> Bool {
+  removals == partition.removals and every name: RecordName, txn: Txn {
+    if partition.has_committed(name, txn) { not view.is_behind(Record { file, name }, txn) }
+  }
+}
+
+spec fn Reader.is_true_to(self, timeline: Timeline, now: Int) -> Bool {
+  @follows(timeline.history) and @took_from(timeline, now)
+}
+
+// The read was true to the timeline at its last step, and `partition` is its next file at `now`.
+spec fn Reader.loads(self, partition: Partition, timeline: Timeline, now: Int) -> Bool {
+  timeline.keeps_rules()
+    and (any then in 0..=now { @is_true_to(timeline, then) })
+    and @next_file() is some(file)
+    and identical(partition, timeline.at(now, file))
+}
+
+// A read that loads its files from a timeline meets all that `step` and `recheck` need to keep it
+// true to the history, however much is saved between its loads.
+proof fn can_go_on(
+  reader: Reader,
+  file: FileId,
+  partition: Partition,
+  timeline: Timeline,
+  now: Size,
+) {
+  require reader.next_file() == file and reader.loads(partition, timeline, now)
+  claim reader.is_true_to(timeline, now)
+  claim file_follows(file, partition, timeline.history)
+  claim reader.finds_finished(partition, timeline.history)
+  claim if reader.is_rechecking() { reader.can_trust_count(partition, timeline.history) }
+
+  always_follows(timeline, now, file)
+  prove every txn: Txn {
+    if reader.rechecks.finished.has(txn) or partition.lacks_list(txn) {
+      timeline.has_dropped(now, txn)
+    }
+  }
+
+  prove every record: Record, txn: Txn {
+    if record.file == file
+        and timeline.has_dropped(now, txn)
+        and was_written(record, txn, timeline.history) {
+      partition.has_reached(record.name, txn)
+    }
+  } by {
+    dropped_is_finished(timeline, now, record, txn)
+  }
+
+  prove every taken: Size, record: Record, txn: Txn {
+    if taken <= now
+        and record.file == file
+        and timeline.at(taken, file).removals == partition.removals
+        and timeline.has_dropped(now, txn)
+        and was_written(record, txn, timeline.history) {
+      partition.has_committed(record.name, txn)
+        or timeline.at(taken, file).has_reached(record.name, txn)
+    }
+  } by {
+    count_shows_removal(timeline, taken, now, record, txn)
+  }
+}
+
 // A version that round 2 asks for.
 pub data Fetch { record: Record, txn: Txn }
 
@@ -115,6 +195,7 @@ pub fn Reader.new(files: [FileId]) -> Reader {
   claim every file: FileId { result.requested.has(file) == files.has(file) }
   claim result.files_seen == 0 and result.out_of_date.is_empty()
   claim every history: History { result.follows(history) }
+  claim every timeline: Timeline { result.is_true_to(timeline, 0) }
 
   Reader { requested: Set.of(files) }
 }
@@ -225,6 +306,10 @@ pub fn Reader.restart_if_out_of_date(edit self) -> FileId? {
     if (old self).follows(history) { @follows(history) }
   }
 
+  claim every timeline: Timeline, now: Size {
+    if (old self).took_from(timeline, now) { @took_from(timeline, now) }
+  }
+
   if @next_file() is not none { return none }
   file = try @view.find_closed_with_members(@requested)
   if not @out_of_date.has(file) { return none }
@@ -318,6 +403,11 @@ pub fn Reader.step(edit self, partition: Partition) -> Progress {
     }
   }
 
+  // Those conditions always hold of a store that only this program changes.
+  claim every timeline: Timeline, now: Size {
+    if (old self).loads(partition, timeline, now) { @is_true_to(timeline, now) }
+  }
+
   // A file only counts as out of date if it has committed something newer than the read has.
   claim every file in @out_of_date {
     (old @out_of_date).has(file) or (file == loaded and @view.is_behind_file(file, partition))
@@ -329,6 +419,16 @@ pub fn Reader.step(edit self, partition: Partition) -> Progress {
   }
 
   file = @next_file() else panic("the read is over")
+  prove every timeline: Timeline, now: Size {
+    if @loads(partition, timeline, now) {
+      @is_true_to(timeline, now)
+        and file_follows(file, partition, timeline.history)
+        and @finds_finished(partition, timeline.history)
+    }
+  } by {
+    can_go_on(self, file, partition, timeline, now)
+  }
+
   if @files_seen < @requested.size { @look(file, partition) } else { @repair(file, partition) }
 }
 
@@ -355,7 +455,22 @@ pub fn Reader.recheck(edit self, partition: Partition) {
     }
   }
 
+  claim every timeline: Timeline, now: Size {
+    if (old self).loads(partition, timeline, now) { @is_true_to(timeline, now) }
+  }
+
   file = @requested.key_at(@rechecks.done)
+  prove every timeline: Timeline, now: Size {
+    if @loads(partition, timeline, now) {
+      @is_true_to(timeline, now)
+        and file_follows(file, partition, timeline.history)
+        and @finds_finished(partition, timeline.history)
+        and @can_trust_count(partition, timeline.history)
+    }
+  } by {
+    can_go_on(self, file, partition, timeline, now)
+  }
+
   @rechecks.add_gaps(edit @gaps, @view, file, partition)
   add_sighted(edit @sighted, @gaps, file, partition)
   @rechecks.done += 1
@@ -391,6 +506,12 @@ fn Reader.look(edit self, file: FileId, partition: Partition) -> Progress {
         and (old self).finds_finished(partition, history)
         and (old self).follows(history) {
       @follows(history)
+    }
+  }
+
+  claim every timeline: Timeline, now: Size {
+    if identical(partition, timeline.at(now, file)) and (old self).took_from(timeline, now) {
+      @took_from(timeline, now)
     }
   }
 
@@ -441,6 +562,10 @@ fn Reader.repair(edit self, file: FileId, partition: Partition) -> Progress {
 
   claim every history: History {
     if file_follows(file, partition, history) and (old self).follows(history) { @follows(history) }
+  }
+
+  claim every timeline: Timeline, now: Size {
+    if (old self).took_from(timeline, now) { @took_from(timeline, now) }
   }
 
   var repaired = List<Fetch>()
