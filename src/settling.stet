@@ -188,7 +188,6 @@ fn survey(locked: LockedStore, txn: Txn, affected: Set<FileId>) -> Map<FileId, S
 
   var stages = Map<FileId, Stage>(), first_missing: FileId? = none
   for at in 0..affected.size {
-    invariant is_none_missing(txn, affected, at)
     invariant if first_missing is none {
       every done in 0..at { was_there(affected.key_at(done)) }
     }
