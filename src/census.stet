@@ -40,6 +40,10 @@ pub fn Census.of(locked: LockedStore) -> Census {
     }
   }
 
+  claim if succeeds {
+    every Store.load returned partition { result.has_lists_of(partition) }
+  }
+
   var census = Census {}
   for file in locked.store.files() { census.add_file(file, locked.load(file)) }
   census
@@ -59,6 +63,11 @@ fn Census.add_file(edit self, file: FileId, partition: Partition) {
     }
   }
 
+  claim @has_lists_of(partition)
+  claim every record: Record, txn: Txn {
+    if (old self).is_listed(record, txn) { @is_listed(record, txn) }
+  }
+
   for txn, batch in partition.batches {
     if not batch.is_committed {
       @unfinished.add(txn)
@@ -76,6 +85,12 @@ pub fn Census.has_list(self, txn: Txn, siblings: [Record]) -> Bool {
 
 pub spec fn Census.is_listed(self, record: Record, txn: Txn) -> Bool {
   @lists.get(txn) is some(lists) and any list in lists { list.has(record) }
+}
+
+pub spec fn Census.has_lists_of(self, partition: Partition) -> Bool {
+  every txn, batch in partition.batches {
+    not batch.is_committed or every record in batch.siblings { @is_listed(record, txn) }
+  }
 }
 
 // Returns the versions that a finished transaction's list names, and their files haven't committed.

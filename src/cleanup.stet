@@ -175,11 +175,7 @@ fn check_superseded(file: FileId, partition: Partition, versions: Set<(RecordNam
 
 // A file that has come back since the census may bring a list that nothing has checked.
 fn check_lists(file: FileId, partition: Partition, census: Census) {
-  claim if succeeds {
-    every txn, batch in partition.batches {
-      not batch.is_committed or every record in batch.siblings { census.is_listed(record, txn) }
-    }
-  }
+  claim if succeeds { census.has_lists_of(partition) }
 
   for txn, batch in partition.batches {
     if batch.is_committed and not census.has_list(txn, batch.siblings) {
