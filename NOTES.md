@@ -1,5 +1,14 @@
 # Notes
 
+## Open questions
+- **Does a restore delete the rooms and users that are newer than the backup?** Rule 6 supposes so.
+  If a newer user's file stays, the room's file is an old copy beside it, and a close of the room
+  misses that user. `leave` mends it.
+- **Must rule 12 hold across a power cut too?** A read can see a transaction's first commit just
+  before a power cut takes that back. If the last file that the writer visits is then away, the
+  store looks just like one whose writer died before creating that file, and settling undoes the
+  write. Telling them apart would cost writes another save, so it isn't done.
+
 ## Rules that must always hold
 1. If my read shows one of a transaction's writes, it shows that version or a newer one of every
    sibling in the files that I asked for. So a room lists me exactly when I list the room.
@@ -50,7 +59,8 @@
 - `settle`, `cleanup` and a run's first close search the whole store, and so does its first write
   unless settled_below spares it. A damaged file anywhere then stops the run.
 - A join, a leave or a reopen also searches if one of its own files holds a version that an earlier
-  run left uncommitted. It then settles all that earlier runs left, even if it goes on to be refused.
+  run left uncommitted. It then settles all that earlier runs left, even if it goes on to be
+  refused.
 - A script waits for other writing processes at its first write, `settle` or `cleanup`, and keeps
   them out until it ends. After 10 s of waiting it says so on standard error. Such a script creates
   the store if it's missing. Any other script never waits, and fails if there's no store.
@@ -75,8 +85,9 @@
   what they lack, it loads them again within round 1's last step, which prints nothing more and
   doesn't count as a round.
 - If such a file has also lost versions since the read took it, the read restarts wherever a record
-  has meanwhile gone from older than the transaction to newer. It names the version only if it had it
-  from a list, or saw it on loading the file again. Seeing the other side's version doesn't count.
+  has meanwhile gone from older than the transaction to newer. It names the version only if it had
+  it from a list, or saw it on loading the file again. Seeing the other side's version doesn't
+  count.
 
 ### Closing and reopening
 - A close and a reopen are transactions like any other, and of two marks the higher number wins.
@@ -86,7 +97,8 @@
   leaves out those of a killed writer that's bound to be undone. It neither waits for earlier
   writers nor stops them.
 - A transaction could still change a membership until it has committed it on both sides. So a close
-  covers a slow leave of someone who isn't a member, and a slow join that a higher number has beaten.
+  covers a slow leave of someone who isn't a member, and a slow join that a higher number has
+  beaten.
 - A close visits its own file, and then the rest in byte order of their names. Its mark comes first
   among its values and siblings, and the rest follow as if written by hand in name order.
 - A reopen visits only its own file, and brings no membership back.

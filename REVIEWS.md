@@ -1,5 +1,7 @@
 # Reviews
 
+Both bugs below have since been mended. README.md and NOTES.md have what the owner decided.
+
 ## 2027-01-08: dropping sibling lists (dda3649)
 
 One bug, which needs a store with a file that is missing or restored. No wrong answer or lost data
