@@ -106,10 +106,10 @@ A run that closes may search the whole store, once. These limits remain:
 
 ## What's proved
 
-Each proof is about one step or command, given what was loaded for it. These are only tested: that a
-saved file loads again as it was, that each writer and reader is given just what its line asks for,
+Most proofs are about one step or command, given what was loaded for it. These are only tested: that
+a saved file loads again as it was, that each writer and reader is given just what its line asks for,
 that the lock keeps writing processes apart, and what many steps add up to across crashes and
-processes.
+processes, beyond what "Reading" says of a series of saves.
 
 **Reading**
 - If an answer has one of a transaction's writes, it has that version or a newer one of every
@@ -166,8 +166,9 @@ processes.
 **Settling and cleanup**
 - The search loads every room's and user's file in the folder's listing, and finds each transaction
   that has an uncommitted version in one, with every file that its lists name.
-- Settling passes over each writer that the script has started and that has steps left, and settles
-  all the others that were found. That a started writer is remembered until it ends is only tested.
+- Settling passes over each writer that the script has started and that has steps left. Unless a
+  `settle` line asked for it, it passes over the script's killed writers too. It settles all the
+  others that were found. That a started writer is remembered until it ends is only tested.
 - It finishes a transaction only if every file has its versions, and undoes it only if none has
   committed them. When it succeeds, the transaction is committed in all of its files or in none.
 - It changes nothing of a transaction if a file is missing that comes before one with its versions,
@@ -178,7 +179,6 @@ processes.
   had its last step saved, or was no longer running when it settled.
 - Even with that match, a write is only begun or refused once the run has settled, or has found its
   files free of other runs' uncommitted versions. Cleanup saves nothing if its search finds one.
-  Settling that no line asked for spares the run's own unfinished transactions.
 - Cleanup removes a version only if a newer one is committed in the same file.
 - A transaction that the search found uncommitted somewhere keeps all of its versions and lists.
   Cleanup drops every other list, in every file.

@@ -59,6 +59,14 @@ fn Session.perform(edit self, command: Command) {
     every file in affected_files(changes, none) { locked.is_settled(file) }
   }
 
+  // Only this run's own writers are left waiting, and none is by a `settle` line.
+  claim before Session.settle(session, waiting) {
+    waiting.is_empty()
+      or (command is not :settle
+        and session.locked is some(locked)
+        and waiting == locked.unfinished)
+  }
+
   if command.changes_store() {
     if @locked is none { @locked = @store.lock() }
 
