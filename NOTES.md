@@ -1,35 +1,27 @@
 # Notes
 
-## Open questions
-- **Does a restore delete the rooms and users that are newer than the backup?** Rule 6 supposes so.
-  If a newer user's file stays, the room's file is an old copy beside it, and a close of the room
-  misses that user. `leave` mends it.
-- **Must rule 12 hold across a power cut too?** A read can see a transaction's first commit just
-  before a power cut takes that back. If the last file that the writer visits is then away, the
-  store looks just like one whose writer died before creating that file, and settling undoes the
-  write. Telling them apart would cost writes another save, so it isn't done.
-
 ## Rules that must always hold
 1. If my read shows one of a transaction's writes, it shows that version or a newer one of every
-   sibling in the files that I asked for. So a room lists me exactly when I list the room.
-2. My read never waits for a writer, whether that writer is slow, stuck or dead.
+   sibling in the files that I asked for. So a room has me exactly when I have the room.
+2. My read never waits for a join, a leave, a close or a reopen, whether its writer is slow, stuck
+   or dead.
 3. If cleanup removes a version that my read needs, the read starts again. I never get part of an
    answer.
-4. I never see a write that is later undone: a killed writer's transaction takes effect everywhere
-   or nowhere.
+4. Every transaction, a close included, takes effect everywhere or nowhere, even if its writer is
+   killed. I never see a write that is later undone, even if a file is away for a while, unless a
+   power cut also takes back that write's first commit.
 5. Once my join or leave is done, only a later change to that same membership can take it away.
    Another writer, cleanup, a crash or a power cut can't. A close's leaves are such changes.
 6. Once my close is done, and until a reopen, no read that begins later shows a membership of that
    room or user, from either side. Slow writers, settling, cleanup and crashes can't bring one back.
-   That holds even if every room and user was restored from one backup beforehand.
-7. No read shows a closed room or user that lists anyone.
-8. A close takes effect everywhere or nowhere, and reads never wait for it.
-9. When cleanup ends, no finished transaction has a sibling list left. After 2,000 joins to one
+   That holds even if every room and user was first restored from one backup, and the newer ones
+   deleted.
+7. No read shows a closed room or user with a membership.
+8. When cleanup ends, no finished transaction has a sibling list left. After 2,000 joins to one
    room, its close and a cleanup, the store's files add up to less than 1 MB.
-10. Cleanup never changes who is in a room or what is closed, even if it's cut short, and the next
-    cleanup finishes the job.
-11. Cleanup never turns a read's report of damage into half of a transaction.
-12. A file that's away for a while never makes settling undo a write that I saw.
+9. Cleanup never changes who is in a room or what is closed, and never turns a read's report of
+   damage into half of a transaction. That holds even if it's cut short, and the next cleanup then
+   finishes the job.
 
 ## Other rules
 - A record is one side of one membership, or a file's mark, `*`, which says whether it's closed and

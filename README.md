@@ -103,6 +103,10 @@ A run that closes may search the whole store, once. These limits remain:
 - Steady writes and cleanups can keep a wide read restarting.
 - A killed save can leave a temporary file, which cleanup doesn't remove. It changes no answer.
 - Closing a room of 10,000 takes 3.4 GB until cleanup.
+- A restore must delete the rooms and users that are newer than the backup. If a newer user's file
+  stays, a close of the room misses that user. A `leave` mends it.
+- Settling can undo a write that you saw, if a power cut takes back its first commit and the last
+  file that it writes is then away.
 
 ## What's proved
 
