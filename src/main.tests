@@ -7,26 +7,13 @@ import server/scenarios {
 }
 import ./model { ClosingEvent, Event, Model }
 import ./random_scripts
-
-fn with_tool(scene: fn()) { scenarios.run(main, autostart: false, scene) }
-
-// Runs a script that has to succeed, and returns what it printed.
-fn play(source: Str) -> Text {
-  outcome = run_command("chat", input: source)
-  expect outcome.stderr == "" and outcome.exit_code == 0
-  outcome.stdout.trim_end()
+import ./scenes/chat { fill_den, find_ann, is_den_closed, move_to_den, move_to_hall }
+import ./scenes/disk { back_up, contents, den_path, every_path, restore, tamper }
+import ./scenes/playing {
+  answer_in, failure, lost_version, number_between, play, play_in_turn, play_refused,
 }
 
-// The same, for a script in which a join has to be refused.
-fn play_refused(source: Str) -> Text {
-  outcome = run_command("chat", input: source)
-  expect outcome.stderr == "" and outcome.exit_code == 3
-  outcome.stdout.trim_end()
-}
-
-fn failure(exit_code: Int, message: Str) -> CommandResult {
-  CommandResult { exit_code, stderr: "membership: {message}\n" }
-}
+pub fn with_tool(scene: fn()) { scenarios.run(main, autostart: false, scene) }
 
 test "a later run reads both sides of what was written" with scenarios {
   with_tool(() => {
@@ -83,13 +70,6 @@ test "a read gives no answer if one side's file was deleted" with scenarios {
     expect outcome.stderr
       == "membership: the store is damaged: user:ann/general has lost its version t1\n"
   })
-}
-
-fn contents(path: Str) -> Text { read_file(path) else panic("no such file") }
-
-fn tamper(path: Str, from: Str, to: Str) {
-  expect contents(path).contains(from)
-  write_file(path, contents(path).replace(from, to))
 }
 
 test "a read gives no answer if one side's value was changed" with scenarios {
@@ -220,11 +200,6 @@ test "after a restore, a write has a number above all the store's, or is refused
       expect outcome.stderr.ends_with("which counter.json hasn't reached\n")
     }
   })
-}
-
-fn number_between(text: Str, start: Str, end: Str) -> Int {
-  rest = text.cut_text(start).1 else panic("no such text")
-  rest.cut_text(end).0.to_int() else panic("not a number")
 }
 
 test "a write is refused once the counter has no number left" with scenarios {
@@ -1203,27 +1178,6 @@ test "a transaction counts again if a cleanup that was cut short left it a list"
   })
 }
 
-const den_path = "chat/rooms/den.json"
-
-const every_path: List<Text> = [
-  den_path,
-  "chat/rooms/hall.json",
-  "chat/users/ann.json",
-  "chat/users/bob.json",
-]
-
-// Copies the rooms and the users. It leaves out counter.json and settled_below, which therefore
-// still match after a restore.
-fn back_up() -> Map<Text, Text> {
-  Map.of_pairs(every_path.filter_map(path => (copy path, try read_file(path))))
-}
-
-fn restore(backup: Map<Text, Text>, paths: [Text] = every_path) {
-  for path in paths {
-    if backup.get(path) is some(saved) { write_file(path, saved) } else { remove_file(path) }
-  }
-}
-
 // Leaves a script's killed writers in a store that has been marked as settled.
 fn play_and_restore(source: Str) {
   _ = play(source)
@@ -1358,10 +1312,6 @@ test "a run searches once for all of its closes, and never for its own writers" 
     )
     expect written is not none
   })
-}
-
-fn lost_version(record: Str, txn: Int) -> CommandResult {
-  failure(1, "the store is damaged: {record} has lost its version t{txn}")
 }
 
 test "cleanup reports an old copy of a file, until its record is written anew" with scenarios {
@@ -1593,22 +1543,6 @@ test "a long series of runs with closes gets the model's answers, and reaches ev
   })
 }
 
-// From here on it's whole processes that overlap and die. Ann is always in exactly one room.
-const move_to_hall = "leave ann den, join ann hall"
-const move_to_den = "leave ann hall, join ann den"
-
-fn answer_in(printed: Str) -> Text {
-  printed.lines().filter(line => line.starts_with("  ")).join("").trim()
-}
-
-// Returns Ann's room, and fails the test unless all three files agree on it.
-fn find_ann() -> Text {
-  answer = answer_in(play("read room:hall user:ann room:den"))
-  if answer == "room:hall = []  user:ann = [den]  room:den = [ann]" { return "den" }
-  expect answer == "room:hall = [ann]  user:ann = [hall]  room:den = []"
-  "hall"
-}
-
 test "a read doesn't wait for a process that is stuck at any point" with scenarios {
   operation = each(1..=200)
   with_tool(() => {
@@ -1730,19 +1664,6 @@ test "a read is right or gives no answer, if a folder is taken away at any point
   })
 }
 
-// As `play`, for a run that may wait for others. `io.lock` says so once it has waited for 10 s.
-fn play_in_turn(source: Str) -> Text {
-  began = Clock.monotonic()
-  outcome = run_command("chat", input: source)
-  expect outcome.exit_code == 0
-  if outcome.stderr != "" {
-    expect Clock.monotonic() - began >= 10s and outcome.stderr.count("\n") == 1
-    expect outcome.stderr.starts_with("waiting for the lock on chat/")
-  }
-
-  outcome.stdout.trim_end()
-}
-
 test "processes that write at once lose nothing, while others read" with scenarios {
   scripts: List<Text> = ["join bob yard", "join cy yard\n{move_to_hall}\ncleanup", "join di yard"]
   with_tool(() => {
@@ -1808,17 +1729,6 @@ test "whatever fails while a store is created, the next run can use it" with sce
     power_loss()
     expect find_ann() == "den"
   })
-}
-
-const fill_den = "join ann den, join bob den"
-const den_is_full = "user:ann = [den]  room:den = [ann, bob]  user:bob = [den]"
-const den_is_closed = "user:ann = []  room:den = [] (closed)  user:bob = []"
-
-// Returns whether the den is closed, and fails the test unless all three files agree on it.
-fn is_den_closed() -> Bool {
-  answer = answer_in(play("read user:ann room:den user:bob"))
-  expect answer == den_is_full or answer == den_is_closed
-  answer == den_is_closed
 }
 
 test "a read doesn't wait for a close that is stuck at any point" with scenarios {
