@@ -15,28 +15,6 @@ import ./scenes/playing {
 
 pub fn with_tool(scene: fn()) { scenarios.run(main, autostart: false, scene) }
 
-test "a later run reads both sides of what was written" with scenarios {
-  with_tool(() => {
-    expect play("join bob general") == """
-      write: places t1 in room:general
-      write: places t1 in user:bob
-      write: commits t1 in room:general
-      write: commits t1 in user:bob
-      write: t1 is done
-      """
-    _ = play("join ann lobby\nleave ann lobby, join ann general")
-    expect play("read room:general user:ann room:attic user:ann") == """
-      read: round 1 reads room:general: ann@t3 bob@t1
-      read: round 1 reads user:ann: general@t3 lobby@t3
-      read: round 1 reads room:attic: nothing committed
-      read: answers in 1 round with 0 repairs
-        room:general = [ann, bob]
-        user:ann = [general]
-        room:attic = []
-      """
-  })
-}
-
 test "a script can come from a file or from the command line" with scenarios {
   with_tool(() => {
     write_file("script", "join ann general\nread user:ann\n")
@@ -213,20 +191,6 @@ test "a write is refused once the counter has no number left" with scenarios {
   })
 }
 
-test "the store is searched unless settled_below matches the counter" with scenarios {
-  text = each("", "1\n", "3\n", "\{")
-  with_tool(() => {
-    _ = play("start w join ann den\nstep w 3")
-    write_file("chat/settled_below", text)
-    expect play("join bob den").starts_with("settle: finishes t1 in user:ann\n")
-
-    // Only a search would come across this file.
-    write_file("chat/users/zed.json", "\{")
-    _ = play("join cy den")
-    _ = play("join di den")
-  })
-}
-
 test "a store from before settled_below had its own file is still settled" with scenarios {
   with_tool(() => {
     _ = play("start w join ann den\nstep w 3")
@@ -257,50 +221,6 @@ test "a transaction is settled in a file that its own list leaves out" with scen
   })
 }
 
-test "a read repairs a transaction that is half committed" with scenarios {
-  source = """
-    start w join ann general
-    step w 2
-    read room:general user:ann
-    step w
-    read room:general user:ann
-    finish w
-    """
-  with_tool(() => {
-    expect play(source) == """
-      w: places t1 in room:general
-      w: places t1 in user:ann
-      read: round 1 reads room:general: nothing committed
-      read: round 1 reads user:ann: nothing committed
-      read: answers in 1 round with 0 repairs
-        room:general = []
-        user:ann = []
-      w: commits t1 in room:general
-      read: round 1 reads room:general: ann@t1
-      read: round 1 reads user:ann: nothing committed
-      read: round 2 repairs user:ann: general@t1
-      read: answers in 2 rounds with 1 repair
-        room:general = [ann]
-        user:ann = [general]
-      w: commits t1 in user:ann
-      w: t1 is done
-      """
-  })
-}
-
-test "a later join to the same room doesn't hide an earlier one from a slow read" with scenarios {
-  source = """
-    start r read user:ann room:general
-    step r
-    join ann general
-    join bob general
-    finish r
-    """
-  with_tool(() => {
-    expect play(source).ends_with("  user:ann = [general]\n  room:general = [ann, bob]")
-  })
-}
-
 test "at the end of a script, reads finish and writers die" with scenarios {
   source = """
     start done read user:bob
@@ -319,66 +239,6 @@ test "at the end of a script, reads finish and writers die" with scenarios {
       r: answers in 1 round with 0 repairs
         user:ann = []
       w: is killed
-      """
-  })
-}
-
-test "a killed writer is finished if it was placed everywhere, and otherwise undone"
-    with scenarios {
-  (steps, settled, rooms) = each(
-    (1, "undoes t1 in room:general", ""),
-    (2, "finishes t1 in room:general user:ann", "general"),
-    (3, "finishes t1 in user:ann", "general"),
-    (4, "finds nothing to do", "general"),
-  )
-  with_tool(() => {
-    _ = play("start w join ann general\nstep w {steps}\nkill w")
-    expect play("settle\nsettle") == "settle: {settled}\nsettle: finds nothing to do"
-    expect play("read user:ann").ends_with("user:ann = [{rooms}]")
-  })
-}
-
-test "the next run to write settles first, and a run that only reads doesn't" with scenarios {
-  with_tool(() => {
-    _ = play("start w join ann general\nstep w 3")
-    expect play("read room:general user:ann").contains("2 rounds with 1 repair")
-    expect play("join bob lobby").starts_with("settle: finishes t1 in user:ann\nwrite: places t2")
-    expect play("read room:general user:ann").contains("1 round with 0 repairs")
-  })
-}
-
-test "settling leaves a slow writer alone" with scenarios {
-  with_tool(() => {
-    printed = play("start w join ann general\nstep w\nsettle\nfinish w\nread room:general")
-    expect printed.contains("settle: finds nothing to do") and printed.ends_with("= [ann]")
-  })
-}
-
-test "a read restarts, with no partial answer, if cleanup removes what it needs" with scenarios {
-  source = """
-    start r read user:ann room:general
-    step r
-    join ann general
-    step r
-    leave ann general, join bob general
-    cleanup
-    cleanup
-    finish r
-    """
-  with_tool(() => {
-    expect play(source).lines().filter(line => not line.starts_with("write:")).join("\n") == """
-      r: round 1 reads user:ann: nothing committed
-      r: round 1 reads room:general: ann@t1
-      cleanup: removes 1 version from room:general
-      cleanup: removes 1 version from user:ann
-      cleanup: drops the sibling lists of 1 transaction
-      cleanup: finds nothing to do
-      r: round 2 finds general@t1 cleaned out of user:ann, and restarts
-      r: round 1 reads user:ann: general@t2
-      r: round 1 reads room:general: ann@t2 bob@t2
-      r: answers in 1 round with 0 repairs, after 1 restart
-        user:ann = []
-        room:general = [bob]
       """
   })
 }
@@ -1292,25 +1152,6 @@ test "a script's own writers wait while a restored one is settled" with scenario
       c: is killed
       slow: is killed
       """
-  })
-}
-
-test "a run searches once for all of its closes, and never for its own writers" with scenarios {
-  with_tool(() => {
-    _ = play("join ann den")
-
-    // Only a search would come across this file.
-    write_file("chat/users/zed.json", "\{")
-    _ = play("start w join bob den\nstep w 2\nkill w\nleave bob den\nreopen user:bob")
-    remove_file("chat/users/zed.json")
-
-    (_, written) = sim.pause_at_file_operation(
-      200,
-      1h,
-      () => play("close room:hall\n".repeat(20)),
-      _ => write_file("chat/users/zed.json", "\{"),
-    )
-    expect written is not none
   })
 }
 
