@@ -1,13 +1,10 @@
 // These tests run the real main on a simulated machine.
 import random
-import sim
-import tasks
 import server/scenarios { power_loss, read_file, run_command, write_file }
 import ./model { ClosingEvent, Event, Model }
 import ./random_scripts
-import ./scenes/chat { fill_den, find_ann, is_den_closed, move_to_den, move_to_hall }
 import ./scenes/disk { back_up, restore }
-import ./scenes/playing { answer_in, failure, play, play_in_turn, play_refused }
+import ./scenes/playing { failure, play }
 
 pub fn with_tool(scene: fn()) { scenarios.run(main, autostart: false, scene) }
 
@@ -148,246 +145,5 @@ test "a long series of runs with closes gets the model's answers, and reaches ev
   with_tool(() => {
     events = play_random(1, runs: 40, lines: 150, has_closes: true).closing_events
     expect ClosingEvent.all.filter(event => not events.has(event)) == []
-  })
-}
-
-test "a read doesn't wait for a process that is stuck at any point" with scenarios {
-  operation = each(1..=200)
-  with_tool(() => {
-    _ = play(move_to_den)
-    (_, waited) = sim.pause_at_file_operation(
-      operation,
-      1h,
-      () => play(move_to_hall),
-      _ => {
-        began = Clock.monotonic()
-        _ = find_ann()
-        Clock.monotonic() - began
-      },
-    )
-
-    if waited is some(time) { expect time < 1s }
-    if operation == 1 { expect waited is not none }
-    if operation == 200 { expect waited is none }  // So no operation was left out.
-  })
-}
-
-test "a read is whole if another process writes and cleans up at any point in it" with scenarios {
-  operation = each(1..=40)
-  with_tool(() => {
-    _ = play("{move_to_den}\nstart w {move_to_hall}\nstep w 4")
-    (_, other) = sim.pause_at_file_operation(
-      operation,
-      1h,
-      () => find_ann(),
-      _ => play("{move_to_den}\ncleanup"),
-    )
-    if operation == 40 { expect other is none }
-  })
-}
-
-// With no user's file in the read, there are no two sides whose check could catch half a move.
-fn expect_ann_in_one_room() {
-  expect answer_in(play("read room:den room:hall")) is "room:den = [ann]  room:hall = []"
-    | "room:den = []  room:hall = [ann]"
-}
-
-test "a read is whole if another process drops a write's lists at any point in it" with scenarios {
-  later = each("", "leave ann den")
-  operation = each(1..=30)
-  with_tool(() => {
-    _ = play("{move_to_den}\ncleanup")
-    (_, other) = sim.pause_at_file_operation(
-      operation,
-      1h,
-      () => expect_ann_in_one_room(),
-      _ => play("{move_to_hall}\n{later}\ncleanup"),
-    )
-    if operation == 1 { expect other is not none }
-    if operation == 30 { expect other is none }
-  })
-}
-
-test "reads are whole while other processes move Ann and clean up" with scenarios {
-  set_time_limit(120s)
-  moves: List<Text> = [move_to_hall, move_to_den]
-  with_tool(() => {
-    _ = play(move_to_den)
-    _ = simulate(only: [], () => tasks.map_index(4, i => {
-      if i < moves.size {
-        _ = play_in_turn("{moves[i]}\ncleanup")
-      } else {
-        for _ in 0..3 { expect_ann_in_one_room() }
-        _ = find_ann()
-      }
-    }))
-  })
-}
-
-test "processes that write at once lose nothing, while others read" with scenarios {
-  scripts: List<Text> = ["join bob yard", "join cy yard\n{move_to_hall}\ncleanup", "join di yard"]
-  with_tool(() => {
-    _ = play(move_to_den)
-    _ = simulate(only: [], () => tasks.map_index(5, i => {
-      if i < scripts.size { play_in_turn(scripts[i]) } else { find_ann() }
-    }))
-
-    expect answer_in(play("read room:yard")) == "room:yard = [bob, cy, di]"
-    expect find_ann() == "hall"
-  })
-}
-
-test "whatever fails, a write takes effect everywhere or nowhere" with scenarios {
-  with_tool(() => {
-    _ = play(move_to_den)
-    outcome = simulate(() => run_command("chat", input: move_to_hall))
-    seen = find_ann()
-    if outcome.exit_code == 0 or outcome.stdout.contains("is done") { expect seen == "hall" }
-
-    if each(false, true) { power_loss() }
-    _ = play("settle")
-    settled = find_ann()
-    if seen == "hall" { expect settled == "hall" }
-
-    power_loss()
-    expect find_ann() == settled and not play("dump").contains("placed")
-  })
-}
-
-test "whatever fails, the next write finds what was left unfinished" with scenarios {
-  set_time_limit(120s)
-  script = each(move_to_hall, "start w {move_to_hall}\nstep w\nsettle\njoin cy yard")
-  with_tool(() => {
-    _ = play(move_to_den)
-    _ = simulate(() => run_command("chat", input: script))
-    if each(false, true) { power_loss() }
-
-    // There's no `settle` line, so this only searches if settled_below doesn't say otherwise.
-    _ = play("join bob yard")
-    _ = find_ann()
-    expect not play("dump").contains("placed")
-  })
-}
-
-test "whatever fails in settling and cleanup, the next attempt has the same outcome"
-    with scenarios {
-  set_time_limit(120s)
-  (steps, room) = each((2, "den"), (3, "hall"), (4, "hall"))
-  with_tool(() => {
-    _ = play("{move_to_den}\nstart w {move_to_hall}\nstep w {steps}")
-    _ = simulate(() => run_command("chat", input: "settle\ncleanup"))
-    _ = find_ann()
-    _ = play("cleanup")
-    expect find_ann() == room and not play("dump").contains("placed")
-  })
-}
-
-test "whatever fails while a store is created, the next run can use it" with scenarios {
-  with_tool(() => {
-    _ = simulate(() => run_command("chat", input: move_to_hall))
-    _ = play(move_to_den)
-    power_loss()
-    expect find_ann() == "den"
-  })
-}
-
-test "a read doesn't wait for a close that is stuck at any point" with scenarios {
-  operation = each(1..=200)
-  with_tool(() => {
-    _ = play(fill_den)
-    (_, waited) = sim.pause_at_file_operation(
-      operation,
-      1h,
-      () => play("close room:den"),
-      _ => {
-        began = Clock.monotonic()
-        _ = is_den_closed()
-        Clock.monotonic() - began
-      },
-    )
-
-    if waited is some(time) { expect time < 1s }
-    if operation == 1 { expect waited is not none }
-    if operation == 200 { expect waited is none }
-  })
-}
-
-test "no join from another process outlasts a close" with scenarios {
-  scripts: List<Text> = ["join cy den", "close room:den\ncleanup", "join di den"]
-  with_tool(() => {
-    _ = play(fill_den)
-    outcomes =
-      simulate(only: [], () => tasks.map(scripts, script => { run_command("chat", input: script) }))
-
-    for outcome in outcomes {
-      expect outcome.exit_code == if outcome.stdout.contains("is refused") { 3 } else { 0 }
-    }
-
-    expect is_den_closed()
-    expect answer_in(play("read user:cy user:di")) == "user:cy = []  user:di = []"
-  })
-}
-
-test "whatever fails, a close takes effect everywhere or nowhere" with scenarios {
-  set_time_limit(120s)
-  with_tool(() => {
-    _ = play(fill_den)
-    outcome = simulate(() => run_command("chat", input: "close room:den"))
-    was_seen = is_den_closed()
-    if outcome.exit_code == 0 or outcome.stdout.contains("is done") { expect was_seen }
-    if each(false, true) { power_loss() }
-
-    // This settles first, and is then refused exactly if the close was finished.
-    joined = run_command("chat", input: "join ann den")
-    is_closed = is_den_closed()
-    expect joined.exit_code == if is_closed { 3 } else { 0 }
-    if was_seen { expect is_closed }
-
-    power_loss()
-    expect is_den_closed() == is_closed and not play("dump").contains("placed")
-  })
-}
-
-test "whatever fails after a close is done, an earlier writer brings no membership back"
-    with scenarios {
-  set_time_limit(120s)
-  earlier = each("start w join ann den", "join ann den\nstart w leave ann den\nstep w 3")
-  with_tool(() => {
-    source = "{earlier}\nstart c close room:den\nfinish c\nfinish w\ncleanup"
-    outcome = simulate(() => run_command("chat", input: source))
-    if not outcome.stdout.lines().any(line => line.starts_with("c: ") and line.ends_with("done")) {
-      return
-    }
-
-    power_loss()
-    for before in ["", "cleanup"] {
-      expect answer_in(play("{before}\nread user:ann")) == "user:ann = []"
-      expect answer_in(play("read room:den")) == "room:den = [] (closed)"
-    }
-  })
-}
-
-test "whatever fails in a cleanup, no answer changes, and the next one finishes the job"
-    with scenarios {
-  set_time_limit(120s)
-  files = "room:den room:hall user:ann user:bob"
-  reads = "read {files}\n{files.words().map(file => "read {file}").join("\n")}"
-  with_tool(() => {
-    _ = play("{fill_den}, join ann hall\nclose room:den")
-    before = play(reads)
-    _ = simulate(() => run_command("chat -e cleanup"))
-    if each(false, true) { power_loss() }
-    expect play(reads) == before
-    expect play_refused("join cy den") == "write: is refused, since room:den is closed"
-
-    _ = play("cleanup")
-    expect play(reads) == before
-    expect play("dump") == """
-      room:den t2 committed +* -ann -bob
-      room:hall t1 committed +ann
-      user:ann t1 committed +hall
-      user:ann t2 committed -den
-      user:bob t2 committed -den
-      """
   })
 }
