@@ -1,9 +1,6 @@
-// These tests run the real main on a simulated machine.
-import random
-import server/scenarios { power_loss, read_file, run_command, write_file }
-import ./model { ClosingEvent, Event, Model }
-import ./random_scripts
-import ./scenes/disk { back_up, restore }
+// A scene runs the real main on a simulated machine. These are the scenes of the command line and
+// of a script as a whole. Each other subject has a file in scenes/.
+import server/scenarios { run_command, write_file }
 import ./scenes/playing { failure, play }
 
 pub fn with_tool(scene: fn()) { scenarios.run(main, autostart: false, scene) }
@@ -62,88 +59,5 @@ test "a dump shows every version with its siblings" with scenarios {
       room:den t2 placed -ann (siblings: room:den/ann user:ann/den)
       user:ann t1 committed +den (siblings: room:den/ann user:ann/den)
       """
-  })
-}
-
-// Runs a script, and has the model check every line that it prints.
-fn play_checked(edit model: Model, script: [Text]) {
-  outcome = run_command("chat", input: script.join("\n"))
-  model.check_run(script, outcome.stdout)
-  expect outcome.stderr == "" and outcome.exit_code == model.exit_code
-}
-
-// The same, for a series of random scripts on one store.
-fn play_random(seed: u64, runs: Int, lines: Int, has_closes: Bool = false) -> Model {
-  var rng = random.new(seed), model = Model.new()
-  _ = play("settle")  // This creates the store.
-  for _ in 0..runs {
-    play_checked(edit model, random_scripts.generate(edit rng, lines, has_closes))
-    if rng.below(4) == 0 { power_loss() }
-  }
-
-  model
-}
-
-test "random scripts get the model's answers" (seed: u64) with scenarios {
-  with_tool(() => { _ = play_random(seed, runs: 1, lines: 150) })
-}
-
-test "random scripts get the model's answers after earlier runs' killed writers" (seed: u64)
-    with scenarios {
-  with_tool(() => { _ = play_random(seed, runs: 6, lines: 20) })
-}
-
-test "a long script gets the model's answers, through repairs, restarts and settling"
-    with scenarios {
-  with_tool(() => {
-    events = play_random(1, runs: 1, lines: 1500).events
-    expect events.has_all(Set.of([:restart_after_repair, :same_run_finishes, :same_run_undoes]))
-  })
-}
-
-test "a long series of runs gets the model's answers, and reaches every kind of event"
-    with scenarios {
-  with_tool(() => {
-    events = play_random(1, runs: 30, lines: 100).events
-    expect Event.all.filter(event => not events.has(event)) == []
-  })
-}
-
-test "random scripts with closes get the model's answers" (seed: u64) with scenarios {
-  with_tool(() => { _ = play_random(seed, runs: 3, lines: 60, has_closes: true) })
-}
-
-test "random scripts get the model's answers after every room and user is restored" (seed: u64)
-    with scenarios {
-  with_tool(() => {
-    var rng = random.new(seed), model = Model.new()
-    for _ in 0..3 {
-      play_checked(edit model, random_scripts.killed_writers(edit rng, 2))
-      (backup, model_then) = (back_up(), copy model)
-      play_checked(edit model, random_scripts.generate(edit rng, rng.below(5), true))
-      play_checked(edit model, ["settle"])
-      expect read_file("chat/settled_below") is not none
-      restore(backup)
-      model.restore(model_then)
-      for _ in 0..2 {
-        play_checked(edit model, random_scripts.generate(edit rng, 12, true))
-      }
-    }
-  })
-}
-
-test "a repair is still made after another has replaced the version that called for it"
-    with scenarios {
-  with_tool(() => {
-    _ = play_random(7527910336745924257, runs: 3, lines: 60, has_closes: true)
-  })
-}
-
-test "a long series of runs with closes gets the model's answers, and reaches every kind of event"
-    with scenarios {
-  set_time_limit(120s)
-  with_tool(() => {
-    events = play_random(1, runs: 40, lines: 150, has_closes: true).closing_events
-    expect ClosingEvent.all.filter(event => not events.has(event)) == []
   })
 }

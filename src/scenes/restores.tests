@@ -1,10 +1,12 @@
 // Scenes in which every room and user, or else the counter, is put back from a backup.
 import random
-import server/scenarios { run_command, write_file }
+import server/scenarios { read_file, run_command, write_file }
 import ../main { with_tool }
+import ../model { Model }
 import ../random_scripts
 import ./chat { move_to_hall }
 import ./disk { back_up, contents, restore }
+import ./modeled { play_checked }
 import ./playing { failure, number_between, play }
 
 // Leaves a script's killed writers in a store that has been marked as settled.
@@ -121,6 +123,25 @@ test "a script's own writers wait while a restored one is settled" with scenario
       c: is killed
       slow: is killed
       """
+  })
+}
+
+test "random scripts get the model's answers after every room and user is restored" (seed: u64)
+    with scenarios {
+  with_tool(() => {
+    var rng = random.new(seed), model = Model.new()
+    for _ in 0..3 {
+      play_checked(edit model, random_scripts.killed_writers(edit rng, 2))
+      (backup, model_then) = (back_up(), copy model)
+      play_checked(edit model, random_scripts.generate(edit rng, rng.below(5), true))
+      play_checked(edit model, ["settle"])
+      expect read_file("chat/settled_below") is not none
+      restore(backup)
+      model.restore(model_then)
+      for _ in 0..2 {
+        play_checked(edit model, random_scripts.generate(edit rng, 12, true))
+      }
+    }
   })
 }
 
