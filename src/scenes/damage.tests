@@ -5,7 +5,7 @@ import server/scenarios { CommandResult, remove_file, run_command, write_file }
 import ../main { with_tool }
 import ../random_scripts
 import ./chat { fill_den, move_to_den, move_to_hall }
-import ./disk { back_up, contents, den_path, every_path, restore, tamper }
+import ./disk { back_up, contents, counter_path, den_path, restore, room_and_user_paths, tamper }
 import ./playing { answer_in, failure, lost_version, number_between, play }
 
 test "a read gives no answer if one side's file was deleted" with scenarios {
@@ -87,7 +87,7 @@ test "a read is right or gives no answer, if a folder is taken away at any point
 test "a write is refused once the counter has no number left" with scenarios {
   with_tool(() => {
     _ = play("join ann den")
-    write_file("chat/counter.json", `{"next_txn":9223372036854775806}`)
+    write_file(counter_path, `{"next_txn":9223372036854775806}`)
     _ = play("join bob den")
     expect run_command("chat", input: "join cy den")
       == failure(1, "the store is damaged: counter.json has no number left")
@@ -125,7 +125,7 @@ test "settling reports a missing file that a writer has visited, until it's back
   )
   with_tool(() => {
     _ = play("start w {changes}\nstep w {steps}")
-    saved = contents(away)
+    backup = back_up()
     remove_file(away)
     damaged = back_up()
     for line in ["join bob hall", "join bob den", "settle", "cleanup"] {
@@ -134,7 +134,7 @@ test "settling reports a missing file that a writer has visited, until it's back
     }
 
     expect back_up() == damaged
-    write_file(away, saved)
+    restore(backup, [away])
     expect play("join bob hall").starts_with("settle: {settled}\nwrite: places t2")
   })
 }
@@ -148,10 +148,10 @@ test "whichever files are away for a while, settling keeps a write that was seen
     for _ in 0..6 {
       _ = run_command("chat", input: random_scripts.killed_writers(edit rng, 1).join("\n"))
       (backup, seen) = (back_up(), play(read_all))
-      newest = number_between(contents("chat/counter.json"), ":", "}") - 1
+      newest = number_between(contents(counter_path), ":", "}") - 1
 
       var away = List<Text>()
-      for _ in 0..=rng.below(3) { away.push(every_path[rng.below(4)]) }
+      for _ in 0..=rng.below(3) { away.push(room_and_user_paths[rng.below(4)]) }
       for path in away { remove_file(path) }
       _ = run_command("chat", input: meanwhile[rng.below(4)])
       restore(backup, away)
@@ -268,7 +268,10 @@ test "whichever files are old or away, cleanup reports a lost version, and chang
       backups.push(back_up())
     }
 
-    for _ in 0..=rng.below(2) { restore(backups[rng.below(3)], [every_path[rng.below(4)]]) }
+    for _ in 0..=rng.below(2) {
+      restore(backups[rng.below(3)], [room_and_user_paths[rng.below(4)]])
+    }
+
     (damaged, answers, lost) = (back_up(), one_sided_answers(), lost_in(play("dump")))
     outcome = run_command("chat -e cleanup")
     expect one_sided_answers() == answers

@@ -2,8 +2,10 @@
 import server/scenarios { read_file, remove_file, write_file }
 
 pub const den_path = "chat/rooms/den.json"
+pub const counter_path = "chat/counter.json"
+pub const settled_path = "chat/settled_below"
 
-pub const every_path: List<Text> = [
+pub const room_and_user_paths: List<Text> = [
   den_path,
   "chat/rooms/hall.json",
   "chat/users/ann.json",
@@ -17,13 +19,14 @@ pub fn tamper(path: Str, from: Str, to: Str) {
   write_file(path, contents(path).replace(from, to))
 }
 
-// Copies the rooms and the users. It leaves out counter.json and settled_below, which therefore
-// still match after a restore.
-pub fn back_up() -> Map<Text, Text> {
-  Map.of_pairs(every_path.filter_map(path => (copy path, try read_file(path))))
+// Unless they're asked for, a backup and a restore leave out counter.json and settled_below, which
+// therefore still match afterward.
+pub fn back_up(paths: [Text] = room_and_user_paths) -> Map<Text, Text> {
+  Map.of_pairs(paths.filter_map(path => (copy path, try read_file(path))))
 }
 
-pub fn restore(backup: Map<Text, Text>, paths: [Text] = every_path) {
+// A file that the backup doesn't have is deleted.
+pub fn restore(backup: Map<Text, Text>, paths: [Text] = room_and_user_paths) {
   for path in paths {
     if backup.get(path) is some(saved) { write_file(path, saved) } else { remove_file(path) }
   }

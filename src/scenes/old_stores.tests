@@ -1,13 +1,13 @@
 // Scenes on stores that earlier releases wrote.
 import server/scenarios { write_file }
 import ../main { with_tool }
-import ./disk { contents }
+import ./disk { contents, counter_path }
 import ./playing { play }
 
 test "a store from before settled_below had its own file is still settled" with scenarios {
   with_tool(() => {
     _ = play("start w join ann den\nstep w 3")
-    write_file("chat/counter.json", `{"next_txn":2,"settled_below":1}`)
+    write_file(counter_path, `{"next_txn":2,"settled_below":1}`)
     expect play("join bob den").starts_with("settle: finishes t1 in user:ann\nwrite: places t2")
   })
 }

@@ -5,11 +5,11 @@ import ../main { with_tool }
 import ../model { Model }
 import ../random_scripts
 import ./chat { move_to_hall }
-import ./disk { back_up, contents, restore }
+import ./disk { back_up, contents, counter_path, restore, settled_path }
 import ./modeled { play_checked }
 import ./playing { failure, number_between, play }
 
-// Leaves a script's killed writers in a store that has been marked as settled.
+// Leaves a script's killed writers in a store whose settled_below says that there are none.
 fn play_and_restore(source: Str) {
   _ = play(source)
   backup = back_up()
@@ -135,7 +135,7 @@ test "random scripts get the model's answers after every room and user is restor
       (backup, model_then) = (back_up(), copy model)
       play_checked(edit model, random_scripts.generate(edit rng, rng.below(5), true))
       play_checked(edit model, ["settle"])
-      expect read_file("chat/settled_below") is not none
+      expect read_file(settled_path) is not none
       restore(backup)
       model.restore(model_then)
       for _ in 0..2 {
@@ -151,9 +151,9 @@ test "nothing is written with an old counter, until it's mended" with scenarios 
   later = each("leave cy hall", "start w leave cy hall\nstep w")
   with_tool(() => {
     _ = play("join ann den")
-    counter = contents("chat/counter.json")
+    backup = back_up([counter_path])
     _ = play("join bob attic\n{later}")
-    write_file("chat/counter.json", counter)
+    restore(backup, [counter_path])
 
     before = play("dump")
     for _ in 0..3 {
@@ -162,19 +162,24 @@ test "nothing is written with an old counter, until it's mended" with scenarios 
     }
 
     expect play("dump") == before
-    write_file("chat/counter.json", `{"next_txn":4}`)
+    write_file(counter_path, `{"next_txn":4}`)
     expect play("join cy hall\nread room:hall").ends_with("room:hall = [cy]")
   })
+}
+
+fn back_up_counter_and_settled_below() -> Map<Text, Text> {
+  backup = back_up([counter_path, settled_path])
+  expect backup.size == 2
+  backup
 }
 
 test "a write that an old counter would hide is refused, even if settled_below is as old"
     with scenarios {
   with_tool(() => {
     _ = play("join ann den")
-    (counter, settled_below) = (contents("chat/counter.json"), contents("chat/settled_below"))
+    backup = back_up_counter_and_settled_below()
     _ = play("join bob den\nleave cy hall")
-    write_file("chat/counter.json", counter)
-    write_file("chat/settled_below", settled_below)
+    restore(backup, backup.keys())
 
     before = play("dump")
     expect run_command("chat", input: "join di yard, join cy hall")
@@ -190,10 +195,9 @@ test "a write that an old counter would hide is refused, even if settled_below i
 test "no number is reused if the counter and settled_below are both put back" with scenarios {
   with_tool(() => {
     _ = play("join ann den")
-    (counter, settled_below) = (contents("chat/counter.json"), contents("chat/settled_below"))
+    backup = back_up_counter_and_settled_below()
     _ = play("join bob attic")
-    write_file("chat/counter.json", counter)
-    write_file("chat/settled_below", settled_below)
+    restore(backup, backup.keys())
 
     // As a second t2, this would get the first one's siblings, and Ann would be in neither room.
     source = "start w {move_to_hall}\nstep w 4\nread room:attic room:den room:hall"
@@ -207,14 +211,14 @@ test "after a restore, a write has a number above all the store's, or is refused
   with_tool(() => {
     var rng = random.new(seed)
     _ = play("join ann den")
-    backup = ["chat/counter.json", "chat/settled_below"].map(path => ("{path}", contents(path)))
+    backup = back_up_counter_and_settled_below()
     _ = play(random_scripts.generate(edit rng, 10).join("\n"))
-    for (path, saved) in backup {
-      if rng.below(4) > 0 { write_file(path, saved) }
+    for path, _ in backup {
+      if rng.below(4) > 0 { restore(backup, [path]) }
     }
 
     numbers = play("dump").lines().map(line => number_between(line, " t", " "))
-    next = number_between(contents("chat/counter.json"), ":", "}")
+    next = number_between(contents(counter_path), ":", "}")
     outcome = run_command("chat", input: "join di yard")
     if numbers.all(number => number < next) {
       expect outcome.exit_code == 0 and outcome.stdout.ends_with("write: t{next} is done\n")

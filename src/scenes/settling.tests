@@ -2,6 +2,7 @@
 import sim
 import server/scenarios { remove_file, write_file }
 import ../main { with_tool }
+import ./disk { settled_path }
 import ./playing { play }
 
 test "a killed writer is finished if it was placed everywhere, and otherwise undone"
@@ -39,7 +40,7 @@ test "the store is searched unless settled_below matches the counter" with scena
   text = each("", "1\n", "3\n", "\{")
   with_tool(() => {
     _ = play("start w join ann den\nstep w 3")
-    write_file("chat/settled_below", text)
+    write_file(settled_path, text)
     expect play("join bob den").starts_with("settle: finishes t1 in user:ann\n")
 
     // Only a search would come across this file.
