@@ -6,17 +6,18 @@ import ../main { with_tool }
 import ./chat { fill_den, find_ann, is_den_closed, move_to_den, move_to_hall }
 import ./playing { answer_in, play, play_in_turn }
 
-test "a read doesn't wait for a process that is stuck at any point" with scenarios {
+// Has a process hang at each file operation of a script in turn, and times a read meanwhile.
+fn expect_no_wait(earlier: Str, stuck: Str, check_read: fn()) {
   operation = each(1..=200)
   with_tool(() => {
-    _ = play(move_to_den)
+    _ = play(earlier)
     (_, waited) = sim.pause_at_file_operation(
       operation,
       1h,
-      () => play(move_to_hall),
+      () => play(stuck),
       _ => {
         began = Clock.monotonic()
-        _ = find_ann()
+        check_read()
         Clock.monotonic() - began
       },
     )
@@ -27,25 +28,12 @@ test "a read doesn't wait for a process that is stuck at any point" with scenari
   })
 }
 
-test "a read doesn't wait for a close that is stuck at any point" with scenarios {
-  operation = each(1..=200)
-  with_tool(() => {
-    _ = play(fill_den)
-    (_, waited) = sim.pause_at_file_operation(
-      operation,
-      1h,
-      () => play("close room:den"),
-      _ => {
-        began = Clock.monotonic()
-        _ = is_den_closed()
-        Clock.monotonic() - began
-      },
-    )
+test "a read doesn't wait for a process that is stuck at any point" with scenarios {
+  expect_no_wait(earlier: move_to_den, stuck: move_to_hall, () => { _ = find_ann() })
+}
 
-    if waited is some(time) { expect time < 1s }
-    if operation == 1 { expect waited is not none }
-    if operation == 200 { expect waited is none }
-  })
+test "a read doesn't wait for a close that is stuck at any point" with scenarios {
+  expect_no_wait(earlier: fill_den, stuck: "close room:den", () => { _ = is_den_closed() })
 }
 
 test "a read is whole if another process writes and cleans up at any point in it" with scenarios {
