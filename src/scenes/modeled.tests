@@ -62,10 +62,3 @@ test "a long series of runs with closes gets the model's answers, and reaches ev
     expect ClosingEvent.all.filter(event => not events.has(event)) == []
   })
 }
-
-test "a repair is still made after another has replaced the version that called for it"
-    with scenarios {
-  with_tool(() => {
-    _ = play_random(7527910336745924257, runs: 3, lines: 60, has_closes: true)
-  })
-}

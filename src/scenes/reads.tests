@@ -1,6 +1,7 @@
 // Scenes of ordinary writes, and of reads that overlap them.
 import server/scenarios
 import ../main { with_tool }
+import ../model { Model }
 import ./playing { play }
 
 test "a later run reads both sides of what was written" with scenarios {
@@ -66,6 +67,37 @@ test "a later join to the same room doesn't hide an earlier one from a slow read
     """
   with_tool(() => {
     expect play(source).ends_with("  user:ann = [general]\n  room:general = [ann, bob]")
+  })
+}
+
+test "a repair is still made after another has replaced the version that called for it"
+    with scenarios {
+  // The read only meets t1 in room:den, which it then repairs to t2. Bob's file still needs t1.
+  source = """
+    start r read user:bob user:ann room:den
+    step r
+    join ann den, join bob hall
+    start w join ann hall, leave ann den
+    step w 5
+    finish r
+    """
+  with_tool(() => {
+    printed = play(source)
+    expect printed.lines().filter(line => line.cut(':').0 is not "write" | "w").join("\n") == """
+      r: round 1 reads user:bob: nothing committed
+      r: round 1 reads user:ann: den@t2 hall@t2
+      r: round 1 reads room:den: ann@t1
+      r: round 2 repairs room:den: ann@t2
+      r: round 2 repairs user:bob: hall@t1
+      r: answers in 2 rounds with 2 repairs
+        user:bob = [hall]
+        user:ann = [hall]
+        room:den = []
+      """
+
+    // Random scripts rarely come to this, so the model is held to it here.
+    var model = Model.new()
+    model.check_run(source.lines().map(line => "{line}"), printed)
   })
 }
 
