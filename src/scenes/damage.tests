@@ -20,12 +20,17 @@ test "a read gives no answer if one side's file was deleted" with scenarios {
 }
 
 test "a read gives no answer if one side's value was changed" with scenarios {
-  steps = each(3, 4)  // The changed value is fetched in round 2, or seen in round 1.
+  // The changed value is fetched in round 2, or seen in round 1.
+  (steps, ending) = each(
+    (3, "reads user:ann: nothing committed\nread: round 2 repairs user:ann: den@t1"),
+    (4, "reads user:ann: den@t1"),
+  )
   with_tool(() => {
     _ = play("start w join ann den\nstep w {steps}")
     tamper("chat/users/ann.json", `"den":true`, `"den":false`)
     outcome = run_command("chat", input: "read room:den user:ann")
-    expect outcome.exit_code == 1 and not outcome.stdout.contains("=")
+    expect outcome.exit_code == 1
+    expect outcome.stdout == "read: round 1 reads room:den: ann@t1\nread: round 1 {ending}\n"
     expect outcome.stderr
       == "membership: the store is damaged: room:den/ann and user:ann/den disagree\n"
   })

@@ -32,6 +32,42 @@ test "a slow read sees all of a move whose lists were dropped meanwhile" with sc
   })
 }
 
+test "a recheck prints nothing, and doesn't count as a round" with scenarios {
+  source = """
+    join ann den
+    start r read room:den room:hall
+    step r
+    leave ann den, join ann hall
+    cleanup
+    finish r
+    """
+  with_tool(() => {
+    expect play(source) == """
+      write: places t1 in room:den
+      write: places t1 in user:ann
+      write: commits t1 in room:den
+      write: commits t1 in user:ann
+      write: t1 is done
+      r: round 1 reads room:den: ann@t1
+      write: places t2 in room:den
+      write: places t2 in user:ann
+      write: places t2 in room:hall
+      write: commits t2 in room:den
+      write: commits t2 in user:ann
+      write: commits t2 in room:hall
+      write: t2 is done
+      cleanup: removes 1 version from room:den
+      cleanup: removes 1 version from user:ann
+      cleanup: drops the sibling lists of 1 transaction
+      r: round 1 reads room:hall: ann@t2
+      r: round 2 repairs room:den: ann@t2
+      r: answers in 2 rounds with 1 repair
+        room:den = []
+        room:hall = [ann]
+      """
+  })
+}
+
 test "a slow read restarts if a move has lost both its lists and its other half" with scenarios {
   source = """
     join ann den

@@ -145,6 +145,15 @@ test "random scripts get the model's answers after every room and user is restor
   })
 }
 
+test "a counter that has gone back by one refuses a write to other files" with scenarios {
+  with_tool(() => {
+    _ = play("join bob den\njoin ann den, join ann hall")
+    write_file(counter_path, `{"next_txn":2}`)
+    expect run_command("chat", input: "join cy pub")
+      == failure(1, "the store is damaged: room:den has t2, which counter.json hasn't reached")
+  })
+}
+
 test "nothing is written with an old counter, until it's mended" with scenarios {
   // The first would be hidden by t3, and the second would reuse t2 in other files.
   change = each("join cy hall", "join di yard")
