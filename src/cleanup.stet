@@ -10,7 +10,7 @@ import ./writer { Interference }
 
 pub data Summary {
   removed: Map<FileId, Int>,  // How many versions went, from each file that had any to remove.
-  dropped: Size,  // How many transactions lost a list, and still have a version somewhere.
+  dropped: Size,              // How many transactions had a list dropped, and still have a version.
 }
 
 // The store holds a transaction that an earlier run left unfinished, which has to be settled first.
@@ -70,7 +70,7 @@ pub fn run(locked: LockedStore) -> Summary {
   if not locked.unfinished.has_all(census.unfinished) { fail Unsettled {} }
   account_for_gone(locked, census)
 
-  var removed = Map<FileId, Int>(), lost_a_list = Set<Txn>(), remaining = Set<Txn>()
+  var removed = Map<FileId, Int>(), dropped = Set<Txn>(), remaining = Set<Txn>()
   files = locked.store.files()
   for at, file in files {
     invariant was_all_accounted_for(census)
@@ -85,10 +85,10 @@ pub fn run(locked: LockedStore) -> Summary {
     locked.save(file, kept)
     count = count_versions(partition) - count_versions(kept)
     if count > 0 { removed[file] = count }
-    lost_a_list.add_all(with_lists(partition).difference(with_lists(kept)))
+    dropped.add_all(with_lists(partition).difference(with_lists(kept)))
   }
 
-  Summary { removed, dropped: lost_a_list.intersection(remaining).size }
+  Summary { removed, dropped: dropped.intersection(remaining).size }
 }
 
 // The version was committed in its file, or the file had a newer one and has counted it as removed.
@@ -225,7 +225,7 @@ fn cleaned(partition: Partition, unfinished: Set<Txn>) -> Partition {
     if file_follows(file, partition, history) { file_follows(file, result, history) }
   }
 
-  // What stays is as it was, except that exactly the finished transactions have lost their lists.
+  // What stays is as it was, except that exactly the finished transactions' lists are dropped.
   claim every txn, kept in result.batches {
     partition.batches.get(txn) is some(batch)
       and kept.is_committed == batch.is_committed

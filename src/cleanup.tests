@@ -14,7 +14,7 @@ test "a superseded version stays while its transaction is unfinished in another 
     == Partition { ..without_lists(file_with(ann, committed: [1, 3]), [3]), removals: 1 }
 }
 
-test "a file's count of removals changes exactly when it loses a version" (removals: u64) {
+test "a file's count of removals changes exactly when a version is removed" (removals: u64) {
   committed: List<Txn> = each([2], [1, 2])
   kept = cleaned(Partition { ..file_with(ann, committed), removals }, Set())
   expect (kept.removals != removals) == committed.has(1)

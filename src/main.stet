@@ -32,7 +32,7 @@ claim never uses files except [
   Store.open_or_create,
   Store.lock,
   LockedStore.begin,
-  LockedStore.mark_if_settled,
+  LockedStore.save_settled_below,
   LockedStore.save,
 ]
 

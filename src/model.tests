@@ -26,7 +26,7 @@ data Read {
   met: Set<Int> = Set(),  // Round 1's transactions, even those that a repair has since replaced.
   // Those that it first met with no list, and the files that it had taken by then in this attempt.
   listless: Map<Int, List<Text>> = Map(),
-  // How many versions each file had lost when it was taken.
+  // How many versions had been cleaned out of each file when it was taken.
   cleaned_before: Map<Text, Int> = Map(),
   guessed: Map<Cell, Int> = Map(),  // Versions that it can't tell from ones that were cleaned out.
   known: Set<(Cell, Int)> = Set(),  // Those that a list named, or that were there after round 1.

@@ -76,7 +76,7 @@ spec fn Reader.finds_finished(self, partition: Partition, history: History) -> B
 // superseded before round 1 took it.
 spec fn Reader.can_trust_count(self, partition: Partition, history: History) -> Bool {
   every txn, writes in history {
-    if @rechecks.finished.has(txn) and not @rechecks.has_lost_versions(partition) {
+    if @rechecks.finished.has(txn) and not @rechecks.has_new_removals(partition) {
       every record, _ in writes {
         record.file != @next_file()
           or partition.has_committed(record.name, txn)

@@ -108,7 +108,7 @@ test "a read starts again if both the list and the version that it named are gon
   expect reader.step(user_now) == :restarted_in_doubt(Fetch { record: record(in_user), txn: 3 })
 }
 
-test "other writes to an earlier file don't hold up a read, if it has lost nothing since" {
+test "other writes to an earlier file don't hold up a read, if nothing was removed from it" {
   var reader = Reader.new([file_id("user:bob"), file_id("room:general")])
   user_now = Partition { ..file_with("user:bob/hall", committed: [4]), removals: 7 }
   reader.meet_dropped_list(Partition { ..Partition.new(), removals: 7 }, user_now)

@@ -53,11 +53,11 @@ fn Rechecks.is_in_doubt(self, txn: Txn) -> Bool {
 }
 
 // Returns true if cleanup has removed versions from the next file to recheck, since it was taken.
-pub fn Rechecks.has_lost_versions(self, partition: Partition) -> Bool {
+pub fn Rechecks.has_new_removals(self, partition: Partition) -> Bool {
   @removals.get(@done) != partition.removals
 }
 
-// The next file to recheck has this version, or may have lost it since it was taken.
+// The next file to recheck has this version, or cleanup may have removed it since round 1.
 pub spec fn Rechecks.may_have_missed(
   self,
   partition: Partition,
@@ -66,7 +66,7 @@ pub spec fn Rechecks.may_have_missed(
 ) -> Bool {
   @is_in_doubt(txn)
     and (partition.value_at(name, txn) is not none
-      or (@has_lost_versions(partition) and partition.has_newer(name, txn)))
+      or (@has_new_removals(partition) and partition.has_newer(name, txn)))
 }
 
 // Adds what the view lacks from the next file to recheck, given its present contents.
@@ -96,7 +96,7 @@ pub fn Rechecks.add_gaps(self, edit gaps: Gaps, view: View, file: FileId, partit
     for name, _ in batch.values { view.add_gap(edit gaps, Record { file, name }, txn) }
   }
 
-  if @has_lost_versions(partition) { @add_removed(edit gaps, view, file, partition) }
+  if @has_new_removals(partition) { @add_removed(edit gaps, view, file, partition) }
 }
 
 // A removed version leaves no trace, so this asks for each that could have been one. Round 2 will

@@ -121,7 +121,7 @@ fn Session.end(edit self) {
     @perform(if @actors[name] is :writer(_) { :kill(name) } else { :finish(name) })
   }
 
-  if @locked is some(locked) { locked.mark_if_settled() }
+  if @locked is some(locked) { locked.save_settled_below() }
 }
 
 spec fn Session.is_running(self, txn: Txn) -> Bool {

@@ -1,6 +1,6 @@
 // Finishes or undoes the transactions of writers that were killed, going by their versions alone.
 //
-// Settling can itself be killed. Finishing only adds marks and undoing only removes versions, so
+// Settling can itself be killed. Finishing only commits versions and undoing only removes them, so
 // the next attempt reaches the same verdict.
 import ./history { History, file_follows }
 import ./partition { Batch, Partition }
@@ -27,7 +27,7 @@ pub Unsettleable is Shown {
   }
 }
 
-// Nothing deletes a file, so this one is away, and may have a mark that a reader has seen.
+// Nothing deletes a file, so this one is away, and may have a commit that a reader has seen.
 pub data MissingFile { file: FileId, txn: Txn }
 
 pub MissingFile is Shown {
@@ -216,8 +216,9 @@ fn stage_in(partition: Partition, txn: Txn) -> Stage {
   if batch.is_committed { :committed } else { :placed }
 }
 
-// A transaction that's placed everywhere is finished even if it has no mark, because a reader may
-// have seen a mark that a power cut then took back. Returns none for stages that no writer leaves.
+// A transaction that's placed everywhere is finished even if it's committed nowhere, because a
+// reader may have seen a commit that a power cut then took back. Returns none for stages that no
+// writer leaves.
 fn judge(stages: [Stage]) -> Verdict? {
   claim (result == :finish) == not stages.has(:absent)
   claim (result is none) == (stages.has(:absent) and stages.has(:committed))

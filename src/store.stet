@@ -288,7 +288,7 @@ pub fn LockedStore.note_settled(edit self, spared: Set<Txn>) {
 }
 
 // Spares the next run its search, if nothing is left to find. Losing the file only costs a search.
-pub fn LockedStore.mark_if_settled(self) {
+pub fn LockedStore.save_settled_below(self) {
   claim before io.save(_, _, _) { not @needs_search and @unfinished.is_empty() }
 
   if @needs_search or not @unfinished.is_empty() { return }

@@ -51,7 +51,7 @@ test "the next holder has to search unless every transaction was finished or set
     else => {}
   }
 
-  locked.mark_if_settled()
+  locked.save_settled_below()
   _ = take locked
   expect store.lock().needs_search == needs_search
 }

@@ -1,5 +1,5 @@
 // One transaction, taken a file at a time. It places its versions in every file that it affects,
-// and only then marks them committed. So a reader that meets one mark can fetch all the rest.
+// and only then commits them. So a reader that meets one committed version can fetch all the rest.
 import ./history { History, Writes, file_follows, is_two_sided }
 import ./partition { Batch, Partition }
 import ./records { FileId, Name, Record, RecordName, Txn }

@@ -1,5 +1,5 @@
 #!/bin/sh
-# A transaction over 1,001 files dies after its first commit mark, and is read and then settled.
+# A transaction over 1,001 files dies after its first commit, and is read and then settled.
 set -eu
 
 {

@@ -1,5 +1,5 @@
 #!/bin/sh
-# A close of a room of 2,000 dies after its first commit mark, and is read and then settled.
+# A close of a room of 2,000 dies after its first commit, and is read and then settled.
 set -eu
 
 # Small transactions keep the sibling lists of the joins small.

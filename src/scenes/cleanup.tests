@@ -194,7 +194,7 @@ test "an unfinished transaction keeps all of its lists, and settling drops none"
 }
 
 test "cleanup doesn't make a half-committed transaction look half placed" with scenarios {
-  // t1's only mark is in room:general, where t2 then supersedes it.
+  // t1's only commit is in room:general, where t2 then supersedes it.
   source = """
     start w join ann general, join ann lobby
     step w 4

@@ -68,7 +68,7 @@ test "a recheck prints nothing, and doesn't count as a round" with scenarios {
   })
 }
 
-test "a slow read restarts if a move has lost both its lists and its other half" with scenarios {
+test "a slow read restarts if cleanup takes both a move's lists and its other half" with scenarios {
   source = """
     join ann den
     start r read room:den room:hall
