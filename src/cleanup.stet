@@ -205,18 +205,18 @@ fn cleaned(partition: Partition, unfinished: Set<Txn>) -> Partition {
   // A version only goes if it's committed, its transaction is finished, and a newer one is
   // committed.
   claim every txn, batch in partition.batches {
-    every name, is_member in batch.values {
-      result.value_at(name, txn) == is_member
+    every name, value in batch.values {
+      result.value_at(name, txn) == value
         or (batch.is_committed and not unfinished.has(txn) and partition.has_newer(name, txn))
     }
   }
 
   // Nobody joins or leaves, and nothing is closed or reopened.
-  claim every name: RecordName { result.lists(name) == partition.lists(name) }
+  claim every name: RecordName { result.reads_true(name) == partition.reads_true(name) }
 
   // A slow read can tell that a version has gone.
   claim result.removals != partition.removals or every txn, batch in partition.batches {
-    every name, is_member in batch.values { result.value_at(name, txn) == is_member }
+    every name, value in batch.values { result.value_at(name, txn) == value }
   }
 
   claim result.keeps_committed(partition)
@@ -234,21 +234,21 @@ fn cleaned(partition: Partition, unfinished: Set<Txn>) -> Partition {
       } else {
         kept.siblings == batch.siblings
       }
-      and every name, is_member in kept.values { batch.values.get(name) == is_member }
+      and every name, value in kept.values { batch.values.get(name) == value }
   }
 
   latest = partition.latest()
   var kept = Partition { ..partition, batches: Map() }
   for txn, batch in partition.batches {
     invariant every done, was in partition.batches {
-      _rest.has(done) or every name, is_member in was.values {
+      _rest.has(done) or every name, value in was.values {
         (was.is_committed
             and not unfinished.has(done)
             and latest.get(name) is some(newest)
             and newest.txn > done)
           or (kept.batches.get(done) is some(now)
             and now.is_committed == was.is_committed
-            and now.values.get(name) == is_member)
+            and now.values.get(name) == value)
       }
     }
 
@@ -267,19 +267,19 @@ fn cleaned(partition: Partition, unfinished: Set<Txn>) -> Partition {
 
   prove every name, newest in latest { kept.has_committed(name, newest.txn) }
   prove every txn, batch in partition.batches {
-    not batch.is_committed or every name, is_member in batch.values {
+    not batch.is_committed or every name, value in batch.values {
       latest.get(name) is some(newest)
         and kept.has_committed(name, newest.txn)
         and (newest.txn > txn
-          or (kept.has_committed(name, txn) and kept.value_at(name, txn) == is_member))
+          or (kept.has_committed(name, txn) and kept.value_at(name, txn) == value))
     }
   }
 
-  proof lists_the_same(partition, kept)
+  proof reads_the_same(partition, kept)
   kept
 }
 
-proof fn lists_the_same(was: Partition, now: Partition) {
+proof fn reads_the_same(was: Partition, now: Partition) {
   require now.keeps_committed(was)
   require every name: RecordName, txn: Txn {
     if now.has_committed(name, txn) {
@@ -287,7 +287,7 @@ proof fn lists_the_same(was: Partition, now: Partition) {
     }
   }
 
-  claim every name: RecordName { now.lists(name) == was.lists(name) }
+  claim every name: RecordName { now.reads_true(name) == was.reads_true(name) }
 
   prove every name: RecordName, txn: Txn { now.has_newer(name, txn) == was.has_newer(name, txn) }
 }

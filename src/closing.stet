@@ -4,30 +4,30 @@ import ./partition { Partition }
 import ./records { FileId, Name, Record, mark_name }
 import ./writer { Change }
 
-// Returns a close's leaves, in name order: one for each name that the file lists, and one for each
-// that's `pending` in an unfinished transaction.
+// Returns a close's leaves, in name order: one for each of the file's members, and one for each
+// name that's `pending` in an unfinished transaction.
 pub fn leaves(file: FileId, partition: Partition, pending: Set<Name>) -> List<Change> {
   claim every name: Name {
-    if partition.lists(name) or pending.has(name) {
+    if partition.reads_true(name) or pending.has(name) {
       any change in result { change.writes(Record { file, name }) }
     }
   }
 
   claim every change in result {
     not change.is_member and any name: Name {
-      change.writes(Record { file, name }) and (partition.lists(name) or pending.has(name))
+      change.writes(Record { file, name }) and (partition.reads_true(name) or pending.has(name))
     }
   }
 
-  listed(partition).union(pending).keys().sorted().map(name => leave(file, name))
+  members_of(partition).union(pending).keys().sorted().map(name => leave(file, name))
 }
 
-fn listed(partition: Partition) -> Set<Name> {
-  claim every name: Name { result.has(name) == partition.lists(name) }
+fn members_of(partition: Partition) -> Set<Name> {
+  claim every name: Name { result.has(name) == partition.reads_true(name) }
 
   var names = Set<Name>()
   for name, version in partition.latest() {
-    if name != mark_name and version.is_member { names.add(name) }
+    if name != mark_name and version.value { names.add(name) }
   }
 
   names

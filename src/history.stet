@@ -11,8 +11,8 @@ pub type Writes = Map<Record, Bool>
 
 // Neither side of a membership is written without the other, or with a different value.
 pub spec fn is_two_sided(writes: Writes) -> Bool {
-  every record, is_member in writes {
-    if record.mirror() is some(mirror) { writes.get(mirror) == is_member }
+  every record, value in writes {
+    if record.mirror() is some(mirror) { writes.get(mirror) == value }
   }
 }
 
@@ -32,7 +32,7 @@ pub spec fn file_follows(file: FileId, partition: Partition, history: History) -
     history.get(txn) is some(writes)
       and (lists_exactly(batch.siblings, writes)
         or (batch.is_committed and batch.siblings.is_empty()))
-      and every name, is_member in batch.values { writes.get(Record { file, name }) == is_member }
+      and every name, value in batch.values { writes.get(Record { file, name }) == value }
   }
 }
 
@@ -42,7 +42,7 @@ pub spec fn view_follows(view: View, history: History) -> Bool {
     history.get(txn) is some(writes) and (lists_exactly(siblings, writes) or siblings.is_empty())
   })
     and every record, version in view.versions {
-      history.get(version.txn) is some(writes) and writes.get(record) == version.is_member
+      history.get(version.txn) is some(writes) and writes.get(record) == version.value
     }
 }
 

@@ -183,13 +183,13 @@ fn Transaction.add(edit self, room: Str, user: Str, joins: Bool) {
 fn Model.add_leaves(edit self, edit close: Transaction, file: Str) {
   for other in every_file {
     cell = Cell { file, other }
-    is_listed = @newest_committed(cell) is some(at) and @transactions[at].writes[cell]
+    is_member = @newest_committed(cell) is some(at) and @transactions[at].writes[cell]
     unfinished = @transactions.filter(txn => txn.could_change(cell))
-    if not is_listed and unfinished.is_empty() { continue }
+    if not is_member and unfinished.is_empty() { continue }
 
     (room, user) = if file.starts_with("room:") { (file, other[..]) } else { (other[..], file) }
     close.add(room, user, false)
-    if is_listed { continue }
+    if is_member { continue }
     for txn in unfinished {
       @closing_events.add(if txn.is_alive { :covers_slow_writer } else { :covers_killed_writer })
       if txn.is_committed_in(file) { @closing_events.add(:covers_other_side_only) }
@@ -379,8 +379,8 @@ fn Model.look(edit self, name: Str, take reading: Read) -> Read {
     found.push(version(cell, at))
   }
 
-  listed = if found.is_empty() { "nothing committed" } else { found.join(" ") }
-  @prints("{name}: round 1 reads {file}: {listed}")
+  numbers = if found.is_empty() { "nothing committed" } else { found.join(" ") }
+  @prints("{name}: round 1 reads {file}: {numbers}")
   reading.cleaned_before[file] = @count_cleaned(file)
   reading.steps += 1
   if reading.steps == reading.files.size {
@@ -489,8 +489,8 @@ fn Model.is_between_repairs(self) -> Bool {
 
 fn Model.answer(edit self, name: Str, reading: Read) {
   for file in reading.files {
-    if not @lists(reading, file, mark) { continue }
-    other = every_file.first_where(other => @lists(reading, file, other)) else continue
+    if not @reads_true(reading, file, mark) { continue }
+    other = every_file.first_where(other => @reads_true(reading, file, other)) else continue
     is_older = reading.seen[Cell { file, other }] < reading.seen[Cell { file, other: mark }]
     @closing_events.add(if is_older { :out_of_date_by_close } else { :out_of_date_by_reopen })
     @prints("{name}: finds {file} out of date, and restarts")
@@ -506,26 +506,28 @@ fn Model.answer(edit self, name: Str, reading: Read) {
   if reading.restarts > 1 { @events.add(:second_restart) }
 
   for file in reading.files {
-    listed = every_file.filter(other => @lists(reading, file, other))
-    closed = if @lists(reading, file, mark) { " (closed)" } else { "" }
-    @prints("  {file} = [{listed.map(other => bare(other)).join(", ")}]{closed}")
+    members = every_file.filter(other => @reads_true(reading, file, other))
+    closed = if @reads_true(reading, file, mark) { " (closed)" } else { "" }
+    @prints("  {file} = [{members.map(other => bare(other)).join(", ")}]{closed}")
 
     // The model follows the same protocol as the program, so it's held to the promise too.
-    for other in reading.files { expect listed.has(other) == @lists(reading, other, file) }
+    for other in reading.files {
+      expect members.has(other) == @reads_true(reading, other, file)
+    }
   }
 
   // And to this one: a close that was done leaves no membership to be seen, from either side.
   for at in reading.closes_done {
     file = @transactions[at].files[0]
     if @is_reopened_after(at, file) { continue }
-    if reading.files.has(file) { expect @lists(reading, file, mark) }
+    if reading.files.has(file) { expect @reads_true(reading, file, mark) }
     for other in every_file {
-      expect not @lists(reading, file, other) and not @lists(reading, other, file)
+      expect not @reads_true(reading, file, other) and not @reads_true(reading, other, file)
     }
   }
 }
 
-fn Model.lists(self, reading: Read, file: Str, other: Str) -> Bool {
+fn Model.reads_true(self, reading: Read, file: Str, other: Str) -> Bool {
   cell = Cell { file, other }
   reading.seen.get(cell) is some(at) and @transactions[at].writes[cell]
 }

@@ -2,8 +2,9 @@
 import json { Json }
 import ./records { Record, RecordName, Txn }
 
-// In a version of a mark, `is_member` is true for a close and false for a reopen.
-pub data Version { txn: Txn, is_member: Bool }
+// What one transaction wrote to a record. The value is true for a join and false for a leave, or in
+// a mark, true for a close and false for a reopen.
+pub data Version { txn: Txn, value: Bool }
 
 // The versions that one transaction has placed in one file. They are committed together, and share
 // one list of siblings, which names every record that the transaction writes, in any file. It's
@@ -49,7 +50,7 @@ pub spec fn Partition.has_reached(self, name: RecordName, txn: Txn) -> Bool {
 }
 
 // The record's newest committed version is a join, or for the mark a close.
-pub spec fn Partition.lists(self, name: RecordName) -> Bool {
+pub spec fn Partition.reads_true(self, name: RecordName) -> Bool {
   any txn, _ in @batches {
     @has_committed(name, txn) and @value_at(name, txn) == true and not @has_newer(name, txn)
   }
@@ -58,8 +59,8 @@ pub spec fn Partition.lists(self, name: RecordName) -> Bool {
 // Each version that was committed still is, with the same value, unless a newer one is.
 pub spec fn Partition.keeps_committed(self, was: Partition) -> Bool {
   every txn, batch in was.batches {
-    not batch.is_committed or every name, is_member in batch.values {
-      (@has_committed(name, txn) and @value_at(name, txn) == is_member)
+    not batch.is_committed or every name, value in batch.values {
+      (@has_committed(name, txn) and @value_at(name, txn) == value)
         or any newer, _ in @batches { newer > txn and @has_committed(name, newer) }
     }
   }
@@ -104,7 +105,7 @@ pub fn Partition.has_newer(self, name: RecordName, txn: Txn) -> Bool {
 // Returns the newest committed version of each record.
 pub fn Partition.latest(self) -> Map<RecordName, Version> {
   claim every name, version in result {
-    @has_committed(name, version.txn) and @value_at(name, version.txn) == version.is_member
+    @has_committed(name, version.txn) and @value_at(name, version.txn) == version.value
   }
 
   claim every name: RecordName, txn: Txn {
@@ -129,11 +130,11 @@ fn keep_newer(edit latest: Map<RecordName, Version>, txn: Txn, values: Map<Recor
   claim every name, _ in values { latest.get(name) is some(now) and now.txn >= txn }
   claim every name, was in old latest { latest.get(name) is some(now) and now.txn >= was.txn }
   claim every name, now in latest {
-    (old latest).get(name) == now or (now.txn == txn and values.get(name) == now.is_member)
+    (old latest).get(name) == now or (now.txn == txn and values.get(name) == now.value)
   }
 
-  for name, is_member in values {
+  for name, value in values {
     if latest.get(name) is some(other) and other.txn > txn { continue }
-    latest[name] = Version { txn, is_member }
+    latest[name] = Version { txn, value }
   }
 }

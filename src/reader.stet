@@ -181,7 +181,7 @@ pub Disagreement is Shown {
   fn text(self) -> Text { "the store is damaged: {@record} and {@mirror} disagree" }
 }
 
-// A closed file lists someone, and not because it changed during the read. Starting again would
+// A closed file has a member, and not because it changed during the read. Starting again would
 // only lead back to it.
 pub data ClosedWithMembers { file: FileId }
 
@@ -237,7 +237,7 @@ pub fn Reader.answer(self) -> View? {
     }
   }
 
-  // Nor does any answer have a closed file that lists someone.
+  // Nor does any answer have a closed file that has a member.
   claim if succeeds and result is some(answer) {
     every file in @requested { not answer.is_closed_with_members(file) }
   }
@@ -248,11 +248,10 @@ pub fn Reader.answer(self) -> View? {
   claim every history: History {
     if succeeds and result is some(answer) and @follows(history) {
       every _, seen in answer.versions {
-        history.get(seen.txn) is some(writes) and every record, is_member in writes {
+        history.get(seen.txn) is some(writes) and every record, value in writes {
           if @requested.has(record.file) {
             answer.versions.get(record) is some(version)
-              and (version.txn > seen.txn
-                or (version.txn == seen.txn and version.is_member == is_member))
+              and (version.txn > seen.txn or (version.txn == seen.txn and version.value == value))
           }
         }
       }
@@ -280,7 +279,7 @@ pub fn Reader.answer(self) -> View? {
   @view
 }
 
-// Starts again if the rounds have ended with a closed file that lists someone, and returns that
+// Starts again if the rounds have ended with a closed file that has a member, and returns that
 // file. This comes between the last step and `answer`.
 pub fn Reader.restart_if_out_of_date(edit self) -> FileId? {
   claim identical(@requested, old @requested)
@@ -348,7 +347,7 @@ pub fn Reader.step(edit self, partition: Partition) -> Progress {
   claim every record, version in @view.versions {
     (old @view.versions).get(record) == version
       or (record.file == loaded
-        and partition.value_at(record.name, version.txn) == version.is_member
+        and partition.value_at(record.name, version.txn) == version.value
         and (partition.has_committed(record.name, version.txn)
           or (old @gaps).get(record) == version.txn))
   }
@@ -576,7 +575,7 @@ fn Reader.repair(edit self, file: FileId, partition: Partition) -> Progress {
         not @gaps.has(other)
           and @view.versions.get(other) is some(version)
           and version.txn == wanted
-          and partition.value_at(other.name, wanted) == version.is_member
+          and partition.value_at(other.name, wanted) == version.value
       } else {
         @gaps.get(other) == (old @gaps).get(other)
           and @view.versions.get(other) == (old @view.versions).get(other)
@@ -584,14 +583,14 @@ fn Reader.repair(edit self, file: FileId, partition: Partition) -> Progress {
     }
 
     fetch = Fetch { record, txn }
-    is_member = partition.value_at(record.name, txn) else {
+    value = partition.value_at(record.name, txn) else {
       if not partition.has_newer(record.name, txn) { fail LostVersion { record, txn } }
       is_known = not @view.lacks_list(txn) or @sighted.has(fetch)
       @restart()
       return if is_known { :restarted(fetch) } else { :restarted_in_doubt(fetch) }
     }
 
-    @fill_gap(record, is_member)
+    @fill_gap(record, value)
     repaired.push(fetch)
   }
 
@@ -599,10 +598,10 @@ fn Reader.repair(edit self, file: FileId, partition: Partition) -> Progress {
   :repaired(repaired)
 }
 
-fn Reader.fill_gap(edit self, record: Record, is_member: Bool) {
+fn Reader.fill_gap(edit self, record: Record, value: Bool) {
   require @gaps.has(record)
 
-  @view.versions[record] = Version { txn: @gaps[record], is_member }
+  @view.versions[record] = Version { txn: @gaps[record], value }
   @gaps.swap_remove(record)
   @repairs += 1
 }

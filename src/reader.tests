@@ -26,7 +26,7 @@ test "round 2 fetches the very version that is missing, whatever has happened si
   file = each(file_with(in_user, placed: [1]), file_with(in_user, committed: [1, 2]))
   expect reader.step(file) == :repaired([Fetch { record: record(in_user), txn: 1 }])
   expect reader.answer() is some(answer)
-    and answer.versions.get(record(in_user)) == Version { txn: 1, is_member: true }
+    and answer.versions.get(record(in_user)) == Version { txn: 1, value: true }
   expect reader.repairs == 1
 }
 

@@ -1,4 +1,8 @@
 // How files, records and transactions are named.
+//
+// Throughout the code, a file's "members" are a room's users or a user's rooms, and a "list" is a
+// transaction's list of siblings. Cleanup "removes" versions and "drops" lists. Only a damaged
+// store has "lost" anything.
 
 // A name becomes a file's name, so it has to fit in one, and can't rely on upper and lower case.
 const max_name_bytes = 200

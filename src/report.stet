@@ -31,10 +31,10 @@ pub fn read_summary(reader: Reader) -> Text {
   "{summary}, after {reader.restarts.with_noun("restart", "restarts")}"
 }
 
-// A room lists a user exactly when that user lists the room.
-pub spec fn lists_agree(lists: Map<FileId, List<Name>>) -> Bool {
-  every room, users in lists {
-    every user, rooms in lists {
+// A room has a user exactly when that user has the room.
+pub spec fn members_agree(by_file: Map<FileId, List<Name>>) -> Bool {
+  every room, users in by_file {
+    every user, rooms in by_file {
       if room.side == :room and user.side == :user { users.has(user.name) == rooms.has(room.name) }
     }
   }
@@ -43,11 +43,11 @@ pub spec fn lists_agree(lists: Map<FileId, List<Name>>) -> Bool {
 // Returns each requested room's members and each requested user's rooms.
 pub fn members(requested: Set<FileId>, answer: View) -> Map<FileId, List<Name>> {
   claim result.keys() == requested.keys()
-  claim if answer.sides_agree(requested) { lists_agree(result) }
-  claim every file, names in result { names.is_empty() or answer.has_members(file) }
+  claim if answer.sides_agree(requested) { members_agree(result) }
+  claim every file, names in result { names.is_empty() or answer.has_any_member(file) }
   claim every file, names in result {
     names.is_sorted() and every name: Name {
-      names.count_of(name) == if answer.lists(file, name) { 1 } else { 0 }
+      names.count_of(name) == if answer.has_member(file, name) { 1 } else { 0 }
     }
   }
 
@@ -56,25 +56,29 @@ pub fn members(requested: Set<FileId>, answer: View) -> Map<FileId, List<Name>> 
     invariant every file, names in found {
       every name: Name {
         names.count_of(name)
-          == if answer.lists(file, name) and not _rest.has(Record { file, name }) { 1 } else { 0 }
+          == if answer.has_member(file, name) and not _rest.has(Record { file, name }) {
+            1
+          } else {
+            0
+          }
       }
     }
 
-    if version.is_member and record.name != mark_name { found[record.file].push(record.name) }
+    if version.value and record.name != mark_name { found[record.file].push(record.name) }
   }
 
-  lists = Map.of(requested.keys(), file => (file, found[file].sorted()))
-  prove every file, names in lists {
+  by_file = Map.of(requested.keys(), file => (file, found[file].sorted()))
+  prove every file, names in by_file {
     every name: Name {
-      names.count_of(name) == if answer.lists(file, name) { 1 } else { 0 }
+      names.count_of(name) == if answer.has_member(file, name) { 1 } else { 0 }
     }
   }
 
-  prove every file, names in lists {
-    every name: Name { names.has(name) == answer.lists(file, name) }
+  prove every file, names in by_file {
+    every name: Name { names.has(name) == answer.has_member(file, name) }
   }
 
-  prove every file, names in lists { names.is_empty() or answer.lists(file, names[0]) }
+  prove every file, names in by_file { names.is_empty() or answer.has_member(file, names[0]) }
   prove every room in requested {
     every user in requested {
       if room.side == :room and user.side == :user {
@@ -89,13 +93,13 @@ pub fn members(requested: Set<FileId>, answer: View) -> Map<FileId, List<Name>> 
     every room in requested {
       every user in requested {
         if room.side == :room and user.side == :user {
-          answer.lists(room, user.name) == answer.lists(user, room.name)
+          answer.has_member(room, user.name) == answer.has_member(user, room.name)
         }
       }
     }
   }
 
-  lists
+  by_file
 }
 
 pub fn answer_line(file: FileId, names: [Name], is_closed: Bool) -> Text {
@@ -107,7 +111,7 @@ pub fn dump_lines(file: FileId, partition: Partition) -> List<Text> {
   partition.batches.keys().sorted().map(txn => {
     batch = partition.batches[txn]
     stage = if batch.is_committed { "committed" } else { "placed" }
-    values = batch.values.map((name, is_member) => if is_member { "+{name}" } else { "-{name}" })
+    values = batch.values.map((name, value) => if value { "+{name}" } else { "-{name}" })
     line = "{file} t{txn} {stage} {values.join(" ")}"
     siblings = batch.siblings.map(sibling => "{sibling}")
     if siblings.is_empty() { line } else { "{line} (siblings: {siblings.join(" ")})" }

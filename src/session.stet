@@ -267,7 +267,7 @@ fn Session.close(edit self, file: FileId) -> Writer {
   // What an earlier run left may be in any file, and not just in those that the close will write.
   proved require @has_settled_all()
 
-  // It ends what the file lists now, and all that a slow or killed writer could still change.
+  // It ends the file's memberships, and all that a slow or killed writer could still change.
   claim before Session.begin(_, changes, mark) {
     mark == Mark { file, is_closed: true }
       and last LockedStore.load(_, from) returned loaded
@@ -409,17 +409,17 @@ fn step_reader(store: Store, label: Str, edit reader: Reader) {
       and identical(given, loaded)
   }
 
-  // The lists are printed when the read is over, and are those of its answer.
-  claim if succeeds { (print_lists called) == (reader.next_file() is none) }
-  claim before print_lists(lists, shown) {
+  // The members are printed when the read is over, and are those of its answer.
+  claim if succeeds { (print_members called) == (reader.next_file() is none) }
+  claim before print_members(members, shown) {
     last Reader.answer(asked) returned some(answer)
       and identical(shown, answer)
-      and identical(lists, report.members(asked.requested, answer))
+      and identical(members, report.members(asked.requested, answer))
   }
 
-  claim before print_lists(lists, _) { report.lists_agree(lists) }
-  claim before print_lists(lists, shown) {
-    every file, names in lists {
+  claim before print_members(members, _) { report.members_agree(members) }
+  claim before print_members(members, shown) {
+    every file, names in members {
       if shown.is_closed(file) { names.is_empty() }
     }
   }
@@ -434,7 +434,7 @@ fn step_reader(store: Store, label: Str, edit reader: Reader) {
 
   answer = reader.answer() else return
   Console.print("{label}: {report.read_summary(reader)}")
-  print_lists(report.members(reader.requested, answer), answer)
+  print_members(report.members(reader.requested, answer), answer)
 }
 
 // Rechecks belong to round 1's last step, so a script's steps don't depend on what was dropped.
@@ -452,19 +452,19 @@ fn recheck(store: Store, edit reader: Reader) {
   }
 }
 
-fn print_lists(lists: Map<FileId, List<Name>>, answer: View) {
-  claim Console.print.calls.size == lists.size
+fn print_members(members: Map<FileId, List<Name>>, answer: View) {
+  claim Console.print.calls.size == members.size
   claim before Console.print(line) {
     at = Console.print.calls.size
-    at < lists.size
+    at < members.size
       and line == report.answer_line(
-        lists.key_at(at),
-        lists.value_at(at),
-        answer.is_closed(lists.key_at(at)),
+        members.key_at(at),
+        members.value_at(at),
+        answer.is_closed(members.key_at(at)),
       )
   }
 
-  for file, names in lists {
+  for file, names in members {
     Console.print(report.answer_line(file, names, answer.is_closed(file)))
   }
 }

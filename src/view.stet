@@ -40,23 +40,23 @@ pub spec fn View.covers(self, gaps: Gaps, record: Record, txn: Txn) -> Bool {
   not @is_behind(record, txn) or (gaps.get(record) is some(wanted) and wanted >= txn)
 }
 
-pub spec fn View.lists(self, file: FileId, name: Name) -> Bool {
-  @versions.get(Record { file, name }) is some(version) and version.is_member
+pub spec fn View.has_member(self, file: FileId, name: Name) -> Bool {
+  @versions.get(Record { file, name }) is some(version) and version.value
 }
 
 pub fn View.is_closed(self, file: FileId) -> Bool {
-  @versions.get(file.mark()) is some(version) and version.is_member
+  @versions.get(file.mark()) is some(version) and version.value
 }
 
 // No file is ever like this. But round 2 can bring a mark without the leaves that came before it,
 // or a join without the reopen that came before it.
 pub spec fn View.is_closed_with_members(self, file: FileId) -> Bool {
-  @is_closed(file) and @has_members(file)
+  @is_closed(file) and @has_any_member(file)
 }
 
-pub spec fn View.has_members(self, file: FileId) -> Bool {
+pub spec fn View.has_any_member(self, file: FileId) -> Bool {
   any record, version in @versions {
-    record.file == file and record.name != mark_name and version.is_member
+    record.file == file and record.name != mark_name and version.value
   }
 }
 
@@ -77,7 +77,7 @@ pub fn View.add_file(edit self, file: FileId, partition: Partition) -> Map<Recor
     (old @versions).get(record) == version
       or (record.file == file
         and partition.has_committed(record.name, version.txn)
-        and partition.value_at(record.name, version.txn) == version.is_member)
+        and partition.value_at(record.name, version.txn) == version.value)
   }
 
   claim every record, was in old @versions { record.file == file or @versions.get(record) == was }
@@ -164,7 +164,7 @@ pub fn View.is_behind_file(self, file: FileId, partition: Partition) -> Bool {
   partition.latest().any((name, version) => @is_behind(Record { file, name }, version.txn))
 }
 
-// Returns the first requested file that's closed and lists someone.
+// Returns the first requested file that's closed and has a member.
 pub fn View.find_closed_with_members(self, requested: Set<FileId>) -> FileId? {
   claim (result is none) == every file in requested { not @is_closed_with_members(file) }
   claim if result is some(first) {
@@ -185,11 +185,11 @@ pub fn View.find_closed_with_members(self, requested: Set<FileId>) -> FileId? {
 }
 
 fn View.files_with_members(self) -> Set<FileId> {
-  claim every file: FileId { result.has(file) == @has_members(file) }
+  claim every file: FileId { result.has(file) == @has_any_member(file) }
 
   var files = Set<FileId>()
   for record, version in @versions {
-    if record.name != mark_name and version.is_member { files.add(record.file) }
+    if record.name != mark_name and version.value { files.add(record.file) }
   }
 
   files

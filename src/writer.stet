@@ -154,8 +154,8 @@ pub fn Writer.step(edit self, edit partition: Partition) -> Progress {
 
   // It places every one of this file's versions.
   claim if succeeds and result == :placed {
-    every record, is_member in @values {
-      record.file != (old self).next_file() or partition.value_at(record.name, @txn) == is_member
+    every record, value in @values {
+      record.file != (old self).next_file() or partition.value_at(record.name, @txn) == value
     }
   }
 
@@ -194,17 +194,17 @@ pub fn Writer.step(edit self, edit partition: Partition) -> Progress {
 }
 
 fn Writer.batch_for(self, file: FileId) -> Batch {
-  claim every record, is_member in @values {
+  claim every record, value in @values {
     result.siblings.has(record)
-      and if record.file == file { result.values.get(record.name) == is_member }
+      and if record.file == file { result.values.get(record.name) == value }
   }
 
-  claim every name, is_member in result.values { @values.get(Record { file, name }) == is_member }
+  claim every name, value in result.values { @values.get(Record { file, name }) == value }
   claim every record in result.siblings { @values.has(record) }
 
   var values = Map<RecordName, Bool>()
-  for record, is_member in @values {
-    if record.file == file { values[record.name] = is_member }
+  for record, value in @values {
+    if record.file == file { values[record.name] = value }
   }
 
   Batch { is_committed: false, values, siblings: @values.keys() }

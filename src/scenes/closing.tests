@@ -4,7 +4,7 @@ import ../main { with_tool }
 import ./disk { tamper }
 import ./playing { play }
 
-test "a close ends each membership that its file lists, on both sides" with scenarios {
+test "a close ends each membership that its file has, on both sides" with scenarios {
   source = """
     join bob den, join ann den, join ann hall
     join cy den, leave cy den
@@ -159,7 +159,7 @@ test "a closed user's mark is listed first, and a reopen brings no membership ba
   })
 }
 
-test "a file's mark is read as a record, and is never listed as a member" with scenarios {
+test "a file's mark is read as a record, and is never shown as a member" with scenarios {
   (value, ending) = each(("true", " (closed)"), ("false", ""))
   with_tool(() => {
     _ = play("leave ann den")
