@@ -1,22 +1,19 @@
 // What the whole store holds, gathered in one search before cleanup changes anything.
 import ./partition { Partition }
-import ./records { FileId, Record, RecordName, Txn }
+import ./records { FileId, Record, Txn, VersionId }
 import ./store { LockedStore, Store }
 
 pub data Census {
   unfinished: Set<Txn> = Set(),  // These have an uncommitted version somewhere.
-  committed: Set<(Record, Txn)> = Set(),
+  committed: Set<VersionId> = Set(),
   // Each transaction's different sibling lists. Its files have the same one, unless one was edited
   // or dropped, so this takes far less room than they do.
   lists: Map<Txn, List<List<Record>>> = Map(),
 }
 
-// Some of each file's versions.
-pub type Versions = Map<FileId, Set<(RecordName, Txn)>>
-
-pub spec fn was_seen_committed(record: Record, txn: Txn) -> Bool {
+pub spec fn was_seen_committed(id: VersionId) -> Bool {
   any Store.load(_, file) returned partition {
-    file == record.file and partition.has_committed(record.name, txn)
+    file == id.record.file and partition.has_committed(id.record.name, id.txn)
   }
 }
 
@@ -35,9 +32,7 @@ pub fn Census.of(locked: LockedStore) -> Census {
   }
 
   claim if succeeds {
-    every record: Record, txn: Txn {
-      if result.committed.has((record, txn)) { was_seen_committed(record, txn) }
-    }
+    every id in result.committed { was_seen_committed(id) }
   }
 
   claim if succeeds {
@@ -56,11 +51,9 @@ fn Census.add_file(edit self, file: FileId, partition: Partition) {
         or (partition.batches.get(txn) is some(batch) and not batch.is_committed))
   }
 
-  claim every record: Record, txn: Txn {
-    if @committed.has((record, txn)) {
-      (old @committed).has((record, txn))
-        or (record.file == file and partition.has_committed(record.name, txn))
-    }
+  claim every id in @committed {
+    (old @committed).has(id)
+      or (id.record.file == file and partition.has_committed(id.record.name, id.txn))
   }
 
   claim @has_lists_of(partition)
@@ -74,7 +67,10 @@ fn Census.add_file(edit self, file: FileId, partition: Partition) {
       continue
     }
 
-    for name, _ in batch.values { @committed.add((Record { file, name }, txn)) }
+    for name, _ in batch.values {
+      @committed.add(VersionId { record: Record { file, name }, txn })
+    }
+
     if not @has_list(txn, batch.siblings) { @lists.get_or_insert(txn, []).push(batch.siblings) }
   }
 }
@@ -94,12 +90,13 @@ pub spec fn Census.has_lists_of(self, partition: Partition) -> Bool {
 }
 
 // Returns the versions that a finished transaction's list names, and their files haven't committed.
-pub fn Census.find_gone(self) -> Versions {
+pub fn Census.find_gone(self) -> Map<FileId, Set<VersionId>> {
+  claim is_by_file(result)
   claim every txn, lists in @lists {
     @unfinished.has(txn) or every list in lists { @is_committed_but_for(result, txn, list) }
   }
 
-  var gone: Versions = Map()
+  var gone = Map<FileId, Set<VersionId>>()
   for txn, lists in @lists {
     if @unfinished.has(txn) { continue }
     for list in lists { @add_gone(edit gone, txn, list) }
@@ -108,20 +105,31 @@ pub fn Census.find_gone(self) -> Versions {
   gone
 }
 
-pub spec fn Census.is_committed_but_for(self, gone: Versions, txn: Txn, list: [Record]) -> Bool {
-  every record in list {
-    @committed.has((record, txn))
-      or (gone.get(record.file) is some(versions) and versions.has((record.name, txn)))
+spec fn is_by_file(gone: Map<FileId, Set<VersionId>>) -> Bool {
+  every file, ids in gone {
+    every id in ids { id.record.file == file }
   }
 }
 
-fn Census.add_gone(self, edit gone: Versions, txn: Txn, list: [Record]) {
+pub spec fn Census.is_committed_but_for(
+  self,
+  gone: Map<FileId, Set<VersionId>>,
+  txn: Txn,
+  list: [Record],
+) -> Bool {
+  every record in list {
+    @committed.has(VersionId { record, txn })
+      or (gone.get(record.file) is some(ids) and ids.has(VersionId { record, txn }))
+  }
+}
+
+fn Census.add_gone(self, edit gone: Map<FileId, Set<VersionId>>, txn: Txn, list: [Record]) {
+  claim if is_by_file(old gone) { is_by_file(gone) }
   claim @is_committed_but_for(gone, txn, list)
   claim every file, was in old gone { gone.get(file) is some(now) and now.has_all(was) }
 
   for record in list {
-    if not @committed.has((record, txn)) {
-      gone.get_or_insert(record.file, Set()).add((record.name, txn))
-    }
+    id = VersionId { record, txn }
+    if not @committed.has(id) { gone.get_or_insert(record.file, Set()).add(id) }
   }
 }

@@ -4,7 +4,7 @@
 import ./census { Census, was_seen_committed }
 import ./history { History, file_follows }
 import ./partition { Batch, LostVersion, Partition }
-import ./records { FileId, Record, RecordName, Txn }
+import ./records { FileId, Record, RecordName, Txn, VersionId }
 import ./store { LockedStore, Store }
 import ./writer { Interference }
 
@@ -48,7 +48,7 @@ pub fn run(locked: LockedStore) -> Summary {
   claim before cleaned(given, spared) {
     every txn, batch in given.batches {
       if batch.is_committed and not spared.has(txn) {
-        every record in batch.siblings { was_accounted_for(record, txn) }
+        every record in batch.siblings { was_accounted_for(VersionId { record, txn }) }
       }
     }
   }
@@ -92,14 +92,10 @@ pub fn run(locked: LockedStore) -> Summary {
 }
 
 // The version was committed in its file, or the file had a newer one and has counted it as removed.
-spec fn was_accounted_for(record: Record, txn: Txn) -> Bool {
-  was_seen_committed(record, txn) or was_counted(record, txn)
-}
+spec fn was_accounted_for(id: VersionId) -> Bool { was_seen_committed(id) or was_counted(id) }
 
-spec fn was_counted(record: Record, txn: Txn) -> Bool {
-  any count_removal(_, file, versions) returned _ {
-    file == record.file and versions.has((record.name, txn))
-  }
+spec fn was_counted(id: VersionId) -> Bool {
+  any count_removal(_, file, ids) returned _ { file == id.record.file and ids.has(id) }
 }
 
 pub spec fn drops_only_checked(was: Partition, now: Partition) -> Bool {
@@ -107,7 +103,7 @@ pub spec fn drops_only_checked(was: Partition, now: Partition) -> Bool {
     if batch.is_committed {
       was.batches.get(txn) is some(then)
         and (batch.siblings == then.siblings
-          or every record in then.siblings { was_accounted_for(record, txn) })
+          or every record in then.siblings { was_accounted_for(VersionId { record, txn }) })
     }
   }
 }
@@ -115,7 +111,7 @@ pub spec fn drops_only_checked(was: Partition, now: Partition) -> Bool {
 spec fn was_all_accounted_for(census: Census) -> Bool {
   every record: Record, txn: Txn {
     if census.is_listed(record, txn) and not census.unfinished.has(txn) {
-      was_accounted_for(record, txn)
+      was_accounted_for(VersionId { record, txn })
     }
   }
 }
@@ -127,49 +123,48 @@ fn account_for_gone(locked: LockedStore, census: Census) {
   claim if succeeds {
     every record: Record, txn: Txn {
       if census.is_listed(record, txn) and not census.unfinished.has(txn) {
-        census.committed.has((record, txn)) or was_counted(record, txn)
+        census.committed.has(VersionId { record, txn }) or was_counted(VersionId { record, txn })
       }
     }
   }
 
   gone = census.find_gone()
-  for file, versions in gone { check_superseded(file, locked.load(file), versions) }
-  for file, versions in gone { count_removal(locked, file, versions) }
-  prove every file, versions in gone {
-    every (name, txn) in versions { was_counted(Record { file, name }, txn) }
+  for file, ids in gone { check_superseded(locked.load(file), ids) }
+  for file, ids in gone { count_removal(locked, file, ids) }
+  prove every file, ids in gone {
+    every id in ids { was_counted(id) }
   }
 }
 
-fn count_removal(locked: LockedStore, file: FileId, versions: Set<(RecordName, Txn)>) {
+fn count_removal(locked: LockedStore, file: FileId, ids: Set<VersionId>) {
   claim if succeeds { LockedStore.save(_, file, _) returned _ }
   claim before LockedStore.save(_, _, now) {
     last Store.load returned was
       and now.removals != was.removals
-      and every (name, txn) in versions { now.has_newer(name, txn) }
+      and every id in ids { now.has_newer(id.record.name, id.txn) }
   }
 
   locked.update(file, (edit partition) => {
     // The lock doesn't stop a file from being taken away since it was checked.
-    check_superseded(file, partition, versions)
+    check_superseded(partition, ids)
     partition.removals = partition.removals +% 1
   })
 }
 
-fn check_superseded(file: FileId, partition: Partition, versions: Set<(RecordName, Txn)>) {
+fn check_superseded(partition: Partition, ids: Set<VersionId>) {
   claim if succeeds {
-    every (name, txn) in versions { partition.has_newer(name, txn) }
+    every id in ids { partition.has_newer(id.record.name, id.txn) }
   }
 
   claim if fails LostVersion(lost) {
-    lost.record.file == file
-      and versions.has((lost.record.name, lost.txn))
+    ids.has(VersionId { record: lost.record, txn: lost.txn })
       and not partition.has_newer(lost.record.name, lost.txn)
   }
 
   latest = partition.latest()
-  for (name, txn) in versions {
-    if latest.get(name) is some(newest) and newest.txn > txn { continue }
-    fail LostVersion { record: Record { file, name }, txn }
+  for id in ids {
+    if latest.get(id.record.name) is some(newest) and newest.txn > id.txn { continue }
+    fail LostVersion { record: id.record, txn: id.txn }
   }
 }
 

@@ -7,7 +7,7 @@
 import ./history { History, file_follows, has_all_writes, is_two_sided, view_follows, was_written }
 import ./partition { LostVersion, Partition, Version }
 import ./rechecks { Rechecks }
-import ./records { FileId, Record, RecordName, Txn }
+import ./records { FileId, Record, RecordName, Txn, VersionId }
 import ./timeline { Timeline, always_follows, count_shows_removal, dropped_is_finished }
 import ./view { Gaps, View }
 
@@ -19,7 +19,7 @@ pub type Reader {
   view: View = View {},
   gaps: Gaps = Map(),
   rechecks: Rechecks = Rechecks {},
-  sighted: Set<Fetch> = Set(),  // The needed versions that rechecks saw in their files.
+  sighted: Set<VersionId> = Set(),  // The needed versions that rechecks saw in their files.
   // The closed files in which round 2 came across newer versions than the view has.
   out_of_date: Set<FileId> = Set(),
 }
@@ -46,7 +46,7 @@ pub type Reader {
 // with no list wrote, except in the files that it has yet to take or recheck.
 spec fn Reader.follows(self, history: History) -> Bool {
   view_follows(@view, history)
-    and (every fetch in @sighted { was_written(fetch.record, fetch.txn, history) })
+    and (every id in @sighted { was_written(id.record, id.txn, history) })
     and every txn, taken in @rechecks.finished {
       if history.get(txn) is some(writes) {
         every record, _ in writes {
@@ -165,14 +165,11 @@ proof fn can_go_on(
   }
 }
 
-// A version that round 2 asks for.
-pub data Fetch { record: Record, txn: Txn }
-
 pub type Progress =
   | saw(Map<RecordName, Version>)
-  | repaired(List<Fetch>)
-  | restarted(Fetch)
-  | restarted_in_doubt(Fetch)  // The version may never have been written.
+  | repaired(List<VersionId>)
+  | restarted(VersionId)
+  | restarted_in_doubt(VersionId)  // The version may never have been written.
 
 // The two sides of a membership still differ after round 2, which no writer can have caused.
 pub data Disagreement { record: Record, mirror: Record }
@@ -372,15 +369,14 @@ pub fn Reader.step(edit self, partition: Partition) -> Progress {
 
   // It restarts only for a needed version that has given way to a newer one, and fails only for one
   // that's gone with no successor. Otherwise it repairs all that it needs from this file.
-  claim if succeeds and result is :restarted(fetch) | :restarted_in_doubt(fetch) {
-    (old self).misses(fetch.record, fetch.txn, partition)
-      and partition.has_newer(fetch.record.name, fetch.txn)
+  claim if succeeds and result is :restarted(id) | :restarted_in_doubt(id) {
+    (old self).misses(id.record, id.txn, partition) and partition.has_newer(id.record.name, id.txn)
   }
 
   // A restart only names a version that was written.
   claim every history: History {
-    if succeeds and result is :restarted(fetch) and (old self).follows(history) {
-      was_written(fetch.record, fetch.txn, history)
+    if succeeds and result is :restarted(id) and (old self).follows(history) {
+      was_written(id.record, id.txn, history)
     }
   }
 
@@ -475,17 +471,16 @@ pub fn Reader.recheck(edit self, partition: Partition) {
   @rechecks.done += 1
 }
 
-fn add_sighted(edit sighted: Set<Fetch>, gaps: Gaps, file: FileId, partition: Partition) {
-  claim every fetch in sighted {
-    (old sighted).has(fetch)
-      or (fetch.record.file == file
-        and partition.value_at(fetch.record.name, fetch.txn) is not none)
+fn add_sighted(edit sighted: Set<VersionId>, gaps: Gaps, file: FileId, partition: Partition) {
+  claim every id in sighted {
+    (old sighted).has(id)
+      or (id.record.file == file and partition.value_at(id.record.name, id.txn) is not none)
   }
 
   for txn, batch in partition.batches {
     for name, _ in batch.values {
       record = Record { file, name }
-      if gaps.get(record) == txn { sighted.add(Fetch { record, txn }) }
+      if gaps.get(record) == txn { sighted.add(VersionId { record, txn }) }
     }
   }
 }
@@ -543,10 +538,10 @@ fn Reader.look(edit self, file: FileId, partition: Partition) -> Progress {
 
 fn Reader.repair(edit self, file: FileId, partition: Partition) -> Progress {
   claim identical(@requested, old @requested)
-  claim if succeeds and result is :restarted(fetch) {
-    (old @gaps).get(fetch.record) == fetch.txn
-      and ((old @sighted).has(fetch)
-        or ((old @view.siblings).get(fetch.txn) is some(siblings) and siblings.has(fetch.record)))
+  claim if succeeds and result is :restarted(id) {
+    (old @gaps).get(id.record) == id.txn
+      and ((old @sighted).has(id)
+        or ((old @view.siblings).get(id.txn) is some(siblings) and siblings.has(id.record)))
   }
 
   claim if fails or result is :repaired(_) {
@@ -567,11 +562,11 @@ fn Reader.repair(edit self, file: FileId, partition: Partition) -> Progress {
     if (old self).took_from(timeline, now) { @took_from(timeline, now) }
   }
 
-  var repaired = List<Fetch>()
-  fetches = @gaps.filter((behind, _) => behind.file == file)
-  for record, txn in fetches {
+  var repaired = List<VersionId>()
+  needed = @gaps.filter((behind, _) => behind.file == file)
+  for record, txn in needed {
     invariant every other: Record {
-      if fetches.get(other) is some(wanted) and not _rest.has(other) {
+      if needed.get(other) is some(wanted) and not _rest.has(other) {
         not @gaps.has(other)
           and @view.versions.get(other) is some(version)
           and version.txn == wanted
@@ -582,16 +577,16 @@ fn Reader.repair(edit self, file: FileId, partition: Partition) -> Progress {
       }
     }
 
-    fetch = Fetch { record, txn }
+    id = VersionId { record, txn }
     value = partition.value_at(record.name, txn) else {
       if not partition.has_newer(record.name, txn) { fail LostVersion { record, txn } }
-      is_known = not @view.lacks_list(txn) or @sighted.has(fetch)
+      is_known = not @view.lacks_list(txn) or @sighted.has(id)
       @restart()
-      return if is_known { :restarted(fetch) } else { :restarted_in_doubt(fetch) }
+      return if is_known { :restarted(id) } else { :restarted_in_doubt(id) }
     }
 
     @fill_gap(record, value)
-    repaired.push(fetch)
+    repaired.push(id)
   }
 
   if @view.is_closed(file) and @view.is_behind_file(file, partition) { @out_of_date.add(file) }

@@ -24,7 +24,7 @@ test "round 2 fetches the very version that is missing, whatever has happened si
   expect reader.answer() is none and reader.next_file() == file_id("user:ann")
 
   file = each(file_with(in_user, placed: [1]), file_with(in_user, committed: [1, 2]))
-  expect reader.step(file) == :repaired([Fetch { record: record(in_user), txn: 1 }])
+  expect reader.step(file) == :repaired([VersionId { record: record(in_user), txn: 1 }])
   expect reader.answer() is some(answer)
     and answer.versions.get(record(in_user)) == Version { txn: 1, value: true }
   expect reader.repairs == 1
@@ -97,7 +97,7 @@ test "a file that was taken too early is repaired, although the list is gone" {
   var reader = Reader.new([file_id("user:ann"), file_id("room:general")])
   user_now = without_lists(file_with(in_user, committed: [3, 4]), [3])
   reader.meet_dropped_list(each(Partition.new(), file_with(in_user, committed: [2])), user_now)
-  expect reader.step(user_now) == :repaired([Fetch { record: record(in_user), txn: 3 }])
+  expect reader.step(user_now) == :repaired([VersionId { record: record(in_user), txn: 3 }])
   expect reader.answer() is some(answer) and answer.versions.all((_, version) => version.txn == 3)
 }
 
@@ -105,7 +105,7 @@ test "a read starts again if both the list and the version that it named are gon
   var reader = Reader.new([file_id("user:ann"), file_id("room:general")])
   user_now = Partition { ..file_with(in_user, committed: [4]), removals: 1 }
   reader.meet_dropped_list(Partition.new(), user_now)
-  expect reader.step(user_now) == :restarted_in_doubt(Fetch { record: record(in_user), txn: 3 })
+  expect reader.step(user_now) == :restarted_in_doubt(VersionId { record: record(in_user), txn: 3 })
 }
 
 test "other writes to an earlier file don't hold up a read, if nothing was removed from it" {

@@ -1,4 +1,4 @@
-// How files, records and transactions are named.
+// How files, records, versions and transactions are named.
 //
 // Throughout the code, a file's "members" are a room's users or a user's rooms, and a "list" is a
 // transaction's list of siblings. Cleanup "removes" versions and "drops" lists. Only a damaged
@@ -34,6 +34,9 @@ pub data FileId { side: Side, name: Name }
 // One side of one membership. `room:general/ann` is what general's file says about ann, and
 // `user:ann/general` is what ann's file says about general. `room:general/*` is general's mark.
 pub data Record { file: FileId, name: RecordName }
+
+// Names one version: the one that a transaction wrote to a record.
+pub data VersionId { record: Record, txn: Txn }
 
 pub fn FileId.mark(self) -> Record { Record { file: self, name: mark_name } }
 

@@ -1,15 +1,15 @@
 // The words in which reads and files are printed.
 import ./partition { Partition, Version }
-import ./reader { Fetch, Progress, Reader }
-import ./records { FileId, Name, Record, RecordName, mark_name }
+import ./reader { Progress, Reader }
+import ./records { FileId, Name, Record, RecordName, VersionId, mark_name }
 import ./view { View }
 
 // A step shows version numbers but no values, so that it can't be mistaken for part of an answer.
 pub fn read_step(file: FileId, progress: Progress) -> Text {
   match progress {
     :saw(latest) => "round 1 reads {file}: {numbers(latest)}"
-    :repaired(fetches) => "round 2 repairs {file}: {fetches.map(number).sorted().join(" ")}"
-    :restarted(fetch) => "round 2 finds {number(fetch)} cleaned out of {file}, and restarts"
+    :repaired(ids) => "round 2 repairs {file}: {ids.map(number).sorted().join(" ")}"
+    :restarted(id) => "round 2 finds {number(id)} cleaned out of {file}, and restarts"
     :restarted_in_doubt(_) => out_of_date(file)
   }
 }
@@ -21,7 +21,7 @@ fn numbers(latest: Map<RecordName, Version>) -> Text {
   latest.map((name, version) => "{name}@t{version.txn}").sorted().join(" ")
 }
 
-fn number(fetch: Fetch) -> Text { "{fetch.record.name}@t{fetch.txn}" }
+fn number(id: VersionId) -> Text { "{id.record.name}@t{id.txn}" }
 
 // The rounds and repairs are those of the attempt that gave the answer.
 pub fn read_summary(reader: Reader) -> Text {
