@@ -2,11 +2,11 @@
 // no trace in the store, so cleanup can't spare what a read is about to need. That read restarts if
 // it's a version, and rechecks its files if it's a list.
 import ./census { Census, was_seen_committed }
+import ./damage { Damage }
 import ./history { History, file_follows }
-import ./partition { Batch, LostVersion, Partition }
+import ./partition { Batch, Partition }
 import ./records { FileId, Record, RecordName, Txn, VersionId }
 import ./store { LockedStore, Store }
-import ./writer { Interference }
 
 pub data Summary {
   removed: Map<FileId, Int>,  // How many versions went, from each file that had any to remove.
@@ -14,14 +14,7 @@ pub data Summary {
 }
 
 // The store holds a transaction that an earlier run left unfinished, which has to be settled first.
-// It's only reported if it's there after settling.
 pub data Unsettled {}
-
-pub Unsettled is Shown {
-  fn text(self) -> Text {
-    "the store is damaged: a file was put back while it was being settled"
-  }
-}
 
 pub fn run(locked: LockedStore) -> Summary {
   // Whatever settled_below says, nothing is saved while an earlier run's writer is unsettled.
@@ -156,15 +149,14 @@ fn check_superseded(partition: Partition, ids: Set<VersionId>) {
     every id in ids { partition.has_newer(id.record.name, id.txn) }
   }
 
-  claim if fails LostVersion(lost) {
-    ids.has(VersionId { record: lost.record, txn: lost.txn })
-      and not partition.has_newer(lost.record.name, lost.txn)
+  claim if fails Damage.lost_version(lost) {
+    ids.has(lost) and not partition.has_newer(lost.record.name, lost.txn)
   }
 
   latest = partition.latest()
   for id in ids {
     if latest.get(id.record.name) is some(newest) and newest.txn > id.txn { continue }
-    fail LostVersion { record: id.record, txn: id.txn }
+    fail Damage.lost_version(id)
   }
 }
 
@@ -174,7 +166,7 @@ fn check_lists(file: FileId, partition: Partition, census: Census) {
 
   for txn, batch in partition.batches {
     if batch.is_committed and not census.has_list(txn, batch.siblings) {
-      fail Interference { file, txn }
+      fail Damage.interference(file, txn)
     }
   }
 }

@@ -23,16 +23,6 @@ pub Partition is Json {
   omits_defaults = true
 }
 
-// A version that a list names is gone and nothing newer has replaced it, which cleanup can't have
-// caused. A read that started again would only be led back to it.
-pub data LostVersion { record: Record, txn: Txn }
-
-pub LostVersion is Shown {
-  fn text(self) -> Text {
-    "the store is damaged: {@record} has lost its version t{@txn}"
-  }
-}
-
 pub fn Partition.new() -> Partition { Partition { batches: Map() } }
 
 // Returns what a transaction wrote to a record, whether or not it's committed here.

@@ -4,8 +4,9 @@
 // Where a list has been dropped, round 1 ends with rechecks, which find what it would have shown.
 //
 // The caller loads each file, so anything can happen to the store between two steps.
+import ./damage { Damage }
 import ./history { History, file_follows, has_all_writes, is_two_sided, view_follows, was_written }
-import ./partition { LostVersion, Partition, Version }
+import ./partition { Partition, Version }
 import ./rechecks { Rechecks }
 import ./records { FileId, Record, RecordName, Txn, VersionId }
 import ./timeline { Timeline, always_follows, count_shows_removal, dropped_is_finished }
@@ -171,23 +172,6 @@ pub type Progress =
   | restarted(VersionId)
   | restarted_in_doubt(VersionId)  // The version may never have been written.
 
-// The two sides of a membership still differ after round 2, which no writer can have caused.
-pub data Disagreement { record: Record, mirror: Record }
-
-pub Disagreement is Shown {
-  fn text(self) -> Text { "the store is damaged: {@record} and {@mirror} disagree" }
-}
-
-// A closed file has a member, and not because it changed during the read. Starting again would
-// only lead back to it.
-pub data ClosedWithMembers { file: FileId }
-
-pub ClosedWithMembers is Shown {
-  fn text(self) -> Text {
-    "the store is damaged: {@file} is closed, but its list isn't empty"
-  }
-}
-
 pub fn Reader.new(files: [FileId]) -> Reader {
   claim every file: FileId { result.requested.has(file) == files.has(file) }
   claim result.files_seen == 0 and result.out_of_date.is_empty()
@@ -230,7 +214,7 @@ pub fn Reader.answer(self) -> View? {
   // That is only checked, but the check never fails on what writers wrote.
   claim every history: History {
     if @follows(history) and every _, writes in history { is_two_sided(writes) } {
-      never fails Disagreement(_)
+      never fails Damage.disagreement(_, _)
     }
   }
 
@@ -239,7 +223,7 @@ pub fn Reader.answer(self) -> View? {
     every file in @requested { not answer.is_closed_with_members(file) }
   }
 
-  claim if fails ClosedWithMembers(damage) { @view.is_closed_with_members(damage.file) }
+  claim if fails Damage.closed_with_members(file) { @view.is_closed_with_members(file) }
 
   // There, the lists leave out nothing that a transaction wrote.
   claim every history: History {
@@ -269,10 +253,13 @@ pub fn Reader.answer(self) -> View? {
   }
 
   if @view.find_disagreement(@requested) is some((record, mirror)) {
-    fail Disagreement { record, mirror }
+    fail Damage.disagreement(record, mirror)
   }
 
-  if @view.find_closed_with_members(@requested) is some(file) { fail ClosedWithMembers { file } }
+  if @view.find_closed_with_members(@requested) is some(file) {
+    fail Damage.closed_with_members(file)
+  }
+
   @view
 }
 
@@ -380,7 +367,7 @@ pub fn Reader.step(edit self, partition: Partition) -> Progress {
     }
   }
 
-  claim if fails LostVersion(lost) {
+  claim if fails Damage.lost_version(lost) {
     (old self).misses(lost.record, lost.txn, partition)
       and not partition.has_newer(lost.record.name, lost.txn)
   }
@@ -579,7 +566,7 @@ fn Reader.repair(edit self, file: FileId, partition: Partition) -> Progress {
 
     id = VersionId { record, txn }
     value = partition.value_at(record.name, txn) else {
-      if not partition.has_newer(record.name, txn) { fail LostVersion { record, txn } }
+      if not partition.has_newer(record.name, txn) { fail Damage.lost_version(id) }
       is_known = not @view.lacks_list(txn) or @sighted.has(id)
       @restart()
       return if is_known { :restarted(id) } else { :restarted_in_doubt(id) }

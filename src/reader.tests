@@ -43,7 +43,7 @@ test "a read starts again if the version that it needs was cleaned up" {
 test "a version that is gone with no committed successor is damage, and isn't retried" {
   var reader = reader_with_a_gap()
   file = each(Partition.new(), file_with(in_user, placed: [2]))
-  expect reader.step(file) fails LostVersion { txn: 1, .. }
+  expect reader.step(file) fails Damage.lost_version(VersionId { txn: 1, .. })
 }
 
 const room_mark = "room:general/*"
@@ -80,7 +80,7 @@ test "a read starts again if it has a join, but not the reopen before it" {
 test "a join with no reopen before it is damage, and isn't retried" {
   var reader = reader_that_repaired(room_with(ann: [3], marks: [1]))
   expect reader.restart_if_out_of_date() is none
-  expect reader.answer() fails ClosedWithMembers { .. }
+  expect reader.answer() fails Damage.closed_with_members(_)
 }
 
 // Takes round 1, with `user` for the user's file and then t3 with no list in the room's. The

@@ -3,6 +3,7 @@ import file_details
 import io
 import ./cleanup
 import ./closing
+import ./damage { Damage }
 import ./gate { Gate }
 import ./reader { Reader }
 import ./records { FileId, Name, Record, Txn }
@@ -106,7 +107,7 @@ fn Session.perform(edit self, command: Command) {
     :settle => if @settle(waiting: Set()) == 0 { Console.print("settle: finds nothing to do") }
     :cleanup => clean_up(@held()) catch cleanup.Unsettled(_) {
       @settle_leftovers()
-      clean_up(@held())
+      clean_up(@held()) catch cleanup.Unsettled(_) { fail Damage.still_unsettled }
     }
     :dump => for file in @store.files() {
       for line in report.dump_lines(file, @store.load(file)) { Console.print(line) }

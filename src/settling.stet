@@ -2,11 +2,11 @@
 //
 // Settling can itself be killed. Finishing only commits versions and undoing only removes them, so
 // the next attempt reaches the same verdict.
+import ./damage { Damage }
 import ./history { History, file_follows }
 import ./partition { Batch, Partition }
 import ./records { FileId, Txn }
 import ./store { LockedStore, Store }
-import ./writer { Interference }
 
 // How far a transaction has got in one file.
 pub type Stage = absent | placed | committed
@@ -18,23 +18,6 @@ pub table Verdict | outcome: Stage {
 
 // `files` are the ones that had to be changed.
 pub data Settlement { verdict: Verdict, files: List<FileId> }
-
-pub data Unsettleable { txn: Txn }
-
-pub Unsettleable is Shown {
-  fn text(self) -> Text {
-    "the store is damaged: t{@txn} is committed in one file and missing from another"
-  }
-}
-
-// Nothing deletes a file, so this one is away, and may have a commit that a reader has seen.
-pub data MissingFile { file: FileId, txn: Txn }
-
-pub MissingFile is Shown {
-  fn text(self) -> Text {
-    "the store is damaged: {@file} has no file, but t{@txn} was placed there"
-  }
-}
 
 // Returns each transaction that has an uncommitted version, with all the files that it affects, in
 // the order that its writer visits them.
@@ -116,7 +99,7 @@ pub fn settle(locked: LockedStore, txn: Txn, affected: Set<FileId>) -> Settlemen
   }
 
   stages = survey(locked, txn, affected)
-  verdict = judge(stages.values()) else fail Unsettleable { txn }
+  verdict = judge(stages.values()) else fail Damage.unsettleable(txn)
   files = stages.filter((_, stage) => stage == :placed).keys()
   prove every file in affected { files.has(file) or was_found(file, txn, verdict.outcome) }
   for at, file in files {
@@ -133,7 +116,7 @@ fn settle_file(locked: LockedStore, file: FileId, txn: Txn, verdict: Verdict) {
 
   locked.update(file, (edit partition) => {
     // The lock doesn't stop a file from being edited by hand since the survey.
-    if stage_in(partition, txn) != :placed { fail Interference { file, txn } }
+    if stage_in(partition, txn) != :placed { fail Damage.interference(file, txn) }
     apply(verdict, txn, edit partition)
   })
 }
@@ -202,7 +185,7 @@ fn survey(locked: LockedStore, txn: Txn, affected: Set<FileId>) -> Map<FileId, S
     if found is none and first_missing is none { first_missing = file }
     stage = stage_in(found else Partition.new(), txn)
     if stage != :absent and first_missing is some(earlier) {
-      fail MissingFile { file: earlier, txn }
+      fail Damage.missing_file(earlier, txn)
     }
 
     stages[file] = stage

@@ -16,5 +16,7 @@ test "a file that has changed since it was surveyed is damage" {
   txn = locked.begin(Set())
   committed = `{"batches":[[1,{"is_committed":true,"values":{},"siblings":[]}]]}`
   io.save("chat/users/ann.json", each(committed, `{"batches":[]}`))
-  expect settle_file(locked, file_id("user:ann"), txn, each(Verdict.all)) fails Interference { .. }
+  expect settle_file(locked, file_id("user:ann"), txn, each(Verdict.all)) fails Damage.interference(
+    _, _,
+  )
 }

@@ -7,29 +7,16 @@ import file_details
 import io
 import json { Json }
 import system { FileTime }
+import ./damage { Damage }
 import ./partition { Partition }
 import ./records { FileId, Name, Side, Txn }
 
 pub type Store { folder: Path }
 
-pub type StoreError =
-  | no_store(folder: Text)
-  | unreadable(path: Text, reason: Text)
-  | no_counter
-  | no_number_left
-  | counter_behind(file: FileId, txn: Txn)
+pub data NoStore { folder: Text }
 
-pub StoreError is Shown {
-  fn text(self) -> Text {
-    match self {
-      :no_store(folder) => "there is no store in {folder}"
-      :unreadable(path, reason) => "the store is damaged: {path}: {reason}"
-      :no_counter => "the store is damaged: it has records but no counter.json"
-      :no_number_left => "the store is damaged: counter.json has no number left"
-      :counter_behind(file, txn) =>
-        "the store is damaged: {file} has t{txn}, which counter.json hasn't reached"
-    }
-  }
+pub NoStore is Shown {
+  fn text(self) -> Text { "there is no store in {@folder}" }
 }
 
 // A mistyped folder mustn't pass for a store in which every room is empty.
@@ -40,7 +27,7 @@ pub fn Store.open(folder: Path) -> Store {
 }
 
 fn Store.check_folder(self, side: Side) {
-  if io.stat(@side_path(side))?.kind != :folder { fail StoreError.no_store(@folder.display()) }
+  if io.stat(@side_path(side))?.kind != :folder { fail NoStore { folder: @folder.display() } }
 }
 
 pub fn Store.open_or_create(folder: Path) -> Store {
@@ -105,7 +92,7 @@ fn load_json<T: Json + Owned>(path: Path) -> T? {
 
   var saved = List<u8>()
   file.read_with(chunk => saved.extend(chunk))
-  json.decode_saved<T>(saved) catch e { fail StoreError.unreadable(path.display(), "{e}") }
+  json.decode_saved<T>(saved) catch e { fail Damage.unreadable(path.display(), "{e}") }
 }
 
 data Counter { next_txn: Txn }
@@ -174,7 +161,7 @@ pub fn Store.lock(self) -> LockedStore {
   for side in Side.all { io.sync(@side_path(side)) }
 
   counter = load_json<Counter>(@counter_path()) else {
-    if not @files().is_empty() { fail StoreError.no_counter }
+    if not @files().is_empty() { fail Damage.no_counter }
     Counter { next_txn: 1 }
   }
 
@@ -198,7 +185,7 @@ pub fn LockedStore.load(self, file: FileId) -> Partition {
 
   partition = @store.load(file)
   for txn, _ in partition.batches {
-    if txn >= @counter.next_txn { fail StoreError.counter_behind(file, txn) }
+    if txn >= @counter.next_txn { fail Damage.counter_behind(file, txn) }
   }
 
   partition
@@ -264,7 +251,7 @@ pub fn LockedStore.begin(edit self, files: Set<FileId>) -> Txn {
   }
 
   txn = @counter.next_txn
-  @counter.next_txn = txn.checked_add(1) else fail StoreError.no_number_left
+  @counter.next_txn = txn.checked_add(1) else fail Damage.no_number_left
   io.save(@store.counter_path(), @counter.saved_text())
   @unfinished.add(txn)
   txn

@@ -33,9 +33,7 @@ test "no number is given for a file that has it or a higher one, however often i
   var locked = store_with_a_room().lock()
   locked.save(file_id("user:ann"), file_with("user:ann/general", placed: [each(2, 3)]))
   files = Set.of([file_id("room:general"), file_id("user:ann")])
-  for _ in 0..3 {
-    expect locked.begin(files) fails StoreError.counter_behind(_, _)
-  }
+  for _ in 0..3 { expect locked.begin(files) fails Damage.counter_behind(_, _) }
 }
 
 test "the next holder has to search unless every transaction was finished or settled" {
@@ -64,26 +62,26 @@ test "a listing passes over files that aren't the store's" {
 }
 
 test "a missing store, a damaged file and a lost counter aren't taken for empty ones" {
-  expect Store.open("chat") fails StoreError.no_store(_)
+  expect Store.open("chat") fails NoStore { .. }
 
   store = store_with_a_room()
   io.save("chat/rooms/general.json", each("", "\{}", `{"batches":[[1,`))
-  expect store.load(file_id("room:general")) fails StoreError.unreadable(_, _)
+  expect store.load(file_id("room:general")) fails Damage.unreadable(_, _)
 
   io.remove("chat/counter.json")
-  expect store.lock() fails StoreError.no_counter
+  expect store.lock() fails Damage.no_counter
 }
 
 test "a store that is moved after it was opened isn't taken for an empty one" {
   store = store_with_a_room()
   io.rename("chat", "elsewhere")
-  expect store.load(file_id("room:general")) fails StoreError.no_store(_)
+  expect store.load(file_id("room:general")) fails NoStore { .. }
 }
 
 test "a link that leads nowhere isn't taken for a folder with no rooms" {
   store = store_with_a_room()
   io.rename("chat/rooms", "chat/moved")
   file_details.make_symlink("gone", "chat/rooms")
-  expect Store.open("chat") fails StoreError.no_store(_)
-  expect store.load(file_id("room:general")) fails StoreError.no_store(_)
+  expect Store.open("chat") fails NoStore { .. }
+  expect store.load(file_id("room:general")) fails NoStore { .. }
 }

@@ -1,5 +1,6 @@
 // One transaction, taken a file at a time. It places its versions in every file that it affects,
 // and only then commits them. So a reader that meets one committed version can fetch all the rest.
+import ./damage { Damage }
 import ./history { History, Writes, file_follows, is_two_sided }
 import ./partition { Batch, Partition }
 import ./records { FileId, Name, Record, RecordName, Txn }
@@ -51,15 +52,6 @@ pub type Writer {
   claim @files_committed == 0 or @files_placed >= @files.size
 
 pub type Progress = placed | committed
-
-// A file had the transaction's versions before they were placed, or lost them afterward.
-pub data Interference { file: FileId, txn: Txn }
-
-pub Interference is Shown {
-  fn text(self) -> Text {
-    "the store is damaged: something else has written t{@txn} in {@file}"
-  }
-}
 
 // If several changes are to the same membership, the last one counts.
 pub fn Writer.new(txn: Txn, changes: [Change], mark: Mark? = none) -> Writer {
@@ -181,13 +173,13 @@ pub fn Writer.step(edit self, edit partition: Partition) -> Progress {
 
   file = @next_file() else panic("the transaction is over")
   if @files_placed < @files.size {
-    if partition.batches.has(@txn) { fail Interference { file, txn: @txn } }
+    if partition.batches.has(@txn) { fail Damage.interference(file, @txn) }
     partition.batches[@txn] = @batch_for(file)
     @files_placed += 1
     return :placed
   }
 
-  edit batch = partition.batches.get(@txn) else fail Interference { file, txn: @txn }
+  edit batch = partition.batches.get(@txn) else fail Damage.interference(file, @txn)
   batch.is_committed = true
   @files_committed += 1
   :committed

@@ -38,7 +38,7 @@ test "the last change to a membership counts, on both sides" {
 
 test "a writer stops if its number has been used before" {
   var writer = Writer.new(1, [ann_joins]), file = file_with("room:general/bob", committed: [1])
-  expect writer.step(edit file) fails Interference { .. }
+  expect writer.step(edit file) fails Damage.interference(_, _)
   expect file == file_with("room:general/bob", committed: [1])
 }
 
@@ -46,5 +46,5 @@ test "a writer stops if the versions that it placed have gone" {
   var writer = Writer.new(1, [ann_joins]), files = List.filled(3, Partition.new())
   _ = writer.step(edit files[0])
   _ = writer.step(edit files[1])
-  expect writer.step(edit files[2]) fails Interference { .. }
+  expect writer.step(edit files[2]) fails Damage.interference(_, _)
 }
