@@ -1,11 +1,28 @@
-// The words in which reads and files are printed.
+// The words of each line that a script prints. The session puts a writer's or a reader's name
+// before the lines that are about one.
+import ./cleanup { Summary }
 import ./partition { Partition, Version }
-import ./reader { Progress, Reader }
-import ./records { FileId, Name, Record, RecordName, VersionId, mark_name }
+import ./reader { Reader }
+import ./records { FileId, Name, Record, RecordName, Txn, VersionId, mark_name }
+import ./settling { Settlement }
 import ./view { View }
+import ./writer
+
+pub const no_steps_left = "has no steps left"
+pub const killed = "is killed"
+
+pub fn write_step(txn: Txn, file: FileId, progress: writer.Progress) -> Text {
+  match progress {
+    :placed => "places t{txn} in {file}"
+    :committed => "commits t{txn} in {file}"
+  }
+}
+
+pub fn write_done(txn: Txn) -> Text { "t{txn} is done" }
+pub fn refusal(closed: FileId) -> Text { "is refused, since {closed} is closed" }
 
 // A step shows version numbers but no values, so that it can't be mistaken for part of an answer.
-pub fn read_step(file: FileId, progress: Progress) -> Text {
+pub fn read_step(file: FileId, progress: reader.Progress) -> Text {
   match progress {
     :saw(latest) => "round 1 reads {file}: {numbers(latest)}"
     :repaired(ids) => "round 2 repairs {file}: {ids.map(number).sorted().join(" ")}"
@@ -104,6 +121,26 @@ pub fn members(requested: Set<FileId>, answer: View) -> Map<FileId, List<Name>> 
 
 pub fn answer_line(file: FileId, names: [Name], is_closed: Bool) -> Text {
   "  {file} = [{names.join(", ")}]{if is_closed { " (closed)" } else { "" }}"
+}
+
+pub const nothing_to_settle = "settle: finds nothing to do"
+
+pub fn settling_line(txn: Txn, settlement: Settlement) -> Text {
+  verb = if settlement.verdict == :finish { "finishes" } else { "undoes" }
+  "settle: {verb} t{txn} in {settlement.files.map(file => "{file}").join(" ")}"
+}
+
+pub fn cleanup_lines(summary: Summary) -> List<Text> {
+  var lines = summary.removed.map((file, count) => {
+    "cleanup: removes {count.with_noun("version", "versions")} from {file}"
+  })
+
+  if summary.dropped > 0 {
+    transactions = summary.dropped.with_noun("transaction", "transactions")
+    lines.push("cleanup: drops the sibling lists of {transactions}")
+  }
+
+  if lines.is_empty() { ["cleanup: finds nothing to do"] } else { lines }
 }
 
 // Returns a line for each transaction that has versions in a file, oldest first.

@@ -84,7 +84,7 @@ fn Session.perform(edit self, command: Command) {
     :start(name, job) => @actors[name] = @start(name, job)
     :step(name, count) => {
       var actor = @remove(name)
-      if actor.is_done() { Console.print("{name}: has no steps left") }
+      if actor.is_done() { Console.print("{name}: {report.no_steps_left}") }
       for _ in 0..count {
         if actor.is_done() { break }
         @step(name, edit actor)
@@ -102,9 +102,9 @@ fn Session.perform(edit self, command: Command) {
         if writer.is_placed() { @killed.push(writer) }
       }
 
-      Console.print("{name}: is killed")
+      Console.print("{name}: {report.killed}")
     }
-    :settle => if @settle(waiting: Set()) == 0 { Console.print("settle: finds nothing to do") }
+    :settle => if @settle(waiting: Set()) == 0 { Console.print(report.nothing_to_settle) }
     :cleanup => clean_up(@held()) catch cleanup.Unsettled(_) {
       @settle_leftovers()
       clean_up(@held()) catch cleanup.Unsettled(_) { fail Damage.still_unsettled }
@@ -194,8 +194,7 @@ fn Session.settle(edit self, waiting: Set<Txn>) -> Size {
     invariant every done in oldest_first[..at] { settling.settle(_, done) returned _ }
 
     settlement = settling.settle(@held(), txn, abandoned[txn])
-    verb = if settlement.verdict == :finish { "finishes" } else { "undoes" }
-    Console.print("settle: {verb} t{txn} in {settlement.files.map(file => "{file}").join(" ")}")
+    Console.print(report.settling_line(txn, settlement))
   }
 
   @held().note_settled(spared)
@@ -259,7 +258,7 @@ fn Session.admit(edit self, label: Str, changes: [Change]) -> Actor {
   @settle_leftovers_in(affected_files(changes, none))
   edit locked = @locked else panic("the store isn't locked")
   closed = @gate.find_closed(edit locked, changes) else return :writer(@begin(changes, none))
-  Console.print("{label}: is refused, since {closed} is closed")
+  Console.print("{label}: {report.refusal(closed)}")
   @has_refused = true
   :refused
 }
@@ -348,17 +347,7 @@ fn Session.step(edit self, label: Str, edit actor: Actor) {
 }
 
 fn clean_up(locked: LockedStore) {
-  summary = cleanup.run(locked)
-  for file, count in summary.removed {
-    Console.print("cleanup: removes {count.with_noun("version", "versions")} from {file}")
-  }
-
-  if summary.dropped > 0 {
-    transactions = summary.dropped.with_noun("transaction", "transactions")
-    Console.print("cleanup: drops the sibling lists of {transactions}")
-  } else if summary.removed.is_empty() {
-    Console.print("cleanup: finds nothing to do")
-  }
+  for line in report.cleanup_lines(cleanup.run(locked)) { Console.print(line) }
 }
 
 fn step_writer(edit locked: LockedStore, label: Str, edit writer: Writer) {
@@ -387,14 +376,11 @@ fn step_writer(edit locked: LockedStore, label: Str, edit writer: Writer) {
   }
 
   file = writer.next_file() else panic("the transaction is over")
-  match locked.update(file, (edit partition) => writer.step(edit partition)) {
-    :placed => Console.print("{label}: places t{writer.txn} in {file}")
-    :committed => Console.print("{label}: commits t{writer.txn} in {file}")
-  }
-
+  progress = locked.update(file, (edit partition) => writer.step(edit partition))
+  Console.print("{label}: {report.write_step(writer.txn, file, progress)}")
   if writer.next_file() is not none { return }
   locked.note_finished(writer.txn)
-  Console.print("{label}: t{writer.txn} is done")
+  Console.print("{label}: {report.write_done(writer.txn)}")
 }
 
 fn step_reader(store: Store, label: Str, edit reader: Reader) {
