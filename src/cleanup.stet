@@ -7,16 +7,12 @@ import ./history { History, file_follows }
 import ./partition { Batch, Partition }
 import ./records { FileId, Record, RecordName, Txn, VersionId }
 import ./store { LockedStore, Store }
-
-pub data Summary {
-  removed: Map<FileId, Int>,  // How many versions went, from each file that had any to remove.
-  dropped: Size,              // How many transactions had a list dropped, and still have a version.
-}
+import ./tally { Tally }
 
 // The store holds a transaction that an earlier run left unfinished, which has to be settled first.
 pub data Unsettled {}
 
-pub fn run(locked: LockedStore) -> Summary {
+pub fn run(locked: LockedStore) -> Tally {
   // Whatever settled_below says, nothing is saved while an earlier run's writer is unsettled.
   claim before LockedStore.save(_, _, _) {
     last Census.of returned found and locked.unfinished.has_all(found.unfinished)
@@ -63,7 +59,7 @@ pub fn run(locked: LockedStore) -> Summary {
   if not locked.unfinished.has_all(census.unfinished) { fail Unsettled {} }
   account_for_gone(locked, census)
 
-  var removed = Map<FileId, Int>(), dropped = Set<Txn>(), remaining = Set<Txn>()
+  var tally = Tally.new()
   files = locked.store.files()
   for at, file in files {
     invariant was_all_accounted_for(census)
@@ -72,16 +68,11 @@ pub fn run(locked: LockedStore) -> Summary {
     partition = locked.load(file)
     check_lists(file, partition, census)
     kept = cleaned(partition, census.unfinished)
-    remaining.extend(kept.batches.keys())
-    if kept == partition { continue }
-
-    locked.save(file, kept)
-    count = count_versions(partition) - count_versions(kept)
-    if count > 0 { removed[file] = count }
-    dropped.add_all(with_lists(partition).difference(with_lists(kept)))
+    if kept != partition { locked.save(file, kept) }
+    tally.add_file(file, partition, kept)
   }
 
-  Summary { removed, dropped: dropped.intersection(remaining).size }
+  tally
 }
 
 // The version was committed in its file, or the file had a newer one and has counted it as removed.
@@ -124,7 +115,7 @@ fn account_for_gone(locked: LockedStore, census: Census) {
   gone = census.find_gone()
   for file, ids in gone { check_superseded(locked.load(file), ids) }
   for file, ids in gone { count_removal(locked, file, ids) }
-  prove every file, ids in gone {
+  prove every _, ids in gone {
     every id in ids { was_counted(id) }
   }
 }
@@ -175,14 +166,6 @@ spec fn was_cleaned(file: FileId) -> Bool {
   any LockedStore.load(_, from) returned loaded {
     from == file and any cleaned(given, _) returned _ { identical(given, loaded) }
   }
-}
-
-fn with_lists(partition: Partition) -> Set<Txn> {
-  Set.of(partition.batches.keys().filter(txn => not partition.batches[txn].siblings.is_empty()))
-}
-
-fn count_versions(partition: Partition) -> Int {
-  partition.batches.map((_, batch) => batch.values.size).sum()
 }
 
 // A transaction that's unfinished anywhere keeps all of its versions. If one were gone, settling

@@ -1,10 +1,10 @@
 // The words of each line that a script prints. The session puts a writer's or a reader's name
 // before the lines that are about one.
-import ./cleanup { Summary }
 import ./partition { Partition, Version }
 import ./reader { Reader }
 import ./records { FileId, Name, Record, RecordName, Txn, VersionId, mark_name }
 import ./settling { Settlement }
+import ./tally { Tally }
 import ./view { View }
 import ./writer
 
@@ -130,13 +130,14 @@ pub fn settling_line(txn: Txn, settlement: Settlement) -> Text {
   "settle: {verb} t{txn} in {settlement.files.map(file => "{file}").join(" ")}"
 }
 
-pub fn cleanup_lines(summary: Summary) -> List<Text> {
-  var lines = summary.removed.map((file, count) => {
+pub fn cleanup_lines(tally: Tally) -> List<Text> {
+  var lines = tally.removed.map((file, count) => {
     "cleanup: removes {count.with_noun("version", "versions")} from {file}"
   })
 
-  if summary.dropped > 0 {
-    transactions = summary.dropped.with_noun("transaction", "transactions")
+  dropped = tally.count_dropped()
+  if dropped > 0 {
+    transactions = dropped.with_noun("transaction", "transactions")
     lines.push("cleanup: drops the sibling lists of {transactions}")
   }
 
