@@ -9,79 +9,58 @@ import ./records { FileId, Record, RecordName, Txn, VersionId }
 import ./store { LockedStore, Store }
 import ./tally { Tally }
 
-// The store holds a transaction that an earlier run left unfinished, which has to be settled first.
-pub data Unsettled {}
-
-pub fn run(locked: LockedStore) -> Tally {
-  // Whatever settled_below says, nothing is saved while an earlier run's writer is unsettled.
-  claim before LockedStore.save(_, _, _) {
-    last Census.of returned found and locked.unfinished.has_all(found.unfinished)
-  }
-
-  // Exactly the transactions that the search found are spared, in all that's saved.
-  claim before cleaned(_, spared) { last Census.of returned found and spared == found.unfinished }
-
-  claim before LockedStore.save(_, _, saved) {
-    last LockedStore.load returned loaded
-      and (identical(saved.batches, loaded.batches)
-        or (last cleaned(given, _) returned kept
-          and identical(given, loaded)
-          and identical(kept, saved)))
-  }
+// The census has to be fresh, and to show nothing that earlier runs left unfinished.
+pub fn run(locked: LockedStore, census: Census) -> Tally {
+  proved require locked.unfinished.has_all(census.unfinished)
 
   // Nothing is removed or dropped until every finished transaction's list is accounted for.
-  claim before cleaned(_, _) {
-    last Census.of returned found and was_all_accounted_for(found)
-  }
+  claim before clean_file(_, given, _, _) { identical(given, census) and was_all_counted(census) }
 
-  claim before cleaned(given, spared) {
-    every txn, batch in given.batches {
-      if batch.is_committed and not spared.has(txn) {
-        every record in batch.siblings { was_accounted_for(VersionId { record, txn }) }
-      }
-    }
-  }
-
-  claim before LockedStore.save(_, _, now) {
-    last Store.load returned was and drops_only_checked(was, now)
-  }
-
-  // No file is passed over, unless it's clean already.
+  // No file is passed over.
   claim if succeeds {
-    last Store.files returned files and every file in files { was_cleaned(file) }
+    last Store.files returned files and every file in files { clean_file(_, _, file, _) returned _ }
   }
 
+  claim never uses LockedStore.save except [save_raised_removals, clean_file]
+
+  account_for_gone(locked, census)
+  var tally = Tally.new()
+  for file in locked.store.files() { clean_file(locked, census, file, edit tally) }
+  tally
+}
+
+fn clean_file(locked: LockedStore, census: Census, file: FileId, edit tally: Tally) {
+  // Exactly the transactions that the census found are spared, and it has every list that goes.
+  claim before cleaned(given, spared) { spared == census.unfinished and census.has_lists_of(given) }
+
+  // Nothing is saved but the cleaned file, and that always is, unless it was clean already.
+  claim before LockedStore.save(_, _, saved) {
+    last LockedStore.load returned loaded
+      and last cleaned(given, _) returned kept
+      and identical(given, loaded)
+      and identical(kept, saved)
+  }
+
+  claim if succeeds { was_cleaned(file) }
   claim after cleaned(given, _) returned kept {
     kept == given or LockedStore.save(_, _, kept) called
   }
 
-  census = Census.of(locked)
-  if not locked.unfinished.has_all(census.unfinished) { fail Unsettled {} }
-  account_for_gone(locked, census)
-
-  var tally = Tally.new()
-  files = locked.store.files()
-  for at, file in files {
-    invariant was_all_accounted_for(census)
-    invariant every done in files[..at] { was_cleaned(done) }
-
-    partition = locked.load(file)
-    check_lists(file, partition, census)
-    kept = cleaned(partition, census.unfinished)
-    if kept != partition { locked.save(file, kept) }
-    tally.add_file(file, partition, kept)
-  }
-
-  tally
+  partition = locked.load(file)
+  check_lists(file, partition, census)
+  kept = cleaned(partition, census.unfinished)
+  if kept != partition { locked.save(file, kept) }
+  tally.add_file(file, partition, kept)
 }
 
 // The version was committed in its file, or the file had a newer one and has counted it as removed.
 spec fn was_accounted_for(id: VersionId) -> Bool { was_seen_committed(id) or was_counted(id) }
 
 spec fn was_counted(id: VersionId) -> Bool {
-  any count_removal(_, file, ids) returned _ { file == id.record.file and ids.has(id) }
+  any save_raised_removals(_, file, ids) returned _ { file == id.record.file and ids.has(id) }
 }
 
+// Each committed list is as it was, unless every version on it has been accounted for.
 pub spec fn drops_only_checked(was: Partition, now: Partition) -> Bool {
   every txn, batch in now.batches {
     if batch.is_committed {
@@ -92,10 +71,11 @@ pub spec fn drops_only_checked(was: Partition, now: Partition) -> Bool {
   }
 }
 
-spec fn was_all_accounted_for(census: Census) -> Bool {
+// Each version on a finished transaction's list is in the census, or has been counted as removed.
+spec fn was_all_counted(census: Census) -> Bool {
   every record: Record, txn: Txn {
     if census.is_listed(record, txn) and not census.unfinished.has(txn) {
-      was_accounted_for(VersionId { record, txn })
+      census.committed.has(VersionId { record, txn }) or was_counted(VersionId { record, txn })
     }
   }
 }
@@ -104,26 +84,22 @@ spec fn was_all_accounted_for(census: Census) -> Bool {
 // version that's gone has to have a successor, and its file has to count it as removed. An earlier
 // cleanup may have counted it already, but not if it was lost and its record written anew.
 fn account_for_gone(locked: LockedStore, census: Census) {
-  claim if succeeds {
-    every record: Record, txn: Txn {
-      if census.is_listed(record, txn) and not census.unfinished.has(txn) {
-        census.committed.has(VersionId { record, txn }) or was_counted(VersionId { record, txn })
-      }
-    }
-  }
+  claim if succeeds { was_all_counted(census) }
 
   gone = census.find_gone()
   for file, ids in gone { check_superseded(locked.load(file), ids) }
-  for file, ids in gone { count_removal(locked, file, ids) }
+  for file, ids in gone { save_raised_removals(locked, file, ids) }
   prove every _, ids in gone {
     every id in ids { was_counted(id) }
   }
 }
 
-fn count_removal(locked: LockedStore, file: FileId, ids: Set<VersionId>) {
+// Saves a file with its count of removals raised, to stand for versions that are gone from it.
+fn save_raised_removals(locked: LockedStore, file: FileId, ids: Set<VersionId>) {
   claim if succeeds { LockedStore.save(_, file, _) returned _ }
   claim before LockedStore.save(_, _, now) {
     last Store.load returned was
+      and identical(now.batches, was.batches)
       and now.removals != was.removals
       and every id in ids { now.has_newer(id.record.name, id.txn) }
   }

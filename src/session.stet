@@ -1,6 +1,7 @@
 // Runs a script's commands against a store, and prints each step that they take.
 import file_details
 import io
+import ./census { Census }
 import ./cleanup
 import ./closing
 import ./damage { Damage }
@@ -50,6 +51,9 @@ fn Session.perform(edit self, command: Command) {
   // What earlier runs left is settled before this one writes or cleans up.
   claim before LockedStore.begin(locked, _) { not locked.needs_search }
   claim before cleanup.run(locked) { not locked.needs_search }
+
+  // Cleanup goes by a census that was taken for it.
+  claim before cleanup.run(_, census) { last Census.of returned found and identical(census, found) }
 
   // A restore can make settled_below wrong, so a write doesn't take its word for its own files.
   claim before LockedStore.begin(locked, files) {
@@ -105,9 +109,9 @@ fn Session.perform(edit self, command: Command) {
       Console.print("{name}: {report.killed}")
     }
     :settle => if @settle(waiting: Set()) == 0 { Console.print(report.nothing_to_settle) }
-    :cleanup => clean_up(@held()) catch cleanup.Unsettled(_) {
-      @settle_leftovers()
-      clean_up(@held()) catch cleanup.Unsettled(_) { fail Damage.still_unsettled }
+    :cleanup => {
+      census = @settle_before_cleanup()
+      for line in report.cleanup_lines(cleanup.run(@held(), census)) { Console.print(line) }
     }
     :dump => for file in @store.files() {
       for line in report.dump_lines(file, @store.load(file)) { Console.print(line) }
@@ -160,6 +164,17 @@ fn Session.settle_leftovers_in(edit self, files: Set<FileId>) {
   }
 
   if not files.all(file => locked.is_settled(file)) { @settle_leftovers() }
+}
+
+// Returns a census of the settled store. Cleanup needs one anyway, so this costs no other search.
+fn Session.settle_before_cleanup(edit self) -> Census {
+  census = Census.of(@held())
+  if @held().unfinished.has_all(census.unfinished) { return census }
+
+  @settle_leftovers()
+  settled = Census.of(@held())
+  if not @held().unfinished.has_all(settled.unfinished) { fail Damage.still_unsettled }
+  settled
 }
 
 // Settles each unfinished transaction that's neither running nor `waiting`, and returns how many
@@ -346,10 +361,6 @@ fn Session.step(edit self, label: Str, edit actor: Actor) {
   }
 }
 
-fn clean_up(locked: LockedStore) {
-  for line in report.cleanup_lines(cleanup.run(locked)) { Console.print(line) }
-}
-
 fn step_writer(edit locked: LockedStore, label: Str, edit writer: Writer) {
   // The step is taken on the file that it's meant for, and saved there before anything is printed.
   claim before LockedStore.save(_, to, saved) {
@@ -357,6 +368,8 @@ fn step_writer(edit locked: LockedStore, label: Str, edit writer: Writer) {
       and any Writer.step(_, changed) returned _ { identical(changed, saved) }
   }
 
+  // These repeat main.stet's rules, whose proofs need them. Since this function has a claim of its
+  // own about saves, the prover goes by its claims there, and doesn't look at its body.
   claim before LockedStore.save(_, to, now) {
     last Store.load(_, from) returned was
       and from == to

@@ -240,6 +240,32 @@ test "cleanup drops no unchecked list, if a file comes back at any point in it" 
   })
 }
 
+test "cleanup reports a file that is put back just after it was settled" with scenarios {
+  with_tool(() => {
+    _ = play("start w join ann den\nstep w 3")
+    backup = back_up()
+    report = "membership: the store is damaged: a file was put back while it was being settled\n"
+    var was_reported = false
+    for operation in 1..=100 {
+      restore(backup)
+      _ = play("settle")
+      restore(backup)
+      (outcome, _) = sim.pause_at_file_operation(
+        operation,
+        1h,
+        () => run_command("chat -e cleanup"),
+        _ => restore(backup),
+      )
+
+      if outcome.stderr != report { continue }
+      expect outcome.exit_code == 1 and back_up() == backup
+      was_reported = true
+    }
+
+    expect was_reported
+  })
+}
+
 // Returns the versions that a dump's lists name, and that it shows no file to have reached.
 fn lost_in(dump: Str) -> List<(Text, Int)> {
   var newest = Map<Text, Int>(), listed = List<(Text, Int)>()
