@@ -22,7 +22,6 @@ pub type Reader {
   view: View = View {},
   gaps: Gaps = Map(),
   rechecks: Rechecks = Rechecks {},
-  sighted: Set<VersionId> = Set(),  // The needed versions that rechecks saw in their files.
   // The closed files in which round 2 came across newer versions than the view has.
   out_of_date: Set<FileId> = Set(),
 }
@@ -317,22 +316,8 @@ pub fn Reader.recheck(edit self, partition: Partition) {
   }
 
   @rechecks.add_gaps(edit @gaps, @view, file, partition)
-  add_sighted(edit @sighted, @gaps, file, partition)
+  @rechecks.note_sighted(@gaps, file, partition)
   @rechecks.done += 1
-}
-
-fn add_sighted(edit sighted: Set<VersionId>, gaps: Gaps, file: FileId, partition: Partition) {
-  claim every id in sighted {
-    (old sighted).has(id)
-      or (id.record.file == file and partition.value_at(id.record.name, id.txn) is not none)
-  }
-
-  for txn, batch in partition.batches {
-    for name, _ in batch.values {
-      record = Record { file, name }
-      if gaps.get(record) == txn { sighted.add(VersionId { record, txn }) }
-    }
-  }
 }
 
 fn Reader.look(edit self, file: FileId, partition: Partition) -> Progress {
@@ -383,14 +368,13 @@ fn Reader.repair(edit self, file: FileId, partition: Partition) -> Progress {
   claim identical(@requested, old @requested)
   claim if succeeds and result is :restarted(id) {
     (old @gaps).get(id.record) == id.txn
-      and ((old @sighted).has(id)
+      and ((old @rechecks.sighted).has(id)
         or ((old @view.siblings).get(id.txn) is some(siblings) and siblings.has(id.record)))
   }
 
   claim if fails or result is :repaired(_) {
     @files_seen == old @files_seen
       and identical(@rechecks, old @rechecks)
-      and identical(@sighted, old @sighted)
       and identical(@view.siblings, old @view.siblings)
       and every record, was in old @view.versions {
         @view.versions.get(record) is some(now) and now.txn >= was.txn
@@ -423,7 +407,7 @@ fn Reader.repair(edit self, file: FileId, partition: Partition) -> Progress {
     id = VersionId { record, txn }
     value = partition.value_at(record.name, txn) else {
       if not partition.has_newer(record.name, txn) { fail Damage.lost_version(id) }
-      is_known = not @view.lacks_list(txn) or @sighted.has(id)
+      is_known = not @view.lacks_list(txn) or @rechecks.sighted.has(id)
       @restart()
       return if is_known { :restarted(id) } else { :restarted_in_doubt(id) }
     }

@@ -12,7 +12,7 @@ spec fn Reader.misses(self, record: Record, txn: Txn, partition: Partition) -> B
 // with no list wrote, except in the files that it has yet to take or recheck.
 spec fn Reader.follows(self, history: History) -> Bool {
   view_follows(@view, history)
-    and (every id in @sighted { was_written(id.record, id.txn, history) })
+    and (every id in @rechecks.sighted { was_written(id.record, id.txn, history) })
     and every txn, taken in @rechecks.finished {
       if history.get(txn) is some(writes) {
         every record, _ in writes {

@@ -4,7 +4,7 @@
 // then on has its part. But a file that was taken earlier may have been too early. The read loads
 // those again, and looks for the transaction's number there.
 import ./partition { Partition }
-import ./records { FileId, Record, RecordName, Txn }
+import ./records { FileId, Record, RecordName, Txn, VersionId }
 import ./view { Gaps, View }
 
 // Files go by their positions in the request.
@@ -14,12 +14,15 @@ pub data Rechecks {
   removals: List<u64> = [],  // Each file's count, when round 1 took it.
   due: Size = 0,             // This many of the first files have to be loaded again.
   done: Size = 0,
+  // The needed versions that rechecks saw in their files, and so were certainly written.
+  sighted: Set<VersionId> = Set(),
 }
 
 // What was finished before a restart can't cause another, so a busy cleanup can't starve a read.
 pub fn Rechecks.restarted(self) -> Rechecks {
   claim every txn, _ in @finished { result.finished.has(txn) }
   claim every _, taken in result.finished { taken == 0 }
+  claim result.sighted.is_empty()
 
   Rechecks { finished: Map.of(@finished.keys(), txn => (txn, Size(0))) }
 }
@@ -141,4 +144,19 @@ fn Rechecks.newest_in_doubt(self, below: Txn) -> Txn? {
   }
 
   @finished.keys().filter(txn => txn < below and @is_in_doubt(txn)).max()
+}
+
+// Notes which of the versions that the read needs are in a file that it's rechecking.
+pub fn Rechecks.note_sighted(edit self, gaps: Gaps, file: FileId, partition: Partition) {
+  claim every id in @sighted {
+    (old @sighted).has(id)
+      or (id.record.file == file and partition.value_at(id.record.name, id.txn) is not none)
+  }
+
+  for txn, batch in partition.batches {
+    for name, _ in batch.values {
+      record = Record { file, name }
+      if gaps.get(record) == txn { @sighted.add(VersionId { record, txn }) }
+    }
+  }
 }
