@@ -23,7 +23,7 @@ pub type Reader {
   gaps: Gaps = Map(),
   rechecks: Rechecks = Rechecks {},
   // The closed files in which round 2 came across newer versions than the view has.
-  out_of_date: Set<FileId> = Set(),
+  closed_and_changed: Set<FileId> = Set(),
 }
   claim @view.knows_siblings() and @view.needs(@gaps, @requested)
   claim every record, _ in @view.versions {
@@ -36,6 +36,9 @@ pub type Reader {
   }
   claim @rechecks.removals.size == @files_seen and @rechecks.due <= @files_seen <= @requested.size
   claim if @files_seen < @requested.size { @rechecks.done == 0 }
+  claim if @files_seen < @requested.size or @rechecks.done < @rechecks.due {
+    @closed_and_changed.is_empty()
+  }
   // Each file that was taken before a version with no list is rechecked.
   claim every txn, _ in @view.siblings {
     if @view.lacks_list(txn) { @rechecks.finished.has(txn) }
@@ -47,12 +50,17 @@ pub type Reader {
 pub type Progress =
   | saw(Map<RecordName, Version>)
   | repaired(List<VersionId>)
-  | restarted(VersionId)
-  | restarted_in_doubt(VersionId)  // The version may never have been written.
+  | restarted(Restart, repaired: List<VersionId>)  // The step may have made repairs first.
+
+// Why a read starts again.
+pub type Restart =
+  | cleaned_out(VersionId)
+  | maybe_cleaned_out(VersionId)  // Its list is dropped, so it may never have been written.
+  | closed_with_members(FileId)   // Round 2 brought only some of the file's changes since round 1.
 
 pub fn Reader.new(files: [FileId]) -> Reader {
   claim every file: FileId { result.requested.has(file) == files.has(file) }
-  claim result.files_seen == 0 and result.out_of_date.is_empty()
+  claim result.files_seen == 0 and result.closed_and_changed.is_empty()
   claim every history: History { result.follows(history) }
   claim every timeline: Timeline { result.is_true_to(timeline, 0) }
 
@@ -141,47 +149,6 @@ pub fn Reader.answer(self) -> View? {
   @view
 }
 
-// Starts again if the rounds have ended with a closed file that has a member, and returns that
-// file. This comes between the last step and `answer`.
-pub fn Reader.restart_if_out_of_date(edit self) -> FileId? {
-  claim identical(@requested, old @requested)
-  claim if result is some(file) {
-    (old self).next_file() is none
-      and (old @view).find_closed_with_members(@requested) == file
-      and (old @out_of_date).has(file)
-      and @restarts == old @restarts + 1
-      and @files_seen == 0
-      and @view.versions.is_empty()
-      and @out_of_date.is_empty()
-  } else {
-    identical(self, old self)
-  }
-
-  claim if (old self).next_file() is none
-      and (old @view).find_closed_with_members(@requested) is some(file)
-      and (old @out_of_date).has(file) {
-    result == file
-  }
-
-  claim every history: History {
-    if (old self).follows(history) { @follows(history) }
-  }
-
-  claim every timeline: Timeline, now: Size {
-    if (old self).took_from(timeline, now) { @took_from(timeline, now) }
-  }
-
-  if @next_file() is not none { return none }
-  file = try @view.find_closed_with_members(@requested)
-  if not @out_of_date.has(file) { return none }
-  @restart()
-  file
-}
-
-fn Reader.restart(edit self) {
-  self = Reader { requested: @requested, restarts: @restarts + 1, rechecks: @rechecks.restarted() }
-}
-
 // Takes one step, given the present contents of `next_file()`.
 pub fn Reader.step(edit self, partition: Partition) -> Progress {
   require not @is_rechecking()
@@ -216,15 +183,15 @@ pub fn Reader.step(edit self, partition: Partition) -> Progress {
     }
   }
 
-  // It restarts only for a needed version that has given way to a newer one, and fails only for one
-  // that's gone with no successor. Otherwise it repairs all that it needs from this file.
-  claim if succeeds and result is :restarted(id) | :restarted_in_doubt(id) {
+  // A missing version restarts the read only if it has given way to a newer one, and is damage only
+  // if it hasn't. Otherwise the step repairs all that it needs from this file.
+  claim if succeeds and result is :restarted(:cleaned_out(id) | :maybe_cleaned_out(id), _) {
     (old self).misses(id.record, id.txn, partition) and partition.has_newer(id.record.name, id.txn)
   }
 
   // A restart only names a version that was written.
   claim every history: History {
-    if succeeds and result is :restarted(id) and (old self).follows(history) {
+    if succeeds and result is :restarted(:cleaned_out(id), _) and (old self).follows(history) {
       was_written(id.record, id.txn, history)
     }
   }
@@ -252,14 +219,25 @@ pub fn Reader.step(edit self, partition: Partition) -> Progress {
     if (old self).loads(partition, timeline, now) { @is_true_to(timeline, now) }
   }
 
-  // A file only counts as out of date if it has committed something newer than the read has.
-  claim every file in @out_of_date {
-    (old @out_of_date).has(file) or (file == loaded and @view.is_behind_file(file, partition))
+  // A file only counts as changed if it has committed something newer than the read has.
+  claim every file in @closed_and_changed {
+    (old @closed_and_changed).has(file)
+      or (file == loaded and @view.is_behind_file(file, partition))
   }
 
+  // A closed file with a member restarts the read exactly if the rounds end with it out of date.
+  claim if succeeds and result is :restarted(:closed_with_members(file), _) {
+    last Reader.find_outdated_close returned some(file)
+  }
+
+  claim if succeeds { @find_outdated_close() is none }
+
   // Nothing from before a restart can reach the answer.
-  claim if succeeds and result is :restarted(_) | :restarted_in_doubt(_) {
-    @files_seen == 0 and @view.versions.is_empty() and @out_of_date.is_empty()
+  claim if succeeds and result is :restarted(_, _) {
+    @restarts == old @restarts + 1
+      and @files_seen == 0
+      and @view.versions.is_empty()
+      and @closed_and_changed.is_empty()
   }
 
   file = @next_file() else panic("the read is over")
@@ -273,7 +251,7 @@ pub fn Reader.step(edit self, partition: Partition) -> Progress {
     can_go_on(self, file, partition, timeline, now)
   }
 
-  if @files_seen < @requested.size { @look(file, partition) } else { @repair(file, partition) }
+  if @files_seen < @requested.size { @look(file, partition) } else { @fetch(file, partition) }
 }
 
 // Takes the present contents of `next_file()`, which round 1 may have taken too early.
@@ -364,22 +342,53 @@ fn Reader.look(edit self, file: FileId, partition: Partition) -> Progress {
   :saw(latest)
 }
 
-fn Reader.repair(edit self, file: FileId, partition: Partition) -> Progress {
-  claim identical(@requested, old @requested)
-  claim if succeeds and result is :restarted(id) {
-    (old @gaps).get(id.record) == id.txn
-      and ((old @rechecks.sighted).has(id)
-        or ((old @view.siblings).get(id.txn) is some(siblings) and siblings.has(id.record)))
+// Round 2 fetches all that the read needs from one file. Only it can make the read start again.
+fn Reader.fetch(edit self, file: FileId, partition: Partition) -> Progress {
+  proved require @files_seen >= @requested.size and not @is_rechecking()
+
+  needed = @gaps.filter((behind, _) => behind.file == file)
+  if @find_cleaned_out(needed, partition) is some(cause) { return @restart(cause, repaired: []) }
+
+  repaired = @repair(needed, file, partition)
+  if @view.is_closed(file) and @view.is_behind_file(file, partition) {
+    @closed_and_changed.add(file)
   }
 
-  claim if fails or result is :repaired(_) {
-    @files_seen == old @files_seen
-      and identical(@rechecks, old @rechecks)
-      and identical(@view.siblings, old @view.siblings)
-      and every record, was in old @view.versions {
-        @view.versions.get(record) is some(now) and now.txn >= was.txn
-      }
+  if @find_outdated_close() is some(closed) {
+    return @restart(:closed_with_members(closed), repaired)
   }
+
+  :repaired(repaired)
+}
+
+// Returns the cause for a restart, if a needed version isn't in its file.
+fn Reader.find_cleaned_out(self, needed: Gaps, partition: Partition) -> Restart? {
+  for record, txn in needed {
+    if partition.value_at(record.name, txn) is not none { continue }
+
+    id = VersionId { record, txn }
+    if not partition.has_newer(record.name, txn) { fail Damage.lost_version(id) }
+    is_known = not @view.lacks_list(txn) or @rechecks.sighted.has(id)
+    return if is_known { :cleaned_out(id) } else { :maybe_cleaned_out(id) }
+  }
+
+  none
+}
+
+fn Reader.repair(edit self, needed: Gaps, file: FileId, partition: Partition) -> List<VersionId> {
+  proved require every record, txn in needed {
+    record.file == file
+      and @gaps.get(record) == txn
+      and partition.value_at(record.name, txn) is not none
+  }
+
+  claim identical(@requested, old @requested)
+  claim @files_seen == old @files_seen
+    and identical(@rechecks, old @rechecks)
+    and identical(@view.siblings, old @view.siblings)
+    and every record, was in old @view.versions {
+      @view.versions.get(record) is some(now) and now.txn >= was.txn
+    }
 
   claim every history: History {
     if file_follows(file, partition, history) and (old self).follows(history) { @follows(history) }
@@ -390,7 +399,6 @@ fn Reader.repair(edit self, file: FileId, partition: Partition) -> Progress {
   }
 
   var repaired = List<VersionId>()
-  needed = @gaps.filter((behind, _) => behind.file == file)
   for record, txn in needed {
     invariant every other: Record {
       if needed.get(other) is some(wanted) and not _rest.has(other) {
@@ -404,20 +412,12 @@ fn Reader.repair(edit self, file: FileId, partition: Partition) -> Progress {
       }
     }
 
-    id = VersionId { record, txn }
-    value = partition.value_at(record.name, txn) else {
-      if not partition.has_newer(record.name, txn) { fail Damage.lost_version(id) }
-      is_known = not @view.lacks_list(txn) or @rechecks.sighted.has(id)
-      @restart()
-      return if is_known { :restarted(id) } else { :restarted_in_doubt(id) }
-    }
-
+    value = partition.value_at(record.name, txn) else panic("a needed version is missing")
     @fill_gap(record, value)
-    repaired.push(id)
+    repaired.push(VersionId { record, txn })
   }
 
-  if @view.is_closed(file) and @view.is_behind_file(file, partition) { @out_of_date.add(file) }
-  :repaired(repaired)
+  repaired
 }
 
 fn Reader.fill_gap(edit self, record: Record, value: Bool) {
@@ -426,4 +426,24 @@ fn Reader.fill_gap(edit self, record: Record, value: Bool) {
   @view.versions[record] = Version { txn: @gaps[record], value }
   @gaps.swap_remove(record)
   @repairs += 1
+}
+
+// Once the rounds are over, returns the first closed file that has a member, if it has changed
+// since round 1. If it hasn't, starting again wouldn't help, and `answer` reports damage.
+fn Reader.find_outdated_close(self) -> FileId? {
+  claim every file: FileId {
+    (result == file)
+      == (@next_file() is none
+        and @view.find_closed_with_members(@requested) == file
+        and @closed_and_changed.has(file))
+  }
+
+  if @next_file() is not none { return none }
+  file = try @view.find_closed_with_members(@requested)
+  if @closed_and_changed.has(file) { file } else { none }
+}
+
+fn Reader.restart(edit self, take cause: Restart, take repaired: List<VersionId>) -> Progress {
+  self = Reader { requested: @requested, restarts: @restarts + 1, rechecks: @rechecks.restarted() }
+  :restarted(cause, repaired)
 }

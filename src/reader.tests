@@ -32,7 +32,7 @@ test "round 2 fetches the very version that is missing, whatever has happened si
 
 test "a read starts again if the version that it needs was cleaned up" {
   var reader = reader_with_a_gap()
-  expect reader.step(file_with(in_user, committed: [2])) is :restarted(_)
+  expect reader.step(file_with(in_user, committed: [2])) is :restarted(:cleaned_out(_), [])
   expect reader.answer() is none and reader.restarts == 1
 
   _ = reader.step(file_with(in_user, committed: [2]))
@@ -55,31 +55,29 @@ fn room_with(ann: [Txn], marks: [Txn]) -> Partition {
   room
 }
 
-// A reader that saw the room closed by t1 and then Ann's join, t3, and has repaired it from `room`.
-fn reader_that_repaired(room: Partition) -> Reader {
+// A reader that saw the room closed by t1 and then Ann's join, t3, which it has yet to fetch.
+fn reader_behind_a_join() -> Reader {
   var reader = Reader.new([file_id("room:general"), file_id("user:ann")])
   _ = reader.step(room_with(ann: [], marks: [1]))
   _ = reader.step(file_with(in_user, committed: [3]))
-  expect reader.restart_if_out_of_date() is none
-  expect reader.step(room) is :repaired(_)
   reader
 }
 
 test "a read starts again if it has a join, but not the reopen before it" {
   room = room_with(ann: [3], marks: [1, 2])
-  var reader = reader_that_repaired(room)
-  expect reader.restart_if_out_of_date() == file_id("room:general")
+  var reader = reader_behind_a_join()
+  join = VersionId { record: record(in_room), txn: 3 }
+  expect reader.step(room) == :restarted(:closed_with_members(file_id("room:general")), [join])
   expect reader.answer() is none and reader.restarts == 1 and reader.repairs == 0
 
   _ = reader.step(room)
-  _ = reader.step(file_with(in_user, committed: [3]))
-  expect reader.restart_if_out_of_date() is none
+  expect reader.step(file_with(in_user, committed: [3])) is :saw(_)
   expect reader.answer() is some(answer) and not answer.is_closed(file_id("room:general"))
 }
 
 test "a join with no reopen before it is damage, and isn't retried" {
-  var reader = reader_that_repaired(room_with(ann: [3], marks: [1]))
-  expect reader.restart_if_out_of_date() is none
+  var reader = reader_behind_a_join()
+  expect reader.step(room_with(ann: [3], marks: [1])) is :repaired(_)
   expect reader.answer() fails Damage.closed_with_members(_)
 }
 
@@ -105,7 +103,8 @@ test "a read starts again if both the list and the version that it named are gon
   var reader = Reader.new([file_id("user:ann"), file_id("room:general")])
   user_now = Partition { ..file_with(in_user, committed: [4]), removals: 1 }
   reader.meet_dropped_list(Partition.new(), user_now)
-  expect reader.step(user_now) == :restarted_in_doubt(VersionId { record: record(in_user), txn: 3 })
+  expect reader.step(user_now)
+    == :restarted(:maybe_cleaned_out(VersionId { record: record(in_user), txn: 3 }), [])
 }
 
 test "other writes to an earlier file don't hold up a read, if nothing was removed from it" {
@@ -119,7 +118,7 @@ test "a transaction with no list restarts a read only once" {
   var reader = Reader.new([file_id("user:bob"), file_id("room:general")])
   user_now = Partition { ..file_with("user:bob/hall", committed: [4]), removals: 1 }
   reader.meet_dropped_list(Partition.new(), user_now)
-  expect reader.step(user_now) is :restarted_in_doubt(_)
+  expect reader.step(user_now) is :restarted(:maybe_cleaned_out(_), [])
 
   _ = reader.step(user_now)
   _ = reader.step(without_lists(file_with(in_room, committed: [3]), [3]))

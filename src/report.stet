@@ -1,7 +1,7 @@
 // The words of each line that a script prints. The session puts a writer's or a reader's name
 // before the lines that are about one.
 import ./partition { Partition, Version }
-import ./reader { Reader }
+import ./reader { Reader, Restart }
 import ./records { FileId, Name, Record, RecordName, Txn, VersionId, mark_name }
 import ./settling { Settlement }
 import ./tally { Tally }
@@ -22,16 +22,28 @@ pub fn write_done(txn: Txn) -> Text { "t{txn} is done" }
 pub fn refusal(closed: FileId) -> Text { "is refused, since {closed} is closed" }
 
 // A step shows version numbers but no values, so that it can't be mistaken for part of an answer.
-pub fn read_step(file: FileId, progress: reader.Progress) -> Text {
+pub fn read_step(file: FileId, progress: reader.Progress) -> List<Text> {
   match progress {
-    :saw(latest) => "round 1 reads {file}: {numbers(latest)}"
-    :repaired(ids) => "round 2 repairs {file}: {ids.map(number).sorted().join(" ")}"
-    :restarted(id) => "round 2 finds {number(id)} cleaned out of {file}, and restarts"
-    :restarted_in_doubt(_) => out_of_date(file)
+    :saw(latest) => ["round 1 reads {file}: {numbers(latest)}"]
+    :repaired(ids) => [repairs(file, ids)]
+    :restarted(cause, []) => [restart(cause)]
+    :restarted(cause, ids) => [repairs(file, ids), restart(cause)]
   }
 }
 
-pub fn out_of_date(file: FileId) -> Text { "finds {file} out of date, and restarts" }
+fn repairs(file: FileId, ids: [VersionId]) -> Text {
+  "round 2 repairs {file}: {ids.map(number).sorted().join(" ")}"
+}
+
+fn restart(cause: Restart) -> Text {
+  match cause {
+    :cleaned_out(id) => "round 2 finds {number(id)} cleaned out of {id.record.file}, and restarts"
+    :maybe_cleaned_out(id) => out_of_date(id.record.file)
+    :closed_with_members(file) => out_of_date(file)
+  }
+}
+
+fn out_of_date(file: FileId) -> Text { "finds {file} out of date, and restarts" }
 
 fn numbers(latest: Map<RecordName, Version>) -> Text {
   if latest.is_empty() { return "nothing committed" }

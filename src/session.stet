@@ -427,10 +427,7 @@ fn step_reader(store: Store, label: Str, edit reader: Reader) {
   file = reader.next_file() else panic("the read is over")
   progress = reader.step(store.load(file))
   recheck(store, edit reader)
-  Console.print("{label}: {report.read_step(file, progress)}")
-  if reader.restart_if_out_of_date() is some(stale) {
-    Console.print("{label}: {report.out_of_date(stale)}")
-  }
+  for line in report.read_step(file, progress) { Console.print("{label}: {line}") }
 
   answer = reader.answer() else return
   Console.print("{label}: {report.read_summary(reader)}")
