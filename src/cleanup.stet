@@ -35,7 +35,7 @@ fn clean_file(locked: LockedStore, census: Census, file: FileId, edit tally: Tal
 
   // Nothing is saved but the cleaned file, and that always is, unless it was clean already.
   claim before LockedStore.save(_, _, saved) {
-    last LockedStore.load returned loaded
+    last Store.load returned loaded
       and last cleaned(given, _) returned kept
       and identical(given, loaded)
       and identical(kept, saved)
@@ -67,6 +67,14 @@ pub spec fn drops_only_checked(was: Partition, now: Partition) -> Bool {
       was.batches.get(txn) is some(then)
         and (batch.siblings == then.siblings
           or every record in then.siblings { was_accounted_for(VersionId { record, txn }) })
+    }
+  }
+}
+
+pub spec fn was_all_accounted_for(census: Census) -> Bool {
+  every record: Record, txn: Txn {
+    if census.is_listed(record, txn) and not census.unfinished.has(txn) {
+      was_accounted_for(VersionId { record, txn })
     }
   }
 }

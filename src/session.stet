@@ -1,7 +1,7 @@
 // Runs a script's commands against a store, and prints each step that they take.
 import file_details
 import io
-import ./census { Census }
+import ./census { Census, was_seen_committed }
 import ./cleanup
 import ./closing
 import ./damage { Damage }
@@ -51,9 +51,6 @@ fn Session.perform(edit self, command: Command) {
   // What earlier runs left is settled before this one writes or cleans up.
   claim before LockedStore.begin(locked, _) { not locked.needs_search }
   claim before cleanup.run(locked) { not locked.needs_search }
-
-  // Cleanup goes by a census that was taken for it.
-  claim before cleanup.run(_, census) { last Census.of returned found and identical(census, found) }
 
   // A restore can make settled_below wrong, so a write doesn't take its word for its own files.
   claim before LockedStore.begin(locked, files) {
@@ -109,10 +106,7 @@ fn Session.perform(edit self, command: Command) {
       Console.print("{name}: {report.killed}")
     }
     :settle => if @settle(waiting: Set()) == 0 { Console.print(report.nothing_to_settle) }
-    :cleanup => {
-      census = @settle_before_cleanup()
-      for line in report.cleanup_lines(cleanup.run(@held(), census)) { Console.print(line) }
-    }
+    :cleanup => @clean_up()
     :dump => for file in @store.files() {
       for line in report.dump_lines(file, @store.load(file)) { Console.print(line) }
     }
@@ -168,6 +162,10 @@ fn Session.settle_leftovers_in(edit self, files: Set<FileId>) {
 
 // Returns a census of the settled store. Cleanup needs one anyway, so this costs no other search.
 fn Session.settle_before_cleanup(edit self) -> Census {
+  claim if succeeds {
+    every id in result.committed { was_seen_committed(id) }
+  }
+
   census = Census.of(@held())
   if @held().unfinished.has_all(census.unfinished) { return census }
 
@@ -361,6 +359,15 @@ fn Session.step(edit self, label: Str, edit actor: Actor) {
   }
 }
 
+fn Session.clean_up(edit self) {
+  // Cleanup goes by a census that was taken for it, and accounts for all that its lists name.
+  claim before cleanup.run(_, census) { last Census.of returned found and identical(census, found) }
+  claim before cleanup.clean_file(_, census, _, _) { cleanup.was_all_accounted_for(census) }
+
+  census = @settle_before_cleanup()
+  for line in report.cleanup_lines(cleanup.run(@held(), census)) { Console.print(line) }
+}
+
 fn step_writer(edit locked: LockedStore, label: Str, edit writer: Writer) {
   // The step is taken on the file that it's meant for, and saved there before anything is printed.
   claim before LockedStore.save(_, to, saved) {
@@ -368,8 +375,8 @@ fn step_writer(edit locked: LockedStore, label: Str, edit writer: Writer) {
       and any Writer.step(_, changed) returned _ { identical(changed, saved) }
   }
 
-  // These repeat main.stet's rules, whose proofs need them. Since this function has a claim of its
-  // own about saves, the prover goes by its claims there, and doesn't look at its body.
+  // This repeats main.stet's rules of a save, as a step in their proof. Without it, that takes
+  // about a minute's search.
   claim before LockedStore.save(_, to, now) {
     last Store.load(_, from) returned was
       and from == to
