@@ -3,7 +3,8 @@
 // missing. Those needn't be committed where they are, since they're committed somewhere else.
 // Where a list has been dropped, round 1 ends with rechecks, which find what it would have shown.
 //
-// The caller loads each file, so anything can happen to the store between two steps.
+// The caller passes each file to `step` or `recheck`, and then asks for the `answer`. So anything
+// can happen to the store between two steps.
 import ./damage { Damage }
 import ./history { History, file_follows, has_all_writes, is_two_sided, view_follows, was_written }
 import ./partition { Partition, Version }
@@ -78,227 +79,8 @@ pub fn Reader.is_rechecking(self) -> Bool {
   @files_seen >= @requested.size and @rechecks.done < @rechecks.due
 }
 
-// This is the only way to get at what the read has found.
-pub fn Reader.answer(self) -> View? {
-  claim (succeeds and result is none) == (@next_file() is not none)
-  claim if succeeds and result is some(answer) { identical(answer, @view) }
-
-  // Whoever sees a write sees that version, or a newer one, of each sibling that they requested.
-  claim if succeeds and result is some(answer) {
-    every _, seen in answer.versions {
-      answer.siblings.get(seen.txn) is some(siblings) and every sibling in siblings {
-        if @requested.has(sibling.file) {
-          answer.versions.get(sibling) is some(version) and version.txn >= seen.txn
-        }
-      }
-    }
-  }
-
-  // Whatever the files hold, no answer has a room and a user that disagree.
-  claim if succeeds and result is some(answer) { answer.sides_agree(@requested) }
-
-  // That is only checked, but the check never fails on what writers wrote.
-  claim every history: History {
-    if @follows(history) and every _, writes in history { is_two_sided(writes) } {
-      never fails Damage.disagreement(_, _)
-    }
-  }
-
-  // Nor does any answer have a closed file that has a member.
-  claim if succeeds and result is some(answer) {
-    every file in @requested { not answer.is_closed_with_members(file) }
-  }
-
-  claim if fails Damage.closed_with_members(file) { @view.is_closed_with_members(file) }
-
-  // There, the lists leave out nothing that a transaction wrote.
-  claim every history: History {
-    if succeeds and result is some(answer) and @follows(history) {
-      every _, seen in answer.versions {
-        history.get(seen.txn) is some(writes) and every record, value in writes {
-          if @requested.has(record.file) {
-            answer.versions.get(record) is some(version)
-              and (version.txn > seen.txn or (version.txn == seen.txn and version.value == value))
-          }
-        }
-      }
-    }
-  }
-
-  if @next_file() is not none { return none }
-  prove every history: History {
-    if @follows(history) { has_all_writes(@view, @requested, history) }
-  }
-
-  prove every history: History {
-    if @follows(history) and every _, writes in history { is_two_sided(writes) } {
-      @view.sides_agree(@requested)
-    }
-  } by {
-    sides_agree_if_whole(@view, @requested, history)
-  }
-
-  if @view.find_disagreement(@requested) is some((record, mirror)) {
-    fail Damage.disagreement(record, mirror)
-  }
-
-  if @view.find_closed_with_members(@requested) is some(file) {
-    fail Damage.closed_with_members(file)
-  }
-
-  @view
-}
-
-// Takes one step, given the present contents of `next_file()`.
-pub fn Reader.step(edit self, partition: Partition) -> Progress {
-  require not @is_rechecking()
-  spec loaded = (old self).next_file()
-  claim identical(@requested, old @requested)
-
-  // Each version that it gains is the file's own, and is committed there or was asked for by
-  // number.
-  claim every record, version in @view.versions {
-    (old @view.versions).get(record) == version
-      or (record.file == loaded
-        and partition.value_at(record.name, version.txn) == version.value
-        and (partition.has_committed(record.name, version.txn)
-          or (old @gaps).get(record) == version.txn))
-  }
-
-  // Round 1 takes each requested file in turn.
-  claim if old @files_seen < @requested.size { loaded == @requested.key_at(old @files_seen) }
-
-  // Round 1 misses nothing that's committed, and only a restart takes a version away.
-  claim if old @files_seen < @requested.size and loaded is some(file) {
-    succeeds and @files_seen == old @files_seen + 1 and every name: RecordName, txn: Txn {
-      if partition.has_committed(name, txn) {
-        @view.versions.get(Record { file, name }) is some(version) and version.txn >= txn
-      }
-    }
-  }
-
-  claim if succeeds and result is :saw(_) | :repaired(_) {
-    every record, was in old @view.versions {
-      @view.versions.get(record) is some(now) and now.txn >= was.txn
-    }
-  }
-
-  // A missing version restarts the read only if it has given way to a newer one, and is damage only
-  // if it hasn't. Otherwise the step repairs all that it needs from this file.
-  claim if succeeds and result is :restarted(:cleaned_out(id) | :maybe_cleaned_out(id), _) {
-    (old self).misses(id.record, id.txn, partition) and partition.has_newer(id.record.name, id.txn)
-  }
-
-  // A restart only names a version that was written.
-  claim every history: History {
-    if succeeds and result is :restarted(:cleaned_out(id), _) and (old self).follows(history) {
-      was_written(id.record, id.txn, history)
-    }
-  }
-
-  claim if fails Damage.lost_version(lost) {
-    (old self).misses(lost.record, lost.txn, partition)
-      and not partition.has_newer(lost.record.name, lost.txn)
-  }
-
-  claim if succeeds and result is :repaired(_) {
-    every record, _ in @gaps { record.file != loaded and (old @gaps).has(record) }
-  }
-
-  claim every history: History {
-    if loaded is some(file)
-        and file_follows(file, partition, history)
-        and (old self).finds_finished(partition, history)
-        and (old self).follows(history) {
-      @follows(history)
-    }
-  }
-
-  // Those conditions always hold of a store that only this program changes.
-  claim every timeline: Timeline, now: Size {
-    if (old self).loads(partition, timeline, now) { @is_true_to(timeline, now) }
-  }
-
-  // A file only counts as changed if it has committed something newer than the read has.
-  claim every file in @closed_and_changed {
-    (old @closed_and_changed).has(file)
-      or (file == loaded and @view.is_behind_file(file, partition))
-  }
-
-  // A closed file with a member restarts the read exactly if the rounds end with it out of date.
-  claim if succeeds and result is :restarted(:closed_with_members(file), _) {
-    last Reader.find_outdated_close returned some(file)
-  }
-
-  claim if succeeds { @find_outdated_close() is none }
-
-  // Nothing from before a restart can reach the answer.
-  claim if succeeds and result is :restarted(_, _) {
-    @restarts == old @restarts + 1
-      and @files_seen == 0
-      and @view.versions.is_empty()
-      and @closed_and_changed.is_empty()
-  }
-
-  file = @next_file() else panic("the read is over")
-  prove every timeline: Timeline, now: Size {
-    if @loads(partition, timeline, now) {
-      @is_true_to(timeline, now)
-        and file_follows(file, partition, timeline.history)
-        and @finds_finished(partition, timeline.history)
-    }
-  } by {
-    can_go_on(self, file, partition, timeline, now)
-  }
-
-  if @files_seen < @requested.size { @look(file, partition) } else { @fetch(file, partition) }
-}
-
-// Takes the present contents of `next_file()`, which round 1 may have taken too early.
-pub fn Reader.recheck(edit self, partition: Partition) {
-  require @is_rechecking()
-  claim identical(@requested, old @requested) and identical(@view, old @view)
-  claim @rechecks.done == old @rechecks.done + 1
-
-  // It only asks for a version that the file has, or that cleanup may have removed during the read.
-  claim every record, txn in @gaps {
-    (old @gaps).get(record) == txn
-      or (record.file == (old self).next_file()
-        and (old @rechecks).may_have_missed(partition, record.name, txn))
-  }
-
-  claim every history: History {
-    if (old self).follows(history)
-        and (old self).next_file() is some(file)
-        and file_follows(file, partition, history)
-        and (old self).finds_finished(partition, history)
-        and (old self).can_trust_count(partition, history) {
-      @follows(history)
-    }
-  }
-
-  claim every timeline: Timeline, now: Size {
-    if (old self).loads(partition, timeline, now) { @is_true_to(timeline, now) }
-  }
-
-  file = @requested.key_at(@rechecks.done)
-  prove every timeline: Timeline, now: Size {
-    if @loads(partition, timeline, now) {
-      @is_true_to(timeline, now)
-        and file_follows(file, partition, timeline.history)
-        and @finds_finished(partition, timeline.history)
-        and @can_trust_count(partition, timeline.history)
-    }
-  } by {
-    can_go_on(self, file, partition, timeline, now)
-  }
-
-  @rechecks.add_gaps(edit @gaps, @view, file, partition)
-  @rechecks.note_sighted(@gaps, file, partition)
-  @rechecks.done += 1
-}
-
-fn Reader.look(edit self, file: FileId, partition: Partition) -> Progress {
+// Round 1 takes one file's newest committed versions. After the last file, it finds the gaps.
+fn Reader.step_round_1(edit self, file: FileId, partition: Partition) -> Progress {
   require @files_seen < @requested.size
   proved require file == @next_file()
   claim every history: History {
@@ -342,8 +124,52 @@ fn Reader.look(edit self, file: FileId, partition: Partition) -> Progress {
   :saw(latest)
 }
 
+// A recheck takes the present contents of `next_file()`, which round 1 may have taken too early.
+pub fn Reader.recheck(edit self, partition: Partition) {
+  require @is_rechecking()
+  claim identical(@requested, old @requested) and identical(@view, old @view)
+  claim @rechecks.done == old @rechecks.done + 1
+
+  // It only asks for a version that the file has, or that cleanup may have removed during the read.
+  claim every record, txn in @gaps {
+    (old @gaps).get(record) == txn
+      or (record.file == (old self).next_file()
+        and (old @rechecks).may_have_missed(partition, record.name, txn))
+  }
+
+  claim every history: History {
+    if (old self).follows(history)
+        and (old self).next_file() is some(file)
+        and file_follows(file, partition, history)
+        and (old self).finds_finished(partition, history)
+        and (old self).can_trust_count(partition, history) {
+      @follows(history)
+    }
+  }
+
+  claim every timeline: Timeline, now: Size {
+    if (old self).loads(partition, timeline, now) { @is_true_to(timeline, now) }
+  }
+
+  file = @requested.key_at(@rechecks.done)
+  prove every timeline: Timeline, now: Size {
+    if @loads(partition, timeline, now) {
+      @is_true_to(timeline, now)
+        and file_follows(file, partition, timeline.history)
+        and @finds_finished(partition, timeline.history)
+        and @can_trust_count(partition, timeline.history)
+    }
+  } by {
+    can_go_on(self, file, partition, timeline, now)
+  }
+
+  @rechecks.add_gaps(edit @gaps, @view, file, partition)
+  @rechecks.note_sighted(@gaps, file, partition)
+  @rechecks.done += 1
+}
+
 // Round 2 fetches all that the read needs from one file. Only it can make the read start again.
-fn Reader.fetch(edit self, file: FileId, partition: Partition) -> Progress {
+fn Reader.step_round_2(edit self, file: FileId, partition: Partition) -> Progress {
   proved require @files_seen >= @requested.size and not @is_rechecking()
 
   needed = @gaps.filter((behind, _) => behind.file == file)
@@ -446,4 +272,184 @@ fn Reader.find_outdated_close(self) -> FileId? {
 fn Reader.restart(edit self, take cause: Restart, take repaired: List<VersionId>) -> Progress {
   self = Reader { requested: @requested, restarts: @restarts + 1, rechecks: @rechecks.restarted() }
   :restarted(cause, repaired)
+}
+
+// Takes one step of either round, given the present contents of `next_file()`.
+pub fn Reader.step(edit self, partition: Partition) -> Progress {
+  require not @is_rechecking()
+  spec loaded = (old self).next_file()
+  claim identical(@requested, old @requested)
+
+  // Each version that it gains is the file's own, and is committed there or was asked for by
+  // number.
+  claim every record, version in @view.versions {
+    (old @view.versions).get(record) == version
+      or (record.file == loaded
+        and partition.value_at(record.name, version.txn) == version.value
+        and (partition.has_committed(record.name, version.txn)
+          or (old @gaps).get(record) == version.txn))
+  }
+
+  // Round 1 takes each requested file in turn.
+  claim if old @files_seen < @requested.size { loaded == @requested.key_at(old @files_seen) }
+
+  // Round 1 misses nothing that's committed, and only a restart takes a version away.
+  claim if old @files_seen < @requested.size and loaded is some(file) {
+    succeeds and @files_seen == old @files_seen + 1 and every name: RecordName, txn: Txn {
+      if partition.has_committed(name, txn) {
+        @view.versions.get(Record { file, name }) is some(version) and version.txn >= txn
+      }
+    }
+  }
+
+  claim if succeeds and result is :saw(_) | :repaired(_) {
+    every record, was in old @view.versions {
+      @view.versions.get(record) is some(now) and now.txn >= was.txn
+    }
+  }
+
+  // A missing version restarts the read only if it has given way to a newer one, and is damage only
+  // if it hasn't. Otherwise the step repairs all that it needs from this file.
+  claim if succeeds and result is :restarted(:cleaned_out(id) | :maybe_cleaned_out(id), _) {
+    (old self).misses(id.record, id.txn, partition) and partition.has_newer(id.record.name, id.txn)
+  }
+
+  // A restart only names a version that was written.
+  claim every history: History {
+    if succeeds and result is :restarted(:cleaned_out(id), _) and (old self).follows(history) {
+      was_written(id.record, id.txn, history)
+    }
+  }
+
+  claim if fails Damage.lost_version(lost) {
+    (old self).misses(lost.record, lost.txn, partition)
+      and not partition.has_newer(lost.record.name, lost.txn)
+  }
+
+  claim if succeeds and result is :repaired(_) {
+    every record, _ in @gaps { record.file != loaded and (old @gaps).has(record) }
+  }
+
+  claim every history: History {
+    if loaded is some(file)
+        and file_follows(file, partition, history)
+        and (old self).finds_finished(partition, history)
+        and (old self).follows(history) {
+      @follows(history)
+    }
+  }
+
+  // Those conditions always hold of a store that only this program changes.
+  claim every timeline: Timeline, now: Size {
+    if (old self).loads(partition, timeline, now) { @is_true_to(timeline, now) }
+  }
+
+  // A file only counts as changed if it has committed something newer than the read has.
+  claim every file in @closed_and_changed {
+    (old @closed_and_changed).has(file)
+      or (file == loaded and @view.is_behind_file(file, partition))
+  }
+
+  // A closed file with a member restarts the read exactly if the rounds end with it out of date.
+  claim if succeeds and result is :restarted(:closed_with_members(file), _) {
+    last Reader.find_outdated_close returned some(file)
+  }
+
+  claim if succeeds { @find_outdated_close() is none }
+
+  // Nothing from before a restart can reach the answer.
+  claim if succeeds and result is :restarted(_, _) {
+    @restarts == old @restarts + 1
+      and @files_seen == 0
+      and @view.versions.is_empty()
+      and @closed_and_changed.is_empty()
+  }
+
+  file = @next_file() else panic("the read is over")
+  prove every timeline: Timeline, now: Size {
+    if @loads(partition, timeline, now) {
+      @is_true_to(timeline, now)
+        and file_follows(file, partition, timeline.history)
+        and @finds_finished(partition, timeline.history)
+    }
+  } by {
+    can_go_on(self, file, partition, timeline, now)
+  }
+
+  if @files_seen < @requested.size {
+    @step_round_1(file, partition)
+  } else {
+    @step_round_2(file, partition)
+  }
+}
+
+// This is the only way to get at what the read has found.
+pub fn Reader.answer(self) -> View? {
+  claim (succeeds and result is none) == (@next_file() is not none)
+  claim if succeeds and result is some(answer) { identical(answer, @view) }
+
+  // Whoever sees a write sees that version, or a newer one, of each sibling that they requested.
+  claim if succeeds and result is some(answer) {
+    every _, seen in answer.versions {
+      answer.siblings.get(seen.txn) is some(siblings) and every sibling in siblings {
+        if @requested.has(sibling.file) {
+          answer.versions.get(sibling) is some(version) and version.txn >= seen.txn
+        }
+      }
+    }
+  }
+
+  // Whatever the files hold, no answer has a room and a user that disagree.
+  claim if succeeds and result is some(answer) { answer.sides_agree(@requested) }
+
+  // That is only checked, but the check never fails on what writers wrote.
+  claim every history: History {
+    if @follows(history) and every _, writes in history { is_two_sided(writes) } {
+      never fails Damage.disagreement(_, _)
+    }
+  }
+
+  // Nor does any answer have a closed file with a member.
+  claim if succeeds and result is some(answer) {
+    every file in @requested { not answer.is_closed_with_members(file) }
+  }
+
+  claim if fails Damage.closed_with_members(file) { @view.is_closed_with_members(file) }
+
+  // If the files are true to the history, the lists leave out nothing that a transaction wrote.
+  claim every history: History {
+    if succeeds and result is some(answer) and @follows(history) {
+      every _, seen in answer.versions {
+        history.get(seen.txn) is some(writes) and every record, value in writes {
+          if @requested.has(record.file) {
+            answer.versions.get(record) is some(version)
+              and (version.txn > seen.txn or (version.txn == seen.txn and version.value == value))
+          }
+        }
+      }
+    }
+  }
+
+  if @next_file() is not none { return none }
+  prove every history: History {
+    if @follows(history) { has_all_writes(@view, @requested, history) }
+  }
+
+  prove every history: History {
+    if @follows(history) and every _, writes in history { is_two_sided(writes) } {
+      @view.sides_agree(@requested)
+    }
+  } by {
+    sides_agree_if_whole(@view, @requested, history)
+  }
+
+  if @view.find_disagreement(@requested) is some((record, mirror)) {
+    fail Damage.disagreement(record, mirror)
+  }
+
+  if @view.find_closed_with_members(@requested) is some(file) {
+    fail Damage.closed_with_members(file)
+  }
+
+  @view
 }
