@@ -28,7 +28,7 @@ pub fn Gate.forget(edit self, txn: Txn) { @unplaced_closes.swap_remove(txn) }
 
 // Returns the first closed file that a transaction would join.
 pub fn Gate.find_closed(edit self, edit locked: LockedStore, changes: [Change]) -> FileId? {
-  claim locked.needs_search == old locked.needs_search
+  claim locked.search == old locked.search
   claim every file: FileId {
     if (old locked).is_settled(file) { locked.is_settled(file) }
   }

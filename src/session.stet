@@ -49,8 +49,8 @@ fn Session.perform(edit self, command: Command) {
   claim never uses Timer except [Store.lock]
 
   // What earlier runs left is settled before this one writes or cleans up.
-  claim before LockedStore.begin(locked, _) { not locked.needs_search }
-  claim before cleanup.run(locked) { not locked.needs_search }
+  claim before LockedStore.begin(locked, _) { locked.search != :due }
+  claim before cleanup.run(locked) { locked.search != :due }
 
   // A restore can make settled_below wrong, so a write doesn't take its word for its own files.
   claim before LockedStore.begin(locked, files) {
@@ -73,7 +73,7 @@ fn Session.perform(edit self, command: Command) {
     if @locked is none { @locked = @store.lock() }
 
     // Whoever held the lock before is gone, and so are its writers.
-    if @held().needs_search and command is not :settle { @settle_leftovers() }
+    if @held().search == :due and command is not :settle { @settle_leftovers() }
   }
 
   match command {
@@ -220,7 +220,7 @@ fn Session.remove(edit self, name: Name) -> Actor {
 }
 
 // The store is locked, and has been searched unless settled_below matched.
-spec fn Session.is_ready(self) -> Bool { @locked is some(locked) and not locked.needs_search }
+spec fn Session.is_ready(self) -> Bool { @locked is some(locked) and locked.search != :due }
 
 // Nothing that earlier runs left is unfinished in these files.
 spec fn Session.has_settled(self, files: Set<FileId>) -> Bool {
@@ -229,7 +229,7 @@ spec fn Session.has_settled(self, files: Set<FileId>) -> Bool {
 
 // Nor in any other.
 spec fn Session.has_settled_all(self) -> Bool {
-  @is_ready() and @locked is some(locked) and locked.has_searched
+  @is_ready() and @locked is some(locked) and locked.search == :done
 }
 
 fn Session.start(edit self, label: Str, job: Job) -> Actor {
@@ -248,7 +248,7 @@ fn Session.start(edit self, label: Str, job: Job) -> Actor {
     :read(files) => :reader(Reader.new(files))
     :write(changes) => @admit(label, changes)
     :mark(mark) if mark.is_closed => {
-      if not @held().has_searched { @settle_leftovers() }
+      if @held().search != :done { @settle_leftovers() }
       :writer(@close(mark.file))
     }
     :mark(mark) => {

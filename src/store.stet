@@ -117,11 +117,16 @@ fn Store.counter_changed(self) -> FileTime? {
   file_details.metadata(@counter_path(), follow: true)?.changed
 }
 
+// Whether a run has searched the whole store for leftovers, which are the transactions that earlier
+// runs left unfinished.
+pub type Search =
+  | due     // settled_below doesn't match the counter, so there may well be some.
+  | waived  // It matches, so there are none unless a restore has brought them back.
+  | done    // The run has searched, and has settled them.
+
 pub type LockedStore {
   pub readonly store: Store,
-  pub readonly needs_search: Bool,  // Earlier runs may have left transactions unfinished.
-  // Until then, a restore may have brought some back, whatever settled_below says.
-  pub readonly has_searched: Bool = false,
+  pub readonly search: Search,
   // This run's, whether their writers are alive or dead.
   pub readonly unfinished: Set<Txn> = Set(),
   counter: Counter,
@@ -131,10 +136,8 @@ pub type LockedStore {
   without_leftovers: Set<FileId> = Set(),
   _lock: io.Lock,
 }
-  claim every method except [note_finished, note_settled] {
-    @needs_search == old @needs_search and @unfinished.has_all(old @unfinished)
-  }
-  claim every method except [note_settled] { @has_searched == old @has_searched }
+  claim every method except [note_finished, note_settled] { @unfinished.has_all(old @unfinished) }
+  claim every method except [note_settled] { @search == old @search }
   claim every method { @without_leftovers.has_all(old @without_leftovers) }
   claim every method except [begin, check] {
     @checked == old @checked and @without_leftovers == old @without_leftovers
@@ -144,10 +147,10 @@ pub type LockedStore {
 pub fn Store.lock(self) -> LockedStore {
   claim if succeeds { result.checked.is_empty() }
   claim if succeeds {
-    not result.has_searched and result.without_leftovers.is_empty()
+    result.search != :done and result.without_leftovers.is_empty()
   }
 
-  claim if succeeds and not result.needs_search {
+  claim if succeeds and result.search != :due {
     last io.read(path, _) returned saved
       and path == @settled_path()
       and last Store.counter_changed returned changed
@@ -171,12 +174,8 @@ pub fn Store.lock(self) -> LockedStore {
   // the counter syncs the folder, which makes the removal durable before it matters.
   io.remove(@settled_path(), durable: false)
 
-  LockedStore {
-    store: self,
-    needs_search: settled_below != counter.settled_text(@counter_changed()).bytes,
-    counter,
-    _lock: lock,
-  }
+  is_match = settled_below == counter.settled_text(@counter_changed()).bytes
+  LockedStore { store: self, search: if is_match { :waived } else { :due }, counter, _lock: lock }
 }
 
 // Fails if the counter has gone back, as it does when an old copy of it is restored.
@@ -215,7 +214,7 @@ pub fn LockedStore.check(edit self, file: FileId) -> Partition {
 
 // Returns true if the run has made sure that earlier ones left nothing uncommitted in a file.
 pub fn LockedStore.is_settled(self, file: FileId) -> Bool {
-  @has_searched or @without_leftovers.has(file)
+  @search == :done or @without_leftovers.has(file)
 }
 
 // Returns the number for a transaction that will write `files`. It's saved first, so it's never
@@ -259,7 +258,7 @@ pub fn LockedStore.begin(edit self, files: Set<FileId>) -> Txn {
 
 // Notes that a transaction is committed in all of its files.
 pub fn LockedStore.note_finished(edit self, txn: Txn) {
-  claim @needs_search == old @needs_search and not @unfinished.has(txn)
+  claim @search == old @search and not @unfinished.has(txn)
   claim every other in old @unfinished { other == txn or @unfinished.has(other) }
 
   @unfinished.swap_remove(txn)
@@ -267,18 +266,17 @@ pub fn LockedStore.note_finished(edit self, txn: Txn) {
 
 // Notes that the whole store has been searched, and all but the `spared` transactions settled.
 pub fn LockedStore.note_settled(edit self, spared: Set<Txn>) {
-  claim not @needs_search and @has_searched and @unfinished == spared
+  claim @search == :done and @unfinished == spared
 
-  @needs_search = false
-  @has_searched = true
+  @search = :done
   @unfinished = spared
 }
 
 // Spares the next run its search, if nothing is left to find. Losing the file only costs a search.
 pub fn LockedStore.save_settled_below(self) {
-  claim before io.save(_, _, _) { not @needs_search and @unfinished.is_empty() }
+  claim before io.save(_, _, _) { @search != :due and @unfinished.is_empty() }
 
-  if @needs_search or not @unfinished.is_empty() { return }
+  if @search == :due or not @unfinished.is_empty() { return }
   io.save(@store.settled_path(), @counter.settled_text(@store.counter_changed()), durable: false)
 }
 

@@ -37,7 +37,7 @@ test "no number is given for a file that has it or a higher one, however often i
 }
 
 test "the next holder has to search unless every transaction was finished or settled" {
-  (ending, needs_search) = each(("finish", false), ("settle", false), ("spare", true), ("", true))
+  (ending, is_due) = each(("finish", false), ("settle", false), ("spare", true), ("", true))
   store = Store.open_or_create("chat")
   var locked = store.lock()
   locked.note_settled(Set())
@@ -51,7 +51,7 @@ test "the next holder has to search unless every transaction was finished or set
 
   locked.save_settled_below()
   _ = take locked
-  expect store.lock().needs_search == needs_search
+  expect store.lock().search == if is_due { :due } else { :waived }
 }
 
 test "a listing passes over files that aren't the store's" {
