@@ -1,7 +1,8 @@
 // Refuses joins to closed files. A close only ends the memberships that it knew of when it started,
 // so no other may be begun from that moment on.
+import ./marks { Marks, has_close, has_reopen }
 import ./partition { Partition }
-import ./records { FileId, Record, Txn, mark_name }
+import ./records { FileId, Record, Txn }
 import ./store { LockedStore }
 import ./writer { Change }
 
@@ -9,17 +10,18 @@ import ./writer { Change }
 pub type Gate {
   // These have started, but their files don't show it yet.
   unplaced_closes: Map<Txn, FileId> = Map(),
-  // These were found open, and no close of them has started since. A join needn't load them again.
-  open: Set<FileId> = Set(),
+  // A close of each of these has started, and the file hasn't been found open since. So the marks
+  // that the store remembers for it may be old.
+  in_doubt: Set<FileId> = Set(),
 }
 
 pub fn Gate.new() -> Gate { Gate {} }
 
 pub fn Gate.note_close(edit self, txn: Txn, file: FileId) {
-  claim @unplaced_closes.get(txn) == file and not @open.has(file)
+  claim @unplaced_closes.get(txn) == file and @in_doubt.has(file)
 
   @unplaced_closes[txn] = file
-  @open.swap_remove(file)
+  @in_doubt.add(file)
 }
 
 // Notes that a writer has taken a step or been killed. If it's a close, its file now says all that
@@ -35,61 +37,58 @@ pub fn Gate.find_closed(edit self, edit locked: LockedStore, changes: [Change]) 
 
   // Each file is judged by its own contents.
   claim before Gate.is_closed(_, file, given) {
-    last LockedStore.check(_, from) returned loaded and from == file and identical(given, loaded)
+    last LockedStore.check(_, from) returned marks and from == file and given == marks
   }
 
   claim if succeeds and result is some(closed) {
     joined_files(changes).has(closed) and Gate.is_closed(_, closed, _) returned true
   }
 
-  claim if succeeds and result is none { @open.has_all(joined_files(changes)) }
-  claim every file in @open {
-    (old @open).has(file) or Gate.is_closed(_, file, _) returned false
+  claim if succeeds and result is none {
+    every file in joined_files(changes) { @is_known_open(locked, file) }
+  }
+
+  claim every file in old @in_doubt {
+    @in_doubt.has(file) or Gate.is_closed(_, file, _) returned false
   }
 
   for file in joined_files(changes) {
-    if @open.has(file) { continue }
-    @inspect(edit locked, file)
-    if not @open.has(file) { return file }
+    if @is_known_open(locked, file) { continue }
+    if @is_closed(file, locked.check(file)) { return file }
+    @in_doubt.swap_remove(file)
   }
 
   none
 }
 
-// Has the store check a file, and remembers it if it's open, so that one load serves both.
-pub fn Gate.inspect(edit self, edit locked: LockedStore, file: FileId) {
-  if not @is_closed(file, locked.check(file)) { @open.add(file) }
+// A join needn't load such a file again.
+fn Gate.is_known_open(self, locked: LockedStore, file: FileId) -> Bool {
+  claim if result {
+    not @in_doubt.has(file)
+      and locked.checked.get(file) is some(found)
+      and not Gate.new().is_closed(file, found.marks)
+  }
+
+  not @in_doubt.has(file)
+    and locked.checked.get(file) is some(found)
+    and found.marks.newest_close <= found.marks.newest_reopen
 }
 
 // A close counts as soon as it starts, but a reopen only once it's committed.
-fn Gate.is_closed(self, file: FileId, partition: Partition) -> Bool {
-  claim result == any txn: Txn {
-    (@unplaced_closes.get(txn) == file or partition.value_at(mark_name, txn) == true)
-      and not any later, _ in partition.batches { later >= txn and has_reopen(partition, later) }
+fn Gate.is_closed(self, file: FileId, marks: Marks) -> Bool {
+  claim every partition: Partition {
+    if marks.are_those_of(partition) {
+      result == any txn: Txn {
+        (@unplaced_closes.get(txn) == file or has_close(partition, txn))
+          and not any later, _ in partition.batches {
+            later >= txn and has_reopen(partition, later)
+          }
+      }
+    }
   }
 
-  reopened = newest_reopen(partition)
-  @unplaced_closes.any((txn, own) => own == file and txn > reopened)
-    or partition.batches.any((txn, batch) => batch.values.get(mark_name) == true and txn > reopened)
-}
-
-spec fn has_reopen(partition: Partition, txn: Txn) -> Bool {
-  partition.has_committed(mark_name, txn) and partition.value_at(mark_name, txn) == false
-}
-
-// Returns the number of the newest committed reopen, or 0 if there's none.
-fn newest_reopen(partition: Partition) -> Int {
-  claim result == 0 or (result >= 1 and has_reopen(partition, result))
-  claim every txn, _ in partition.batches {
-    if has_reopen(partition, txn) { txn <= result }
-  }
-
-  var newest = 0
-  for txn, batch in partition.batches {
-    if batch.is_committed and batch.values.get(mark_name) == false { newest = max(newest, txn) }
-  }
-
-  newest
+  marks.newest_close > marks.newest_reopen
+    or @unplaced_closes.any((txn, own) => own == file and txn > marks.newest_reopen)
 }
 
 spec fn is_last(changes: [Change], at: Int) -> Bool {

@@ -153,10 +153,9 @@ fn Session.settle_leftovers_in(edit self, files: Set<FileId>) {
   claim if succeeds and (old self).is_ready() { @has_settled(files) }
 
   edit locked = @locked else panic("the store isn't locked")
-  for file in files {
-    if not locked.is_settled(file) { @gate.inspect(edit locked, file) }
-  }
+  if locked.search == :done { return }
 
+  locked.check_once(files)
   if not files.all(file => locked.is_settled(file)) { @settle_leftovers() }
 }
 

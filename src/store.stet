@@ -8,6 +8,7 @@ import io
 import json { Json }
 import system { FileTime }
 import ./damage { Damage }
+import ./marks { Marks }
 import ./partition { Partition }
 import ./records { FileId, Name, Side, Txn }
 
@@ -124,31 +125,34 @@ pub type Search =
   | waived  // It matches, so there are none unless a restore has brought them back.
   | done    // The run has searched, and has settled them.
 
+// What a check found in a file. It also had no number that the counter hadn't reached.
+pub data Findings {
+  is_settled: Bool,  // It has no uncommitted version of a leftover.
+  marks: Marks,
+}
+
 pub type LockedStore {
   pub readonly store: Store,
   pub readonly search: Search,
   // This run's, whether their writers are alive or dead.
   pub readonly unfinished: Set<Txn> = Set(),
+  // The files that this run's writes have had checked, so that they needn't be loaded again.
+  pub readonly checked: Map<FileId, Findings> = Map(),
   counter: Counter,
-  // These were found to have no number that the counter hadn't reached.
-  checked: Set<FileId> = Set(),
-  // These were also found to hold no leftovers: versions that earlier runs left uncommitted.
-  without_leftovers: Set<FileId> = Set(),
   _lock: io.Lock,
 }
   claim every method except [note_finished, note_settled] { @unfinished.has_all(old @unfinished) }
   claim every method except [note_settled] { @search == old @search }
-  claim every method { @without_leftovers.has_all(old @without_leftovers) }
-  claim every method except [begin, check] {
-    @checked == old @checked and @without_leftovers == old @without_leftovers
+  claim every method {
+    every file, was in old @checked {
+      @checked.get(file) is some(now) and (now.is_settled or not was.is_settled)
+    }
   }
+  claim every method except [begin, check, check_once] { identical(@checked, old @checked) }
 
 // Waits until no other process is changing the store.
 pub fn Store.lock(self) -> LockedStore {
-  claim if succeeds { result.checked.is_empty() }
-  claim if succeeds {
-    result.search != :done and result.without_leftovers.is_empty()
-  }
+  claim if succeeds { result.search != :done and result.checked.is_empty() }
 
   claim if succeeds and result.search != :due {
     last io.read(path, _) returned saved
@@ -190,31 +194,51 @@ pub fn LockedStore.load(self, file: FileId) -> Partition {
   partition
 }
 
-// Loads a file, and spares `begin` from loading it again.
-pub fn LockedStore.check(edit self, file: FileId) -> Partition {
-  claim every other in @checked {
-    (old @checked).has(other) or LockedStore.load(_, other) returned _
+// Loads a file before a write, and remembers what it found. That one load serves the check of the
+// counter, the decision to settle and the gate.
+pub fn LockedStore.check(edit self, file: FileId) -> Marks {
+  claim every other, found in @checked {
+    (old @checked).get(other) == found or (succeeds and other == file)
   }
 
-  claim every other in @without_leftovers {
-    (old @without_leftovers).has(other)
-      or (succeeds
-        and other == file
-        and every txn, batch in result.batches { batch.is_committed or @unfinished.has(txn) })
+  claim if succeeds {
+    last LockedStore.load(_, from) returned partition
+      and from == file
+      and result.are_those_of(partition)
+      and @checked.get(file) is some(found)
+      and found.marks == result
+      and if found.is_settled and not (old self).is_settled(file) {
+        every txn, batch in partition.batches { batch.is_committed or @unfinished.has(txn) }
+      }
   }
 
   partition = @load(file)
-  @checked.add(file)
-  if partition.batches.all((txn, batch) => batch.is_committed or @unfinished.has(txn)) {
-    @without_leftovers.add(file)
+  marks = Marks.of(partition)
+  is_settled = @is_settled(file)
+    or partition.batches.all((txn, batch) => batch.is_committed or @unfinished.has(txn))
+  @checked[file] = Findings { is_settled, marks }
+  marks
+}
+
+// Checks those of the files that the run hasn't checked yet.
+pub fn LockedStore.check_once(edit self, files: Set<FileId>) {
+  claim if succeeds {
+    every file in files {
+      (old @checked).has(file)
+        or any Store.load(_, from) returned partition {
+          from == file and partition.is_all_before(@counter.next_txn)
+        }
+    }
   }
 
-  partition
+  for file in files {
+    if not @checked.has(file) { _ = @check(file) }
+  }
 }
 
 // Returns true if the run has made sure that earlier ones left nothing uncommitted in a file.
 pub fn LockedStore.is_settled(self, file: FileId) -> Bool {
-  @search == :done or @without_leftovers.has(file)
+  @search == :done or (@checked.get(file) is some(found) and found.is_settled)
 }
 
 // Returns the number for a transaction that will write `files`. It's saved first, so it's never
@@ -241,14 +265,11 @@ pub fn LockedStore.begin(edit self, files: Set<FileId>) -> Txn {
     }
   }
 
-  claim every file in @checked {
+  claim every file, _ in @checked {
     (old @checked).has(file) or LockedStore.load(_, file) returned _
   }
 
-  for file in files {
-    if not @checked.has(file) { _ = @check(file) }
-  }
-
+  @check_once(files)
   txn = @counter.next_txn
   @counter.next_txn = txn.checked_add(1) else fail Damage.no_number_left
   io.save(@store.counter_path(), @counter.saved_text())
