@@ -75,6 +75,11 @@ fn Census.add_file(edit self, file: FileId, partition: Partition) {
   }
 }
 
+// Returns true if it found an unfinished transaction that isn't this run's.
+pub fn Census.has_leftovers(self, locked: LockedStore) -> Bool {
+  not locked.unfinished.has_all(@unfinished)
+}
+
 pub fn Census.has_list(self, txn: Txn, siblings: [Record]) -> Bool {
   @lists.get(txn) is some(lists) and lists.any(list => list == siblings)
 }

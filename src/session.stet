@@ -13,7 +13,9 @@ import ./script { Command, Job }
 import ./settling
 import ./store { LockedStore, Store }
 import ./view { View }
-import ./writer { Change, Mark, Writer, affected_files }
+import ./writer { Change, Mark, Writer, affected_files, affects }
+
+part when_to_settle
 
 type Actor = writer(Writer) | reader(Reader) | refused
 
@@ -34,6 +36,13 @@ pub fn run(store: Store, commands: [Command]) -> Outcome {
   claim never uses LockedStore.note_settled except [Session.settle]
   claim never uses settling.settle except [Session.settle]
 
+  // Nothing outside when_to_settle.stet decides to settle.
+  claim never uses Session.settle except [
+    Session.settle_before_job,
+    Session.settle_before_cleanup,
+    Session.settle_on_request,
+  ]
+
   var session = Session { store }
   for command in commands { session.perform(command) }
   session.end()
@@ -52,7 +61,7 @@ fn Session.perform(edit self, command: Command) {
   claim before LockedStore.begin(locked, _) { locked.search != :due }
   claim before cleanup.run(locked) { locked.search != :due }
 
-  // A restore can make settled_below wrong, so a write doesn't take its word for its own files.
+  // Whatever settled_below says, a write's own files are settled before it's begun or refused.
   claim before LockedStore.begin(locked, files) {
     every file in files { locked.is_settled(file) }
   }
@@ -69,12 +78,7 @@ fn Session.perform(edit self, command: Command) {
         and waiting == locked.unfinished)
   }
 
-  if command.changes_store() {
-    if @locked is none { @locked = @store.lock() }
-
-    // Whoever held the lock before is gone, and so are its writers.
-    if @held().search == :due and command is not :settle { @settle_leftovers() }
-  }
+  if command.changes_store() and @locked is none { @locked = @store.lock() }
 
   match command {
     :run(job) => {
@@ -105,7 +109,7 @@ fn Session.perform(edit self, command: Command) {
 
       Console.print("{name}: {report.killed}")
     }
-    :settle => if @settle(waiting: Set()) == 0 { Console.print(report.nothing_to_settle) }
+    :settle => @settle_on_request()
     :cleanup => @clean_up()
     :dump => for file in @store.files() {
       for line in report.dump_lines(file, @store.load(file)) { Console.print(line) }
@@ -123,117 +127,11 @@ fn Session.end(edit self) {
   if @locked is some(locked) { locked.save_settled_below() }
 }
 
-spec fn Session.is_running(self, txn: Txn) -> Bool {
-  any _, actor in @actors {
-    actor is :writer(writer) and writer.txn == txn and writer.next_file() is not none
-  }
-}
-
-fn Session.running(self) -> Set<Txn> {
-  claim every txn: Txn { result.has(txn) == @is_running(txn) }
-
-  var running = Set<Txn>()
-  for _, actor in @actors {
-    if actor is :writer(writer) and not actor.is_done() { running.add(writer.txn) }
-  }
-
-  running
-}
-
-// Settles what earlier runs left unfinished. This run's killed writers wait for a `settle` line.
-fn Session.settle_leftovers(edit self) {
-  claim before settling.settle(locked, txn, _) { not locked.unfinished.has(txn) }
-  claim if succeeds { @has_settled_all() }
-
-  _ = @settle(waiting: @held().unfinished)
-}
-
-// The same, but only if one of these files shows the need, so that a write costs no search.
-fn Session.settle_leftovers_in(edit self, files: Set<FileId>) {
-  claim if succeeds and (old self).is_ready() { @has_settled(files) }
-
-  edit locked = @locked else panic("the store isn't locked")
-  if locked.search == :done { return }
-
-  locked.check_once(files)
-  if not files.all(file => locked.is_settled(file)) { @settle_leftovers() }
-}
-
-// Returns a census of the settled store. Cleanup needs one anyway, so this costs no other search.
-fn Session.settle_before_cleanup(edit self) -> Census {
-  claim if succeeds {
-    every id in result.committed { was_seen_committed(id) }
-  }
-
-  census = Census.of(@held())
-  if @held().unfinished.has_all(census.unfinished) { return census }
-
-  @settle_leftovers()
-  settled = Census.of(@held())
-  if not @held().unfinished.has_all(settled.unfinished) { fail Damage.still_unsettled }
-  settled
-}
-
-// Settles each unfinished transaction that's neither running nor `waiting`, and returns how many
-// there were.
-fn Session.settle(edit self, waiting: Set<Txn>) -> Size {
-  // A slow writer is never taken for a dead one, and its transaction still counts as unfinished.
-  claim before settling.settle(_, txn, _) { not (old self).is_running(txn) }
-  claim before LockedStore.note_settled(_, spared) {
-    every txn: Txn {
-      spared.has(txn) == ((old self).is_running(txn) or waiting.has(txn))
-    }
-  }
-
-  // All the others that the search found are settled, each in the files that it was found to
-  // affect.
-  claim before settling.settle(_, txn, affected) {
-    last settling.find_unfinished returned found and found.get(txn) == affected
-  }
-
-  claim before LockedStore.note_settled(_, spared) {
-    last settling.find_unfinished returned found
-      and every txn, _ in found { spared.has(txn) or settling.settle(_, txn) returned _ }
-  }
-
-  claim if succeeds { LockedStore.note_settled called }
-
-  spared = @running().union(waiting)
-  abandoned = settling.find_unfinished(@held()).filter((txn, _) => not spared.has(txn))
-  oldest_first = abandoned.keys().sorted()
-  prove every txn, _ in abandoned { oldest_first.has(txn) }
-  for at, txn in oldest_first {
-    invariant every done in oldest_first[..at] { settling.settle(_, done) returned _ }
-
-    settlement = settling.settle(@held(), txn, abandoned[txn])
-    Console.print(report.settling_line(txn, settlement))
-  }
-
-  @held().note_settled(spared)
-  @killed.retain(writer => waiting.has(writer.txn))
-  abandoned.size
-}
-
 fn Session.remove(edit self, name: Name) -> Actor {
   @actors.swap_remove(name) else panic("the parser has checked that the name is running")
 }
 
-// The store is locked, and has been searched unless settled_below matched.
-spec fn Session.is_ready(self) -> Bool { @locked is some(locked) and locked.search != :due }
-
-// Nothing that earlier runs left is unfinished in these files.
-spec fn Session.has_settled(self, files: Set<FileId>) -> Bool {
-  @is_ready() and @locked is some(locked) and every file in files { locked.is_settled(file) }
-}
-
-// Nor in any other.
-spec fn Session.has_settled_all(self) -> Bool {
-  @is_ready() and @locked is some(locked) and locked.search == :done
-}
-
 fn Session.start(edit self, label: Str, job: Job) -> Actor {
-  proved require job is :read(_) or @is_ready()
-
   // No job goes around the gate, or marks a file closed without ending its memberships.
   claim before Session.begin(_, changes, mark) {
     if mark is some(own) {
@@ -243,22 +141,17 @@ fn Session.start(edit self, label: Str, job: Job) -> Actor {
     }
   }
 
+  @settle_before_job(job)
   match job {
     :read(files) => :reader(Reader.new(files))
     :write(changes) => @admit(label, changes)
-    :mark(mark) if mark.is_closed => {
-      if @held().search != :done { @settle_leftovers() }
-      :writer(@close(mark.file))
-    }
-    :mark(mark) => {
-      @settle_leftovers_in(affected_files([], mark))
-      :writer(@begin([], mark))
-    }
+    :mark(mark) if mark.is_closed => :writer(@close(mark.file))
+    :mark(mark) => :writer(@begin([], mark))
   }
 }
 
 fn Session.admit(edit self, label: Str, changes: [Change]) -> Actor {
-  proved require @is_ready()
+  proved require @has_settled(changes, none)
 
   // A transaction is only begun if the gate lets it through. One that's refused takes no number.
   claim before Session.begin(_, begun, _) {
@@ -267,7 +160,6 @@ fn Session.admit(edit self, label: Str, changes: [Change]) -> Actor {
 
   claim if succeeds and result is :refused { LockedStore.begin never called and @has_refused }
 
-  @settle_leftovers_in(affected_files(changes, none))
   edit locked = @locked else panic("the store isn't locked")
   closed = @gate.find_closed(edit locked, changes) else return :writer(@begin(changes, none))
   Console.print("{label}: {report.refusal(closed)}")
@@ -276,7 +168,6 @@ fn Session.admit(edit self, label: Str, changes: [Change]) -> Actor {
 }
 
 fn Session.close(edit self, file: FileId) -> Writer {
-  // What an earlier run left may be in any file, and not just in those that the close will write.
   proved require @has_settled_all()
 
   // It ends the file's memberships, and all that a slow or killed writer could still change.
@@ -321,7 +212,7 @@ spec fn Session.could_change(self, record: Record) -> Bool {
 }
 
 fn Session.begin(edit self, changes: [Change], mark: Mark?) -> Writer {
-  proved require @has_settled_all() or @has_settled(affected_files(changes, mark))
+  proved require @has_settled(changes, mark)
 
   // A writer has a new number, for which all of its files were checked.
   claim before Writer.new(txn, written, marked) {

@@ -22,12 +22,16 @@ pub spec fn Change.writes(self, record: Record) -> Bool {
   record == @room_side() or record == @user_side()
 }
 
+pub spec fn affects(changes: [Change], mark: Mark?, file: FileId) -> Bool {
+  mark?.file == file or any change in changes {
+    file == change.room_side().file or file == change.user_side().file
+  }
+}
+
 // Returns the files that a transaction writes, in the order that it visits them.
 pub fn affected_files(changes: [Change], mark: Mark?) -> Set<FileId> {
   claim if mark is some(own) { result.position(own.file) == 0 }
-  claim every change in changes {
-    result.has(change.room_side().file) and result.has(change.user_side().file)
-  }
+  claim every file: FileId { result.has(file) == affects(changes, mark, file) }
 
   var files = Set<FileId>()
   if mark is some(own) { files.add(own.file) }
