@@ -25,7 +25,12 @@ pub fn run(locked: LockedStore, census: Census) -> Tally {
 
   account_for_gone(locked, census)
   var tally = Tally.new()
-  for file in locked.store.files() { clean_file(locked, census, file, edit tally) }
+  for file in locked.store.files() {
+    invariant was_all_counted(census)  // The prover is slow to find this by itself.
+
+    clean_file(locked, census, file, edit tally)
+  }
+
   tally
 }
 

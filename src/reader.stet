@@ -189,6 +189,9 @@ fn Reader.step_round_2(edit self, file: FileId, partition: Partition) -> Progres
 
 // Returns the cause for a restart, if a needed version isn't in its file.
 fn Reader.find_cleaned_out(self, needed: Gaps, partition: Partition) -> Restart? {
+  claim (succeeds and result is none)
+    == every record, txn in needed { partition.value_at(record.name, txn) is not none }
+
   for record, txn in needed {
     if partition.value_at(record.name, txn) is not none { continue }
 
@@ -215,6 +218,13 @@ fn Reader.repair(edit self, needed: Gaps, file: FileId, partition: Partition) ->
     and every record, was in old @view.versions {
       @view.versions.get(record) is some(now) and now.txn >= was.txn
     }
+
+  claim every record, version in @view.versions {
+    (old @view.versions).get(record) == version
+      or (record.file == file
+        and partition.value_at(record.name, version.txn) == version.value
+        and (old @gaps).get(record) == version.txn)
+  }
 
   claim every history: History {
     if file_follows(file, partition, history) and (old self).follows(history) { @follows(history) }
