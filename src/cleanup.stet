@@ -14,7 +14,9 @@ pub fn run(locked: LockedStore, census: Census) -> Tally {
   proved require locked.unfinished.has_all(census.unfinished)
 
   // Nothing is removed or dropped until every finished transaction's list is accounted for.
-  claim before clean_file(_, given, _, _) { identical(given, census) and was_all_counted(census) }
+  claim before clean_file(_, given, _, _) {
+    identical(given, census) and were_gone_versions_counted(census)
+  }
 
   // No file is passed over.
   claim if succeeds {
@@ -26,7 +28,7 @@ pub fn run(locked: LockedStore, census: Census) -> Tally {
   account_for_gone(locked, census)
   var tally = Tally.new()
   for file in locked.store.files() {
-    invariant was_all_counted(census)  // The prover is slow to find this by itself.
+    invariant were_gone_versions_counted(census)  // The prover is slow to find this by itself.
 
     clean_file(locked, census, file, edit tally)
   }
@@ -76,6 +78,7 @@ pub spec fn drops_only_checked(was: Partition, now: Partition) -> Bool {
   }
 }
 
+// Each version on a finished transaction's list has been accounted for.
 pub spec fn was_all_accounted_for(census: Census) -> Bool {
   every record: Record, txn: Txn {
     if census.is_listed(record, txn) and not census.unfinished.has(txn) {
@@ -85,7 +88,7 @@ pub spec fn was_all_accounted_for(census: Census) -> Bool {
 }
 
 // Each version on a finished transaction's list is in the census, or has been counted as removed.
-spec fn was_all_counted(census: Census) -> Bool {
+spec fn were_gone_versions_counted(census: Census) -> Bool {
   every record: Record, txn: Txn {
     if census.is_listed(record, txn) and not census.unfinished.has(txn) {
       census.committed.has(VersionId { record, txn }) or was_counted(VersionId { record, txn })
@@ -97,7 +100,7 @@ spec fn was_all_counted(census: Census) -> Bool {
 // version that's gone has to have a successor, and its file has to count it as removed. An earlier
 // cleanup may have counted it already, but not if it was lost and its record written anew.
 fn account_for_gone(locked: LockedStore, census: Census) {
-  claim if succeeds { was_all_counted(census) }
+  claim if succeeds { were_gone_versions_counted(census) }
 
   gone = census.find_gone()
   for file, ids in gone { check_superseded(locked.load(file), ids) }

@@ -250,8 +250,11 @@ fn Session.step(edit self, label: Str, edit actor: Actor) {
 }
 
 fn Session.clean_up(edit self) {
-  // Cleanup goes by a census that was taken for it, and accounts for all that its lists name.
+  // Cleanup goes by a census that was taken for it.
   claim before cleanup.run(_, census) { last Census.of returned found and identical(census, found) }
+
+  // Every list is accounted for first. `cleanup.run` can't claim this, since it's partly about what
+  // the census loaded.
   claim before cleanup.clean_file(_, census, _, _) { cleanup.was_all_accounted_for(census) }
 
   census = @settle_before_cleanup()

@@ -56,7 +56,7 @@ pub fn Store.find(self, file: FileId) -> Partition? {
   found
 }
 
-// Lists the rooms and then the users. Other files, such as a killed save's, are passed over.
+// Returns the rooms and then the users. Other files, such as a killed save's, are passed over.
 pub fn Store.files(self) -> List<FileId> {
   claim if succeeds {
     every side: Side {
