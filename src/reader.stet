@@ -355,10 +355,8 @@ pub fn Reader.step(edit self, partition: Partition) -> Progress {
   }
 
   // A file only counts as changed if it has committed something newer than the read has.
-  claim every file in @closed_and_changed {
-    (old @closed_and_changed).has(file)
-      or (file == loaded and @view.is_behind_file(file, partition))
-  }
+  claim @notes_only_changes(old self, partition)
+  claim before Reader.find_outdated_close(asked) { asked.notes_only_changes(old self, partition) }
 
   // A closed file with a member restarts the read exactly if the rounds end with it out of date.
   claim if succeeds and result is :restarted(:closed_with_members(file), _) {

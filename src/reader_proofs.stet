@@ -8,6 +8,14 @@ spec fn Reader.misses(self, record: Record, txn: Txn, partition: Partition) -> B
     and partition.value_at(record.name, txn) is none
 }
 
+// Since `was`, only the file that the step loaded has been noted as changed, and only if it has.
+spec fn Reader.notes_only_changes(self, was: Reader, partition: Partition) -> Bool {
+  every file in @closed_and_changed {
+    was.closed_and_changed.has(file)
+      or (file == was.next_file() and @view.is_behind_file(file, partition))
+  }
+}
+
 // What the read has gathered is true to the history. And it has missed nothing that a transaction
 // with no list wrote, except in the files that it has yet to take or recheck.
 spec fn Reader.follows(self, history: History) -> Bool {
